@@ -1,0 +1,86 @@
+// The plan of the cellar. From the top, it has the keyhole, a shaft of light with a lane for each
+// potato, the panel with the phrase, and a floor that has room for all the potatoes in a row.
+import ./body { Body }
+import ./grid { Area, Cell }
+import ./phrase { Groove, Phrase }
+import ./ration { Rivals, climb_length }
+import ./variety { Variety }
+
+// The keyhole's lowest row, which a sprout has to touch.
+pub const sill = 10
+
+// How far the outer lanes are from the middle, at each step of the climb.
+const lane_spread = [12, 12, 12, 11, 10, 9, 8, 7, 6, 5, 4, 4, 3, 3]
+const shaft_reach = 14
+const panel_margin = 2
+
+pub data Cellar {
+  width: Int,
+  height: Int,
+  rivals: Rivals,
+  // The phrase and a margin around it. No tile may lie here except in a groove.
+  panel: Area,
+  grooves: List<Groove>,
+  letters: List<Char>,
+  // There's a body for each variety, in the table's order.
+  bodies: List<Body>,
+}
+
+pub fn Cellar.new(phrase: Phrase, rivals: Rivals) -> Cellar {
+  size = ration.whole_potato(phrase.grooves.size, rivals)
+  bodies = Variety.all.map(variety => Body(variety, size))
+  top = sill + 1 + climb_length + panel_margin
+  (width, height) = room_for(phrase.width, top + phrase.height, bodies, rivals)
+  corner = Cell(width / 2 - phrase.width / 2, top)
+  words = Area { left: 0, top: 0, right: phrase.width - 1, bottom: phrase.height - 1 }
+  grooves = phrase.grooves.map(groove => Groove { ..groove, cell: groove.cell.plus(corner) })
+  panel = words.moved(corner).grown(panel_margin)
+  Cellar { width, height, rivals, panel, grooves, letters: phrase.letters, bodies }
+}
+
+// Returns the smallest 4 by 3 cellar that holds the words, and a row of potatoes below them.
+fn room_for(words_width: Int, words_bottom: Int, bodies: [Body], rivals: Rivals) -> (Int, Int) {
+  var units = (words_width + 2 * panel_margin + 6).ceil_div(4)
+  for body in bodies {
+    bed = body.bed(Cell(0, 0))
+    units = max(units, (bed.width() * rivals + 2).ceil_div(4))
+    units = max(units, (words_bottom + panel_margin + bed.height() + 2).ceil_div(3))
+  }
+
+  (units * 4, units * 3)
+}
+
+pub fn Cellar.middle(self) -> Int { @width / 2 }
+
+pub fn Cellar.body(self, variety: Variety) -> read Body { @bodies[Int(variety)] }
+
+// Everything within the border, which is one tile thick.
+pub fn Cellar.inside(self) -> Area {
+  Area { left: 1, top: 1, right: @width - 2, bottom: @height - 2 }
+}
+
+// The space above the phrase that's kept for the climb and the leaves.
+pub fn Cellar.shaft(self) -> Area {
+  Area {
+    left: @middle() - shaft_reach,
+    top: 0,
+    right: @middle() + shaft_reach,
+    bottom: @panel.top - 1,
+  }
+}
+
+// The cells from the top of the panel to the sill. Lanes are numbered from the left.
+pub fn Cellar.lane(self, number: Int) -> List<Cell> {
+  claim result.size == climb_length
+  claim every cell in result { not @panel.has(cell) }
+
+  side = 2 * number - (@rivals - 1)
+  List.filled_by(climb_length, step => {
+    Cell(@middle() + side * lane_spread[step] / max(@rivals - 1, 2), @panel.top - 1 - step)
+  })
+}
+
+// Whether a potato could lie here, if no other were in the way.
+pub fn Cellar.has_room(self, bed: Area) -> Bool {
+  @inside().holds(bed) and not bed.overlaps(@panel.grown(1)) and not bed.overlaps(@shaft())
+}

@@ -1,0 +1,32 @@
+// Builds setups from generated values, since random text has few letters that can be carved.
+import ./setup { Potato, Seed, Setup, Spot }
+import ./ration { Rivals }
+import ./variety { Variety }
+
+pub data Sample {
+  letters: List<u8>,
+  rivals: Rivals,
+  first: Variety,
+  spots: (Spot, Spot, Spot, Spot, Spot),
+  seed: Seed,
+}
+
+pub fn Sample.setup(self) -> Setup {
+  characters = "ABCDE FGHIJ KLMNO PQRST UVWXYZ 0123456789 !?.,'\":-+=/()&#@♥".chars.list()
+  phrase = @letters.map(it => "{characters[Int(it) % characters.size]}").join("")
+  spots = [@spots.0, @spots.1, @spots.2, @spots.3, @spots.4]
+  potatoes = List.filled_by(@rivals, i => {
+    Potato { name: "Spud {i}", variety: Variety.all[(Int(@first) + i) % 5], spot: spots[i] }
+  })
+
+  Setup { phrase, seed: @seed, potatoes }
+}
+
+// The phrases with the fewest grooves, the most, the widest line and the most words.
+pub const odd_phrases: List<Text> = [".", "@".repeat(32), "♥".repeat(32), "B ".repeat(16)]
+
+// A setup in which every potato asks for the same spot.
+pub fn heap(phrase: Str, rivals: Rivals, spot: Spot) -> Setup {
+  potatoes = List.filled_by(rivals, i => Potato { name: "", variety: Variety.all[i], spot })
+  Setup { phrase, seed: 1, potatoes }
+}

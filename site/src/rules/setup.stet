@@ -1,0 +1,22 @@
+// Everything that someone chooses before a race.
+import ./variety { Variety }
+
+pub const max_name_length = 12
+
+pub type Seed = Int where 1 <= it <= 9999, "A seed is a number from 1 to 9999."
+
+// A place in thousandths of the cellar's width and height, so that a potato keeps its corner when
+// a new phrase changes the size of the cellar.
+pub data Spot { x: Thousandths, y: Thousandths }
+pub type Thousandths = Int where 0 <= it <= 999
+
+pub data Potato { name: Text, key variety: Variety, spot: Spot }
+
+// A potato that hasn't been named goes by its variety.
+pub fn Potato.label(self) -> Text {
+  if @name.is_blank() { @variety.title } else { @name.trim() }
+}
+
+pub type Lineup = List<Potato> where 2 <= it.size <= 5
+
+pub data Setup { phrase: Text, seed: Seed, potatoes: Lineup }

@@ -10,6 +10,11 @@ pub fn Cell.plus(self, offset: Cell) -> Cell { Cell(@x + offset.x, @y + offset.y
 // A diagonal move counts as one step, as it does for a king in chess.
 pub fn Cell.steps_to(self, other: Cell) -> Int { max((other.x - @x).abs(), (other.y - @y).abs()) }
 
+pub fn Cell.squared_distance_to(self, other: Cell) -> Int {
+  (across, down) = (other.x - @x, other.y - @y)
+  across * across + down * down
+}
+
 // A rectangle of cells. All four of its edges are inside it.
 pub data Area { left: Int, top: Int, right: Int, bottom: Int }
 

@@ -47,7 +47,7 @@ pub fn nearest_place(cellar: Cellar, others: [Entrant], variety: Variety, wish: 
   var best: Entrant? = none, least = Int.max_value()
   for y in 0..cellar.height {
     for x in 0..cellar.width {
-      distance = (x - wish.x).pow(2) + (y - wish.y).pow(2)
+      distance = wish.squared_distance_to(Cell(x, y))
       if distance < least and place(cellar, others, variety, Cell(x, y)) is some(entrant) {
         best = entrant
         least = distance

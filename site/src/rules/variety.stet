@@ -1,12 +1,19 @@
 // The kinds of potato. Each has its own sprout color, so a race has at most one of each.
 //
-// `length` is a potato's width as a percentage of its height. The speeds are percentages of the
-// usual: along a stroke, across the gaps between letters, and up to the keyhole.
-pub table Variety | title: Str | knack: Str | length: Int | writing: Int | creeping: Int
-    | bolting: Int {
-  russet     | "Ivory Russet" | "Steady, and strong on the climb" | 145 | 100 | 95  | 105
-  rose       | "Pink Désirée" | "Writes fast, and never counts"   | 130 | 112 | 100 | 100
-  vitelotte  | "Violet Baron" | "Sneaks between the letters"      | 160 | 95  | 150 | 100
-  fingerling | "Amber Finger" | "Dawdles, and then sprints"       | 195 | 88  | 100 | 104
-  frost      | "Blue Boffin"  | "Quick to find the first groove"  | 115 | 100 | 130 | 98
+// `length` is a potato's width as a percentage of its height. The four speeds are percentages of
+// the usual: to the phrase, along a stroke, between letters, and up to the keyhole.
+pub table Variety | title: Str     | length: Int | root: Int | write: Int | hop: Int | climb: Int {
+  russet          | "Ivory Russet" | 145         | 100       | 100        | 95       | 104
+  rose            | "Pink Désirée" | 130         | 100       | 112        | 100      | 100
+  vitelotte       | "Violet Baron" | 160         | 100       | 95         | 150      | 100
+  fingerling      | "Amber Finger" | 195         | 100       | 88         | 100      | 108
+  frost           | "Blue Boffin"  | 115         | 160       | 98         | 100      | 100
+}
+
+pub table knack(variety: Variety) -> Str {
+  :russet     => "Steady, and strong on the climb"
+  :rose       => "Writes fast, and never counts"
+  :vitelotte  => "Sneaks from letter to letter"
+  :fingerling => "Dawdles, and then sprints"
+  :frost      => "Quick off the mark"
 }

@@ -1,0 +1,69 @@
+// The first leg of the race, in which each potato sends a root to the nearest letter.
+import random { Rng }
+import ./cellar { Cellar }
+import ./grid { Cell }
+import ./placement { Entrant }
+import ./plant { Plant, Step }
+import ./ration { bud_tiles, husk_tiles, root_allowance }
+
+const starting_time = 400
+const usual_pace = 110
+
+// Returns a wandering way from a potato's middle to the edge of the panel.
+pub fn route(cellar: Cellar, entrant: Entrant, edit rng: Rng) -> List<Step> {
+  nearest = cellar.grooves.min_by(groove => groove.cell.squared_distance_to(entrant.center))
+  goal = nearest?.cell else return []
+  pace = usual_pace * 100 / entrant.variety.root
+  var steps = List<Step>(), tip = entrant.center
+  while not cellar.panel.has(tip) {
+    start = starting_time + steps.size * pace
+    next = wander(tip, goal, edit rng)
+    steps.push(Step { from: tip, to: next, start, end: start + pace })
+    tip = next
+  }
+
+  steps
+}
+
+// It always gains on the axis that has further to go, and on the other only by chance.
+fn wander(from: Cell, goal: Cell, edit rng: Rng) -> Cell {
+  (across, down) = (goal.x - from.x, goal.y - from.y)
+  roll = rng.below(from.steps_to(goal))
+  x = if roll < across.abs() { across.clamp(-1, 1) } else { 0 }
+  y = if roll < down.abs() { down.clamp(-1, 1) } else { 0 }
+  from.plus(Cell(x, y))
+}
+
+// Returns the cells that a root has to pass behind: its own potato's core, the other potatoes, and
+// the roots that have grown already.
+pub fn obstacles(cellar: Cellar, entrants: [Entrant], owner: Int, grown: [Plant]) -> Set<Cell> {
+  var cells = Set.of(grown.flat_map(plant => plant.root.map(step => step.to)))
+  for i, entrant in entrants {
+    body = cellar.body(entrant.variety).cells
+    solid = if i == owner { husk_tiles + bud_tiles } else { body.size }
+    for offset in body[..solid] { cells.add(entrant.center.plus(offset)) }
+  }
+
+  cells
+}
+
+// Starts a plant by tiling its route, until the allowance is used up. From there on the root is a
+// bare thread.
+pub fn grow(cellar: Cellar, flesh: Size, steps: [Step], blocked: Set<Cell>) -> Plant {
+  proved require flesh >= root_allowance
+  claim result.size == husk_tiles + bud_tiles + flesh and result.flesh >= flesh - root_allowance
+  claim result.lettering.is_empty() and result.climb.is_empty() and result.leaves == 0
+  claim every step in result.root { not cellar.panel.has(step.to) }
+
+  var plant = Plant(flesh)
+  for step in steps {
+    is_free = not (cellar.panel.has(step.to) or cellar.shaft().has(step.to) or blocked.has(step.to))
+    if is_free and plant.root.size < root_allowance {
+      plant.lay_root(step)
+    } else {
+      plant.creep(step)
+    }
+  }
+
+  plant
+}

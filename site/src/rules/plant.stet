@@ -54,3 +54,10 @@ pub fn Plant.burst_into_leaf(edit self) {
   @flesh -= spare
   @bud = 0
 }
+
+pub spec fn Plant.has_only_written_since(self, before: Plant) -> Bool {
+  @size == before.size
+    and @root == before.root
+    and @climb == before.climb
+    and @leaves == before.leaves
+}

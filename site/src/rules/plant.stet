@@ -61,3 +61,7 @@ pub spec fn Plant.has_only_written_since(self, before: Plant) -> Bool {
     and @climb == before.climb
     and @leaves == before.leaves
 }
+
+pub spec fn Plant.has_only_climbed_since(self, before: Plant) -> Bool {
+  @size == before.size and @root == before.root and @lettering == before.lettering
+}

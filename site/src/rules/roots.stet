@@ -51,9 +51,7 @@ pub fn obstacles(cellar: Cellar, entrants: [Entrant], owner: Int, grown: [Plant]
 // bare thread.
 pub fn grow(cellar: Cellar, flesh: Size, steps: [Step], blocked: Set<Cell>) -> Plant {
   proved require flesh >= root_allowance
-  claim result.size == husk_tiles + bud_tiles + flesh and result.flesh >= flesh - root_allowance
-  claim result.lettering.is_empty() and result.climb.is_empty() and result.leaves == 0
-  claim every step in result.root { not cellar.panel.has(step.to) }
+  claim has_only_rooted(cellar, result, flesh) and result.flesh >= flesh - root_allowance
 
   var plant = Plant(flesh)
   for step in steps {
@@ -66,4 +64,12 @@ pub fn grow(cellar: Cellar, flesh: Size, steps: [Step], blocked: Set<Cell>) -> P
   }
 
   plant
+}
+
+pub spec fn has_only_rooted(cellar: Cellar, plant: Plant, flesh: Int) -> Bool {
+  plant.size == husk_tiles + bud_tiles + flesh
+    and plant.lettering.is_empty()
+    and plant.climb.is_empty()
+    and plant.leaves == 0
+    and every step in plant.root { not cellar.panel.has(step.to) }
 }

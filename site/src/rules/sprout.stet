@@ -26,7 +26,7 @@ pub type Sprout {
 }
 
 pub fn Sprout.new(variety: Variety, arrival: Step, take rng: Rng) -> Sprout {
-  vigor = rng.between(82, 118)
+  vigor = rng.between(75, 125)
   Sprout { variety, rng, vigor, arrival }
 }
 
@@ -93,6 +93,6 @@ fn Sprout.plan_hop(edit self, plant: Plant, open: Open, now: Int) -> Step? {
 
 // A potato that has written into the tiles for its climb is tired, and slows down.
 fn Sprout.time_for(edit self, usual: Int, speed: Int, plant: Plant) -> Int {
-  tiredness = 100 + 30 * max(climb_length - plant.flesh, 0)
+  tiredness = 100 + 20 * max(climb_length - plant.flesh, 0)
   usual * @rng.between(70, 130) * tiredness / (speed * @vigor)
 }

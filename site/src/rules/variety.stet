@@ -3,10 +3,10 @@
 // `length` is a potato's width as a percentage of its height. The four speeds are percentages of
 // the usual: to the phrase, along a stroke, between letters, and up to the keyhole.
 pub table Variety | title: Str     | length: Int | root: Int | write: Int | hop: Int | climb: Int {
-  russet          | "Ivory Russet" | 145         | 100       | 100        | 95       | 104
-  rose            | "Pink Désirée" | 130         | 100       | 112        | 100      | 100
-  vitelotte       | "Violet Baron" | 160         | 100       | 95         | 150      | 100
-  fingerling      | "Amber Finger" | 195         | 100       | 88         | 100      | 108
+  russet          | "Ivory Russet" | 145         | 100       | 102        | 100      | 102
+  rose            | "Pink Désirée" | 130         | 90        | 107        | 90       | 100
+  vitelotte       | "Violet Baron" | 160         | 100       | 96         | 125      | 100
+  fingerling      | "Amber Finger" | 195         | 100       | 95         | 100      | 104
   frost           | "Blue Boffin"  | 115         | 160       | 98         | 100      | 100
 }
 

@@ -1,0 +1,98 @@
+// The last leg of the race, in which every potato bolts for the keyhole on what it has left.
+import random { Rng }
+import ./cellar { Cellar }
+import ./grid { Cell }
+import ./placement { Entrant }
+import ./plant { Plant, Step }
+import ./ration { climb_length }
+
+// These are milliseconds for one tile.
+const dash_pace = 22
+const climb_pace = 400
+
+// The steps that a potato would take up its lane if it never ran out of tiles.
+pub type Ascent = List<Step> where it.size == climb_length
+
+// Hands out the lanes from left to right, in the order of the potatoes' lettering.
+pub fn lane_number(entrants: [Entrant], plants: [Plant], climber: Int) -> Int {
+  places = List.filled_by(plants.size, i => (middle_of(plants[i]) else entrants[i].center.x, i))
+  places.count(place => place < places[climber])
+}
+
+fn middle_of(plant: Plant) -> Int? {
+  if plant.lettering.is_empty() { return none }
+  plant.lettering.sum(step => step.to.x) / plant.lettering.size
+}
+
+// The more that a potato has written, the lighter it is and the faster it climbs. So the hog
+// usually leads, until its last few tiles.
+pub fn plan(
+  cellar: Cellar,
+  entrant: Entrant,
+  plant: Plant,
+  lane: Int,
+  signal: Int,
+  edit rng: Rng,
+) -> Ascent {
+  claim every step in result { not cellar.panel.has(step.to) }
+
+  cells = cellar.lane(lane)
+  lightness = 90 + 60 * plant.lettering.size * cellar.rivals / max(cellar.grooves.size, 1)
+  speed = entrant.variety.climb * lightness
+  var from = foothold(plant, cells[0]) else entrant.center, start = signal, steps = List<Step>()
+  for height, to in cells {
+    effort = rng.between(60, 140)
+      + if plant.flesh < climb_length and height >= plant.flesh - 2 { 50 } else { 0 }
+    end = start + dash_pace * from.steps_to(to) + climb_pace * effort * 100 / speed
+    steps.push(Step { from, to, start, end })
+    from = to
+    start = end
+  }
+
+  steps
+}
+
+fn foothold(plant: Plant, goal: Cell) -> Cell? {
+  (plant.lettering + plant.creeps).min_by(step => step.to.squared_distance_to(goal))?.to
+}
+
+// Returns the potato that arrives first, of those that can afford the whole climb. A dead heat
+// goes to the one that's earlier in the lineup.
+pub fn first_to_the_light(plants: [Plant], ascents: [Ascent]) -> Int {
+  proved require ascents.size == plants.size
+  proved require any plant in plants { plant.flesh >= climb_length }
+  claim 0 <= result < plants.size and plants[result].flesh >= climb_length
+  claim every i, plant in plants {
+    plant.flesh < climb_length or arrival(ascents[result]) <= arrival(ascents[i])
+  }
+
+  var first = plants.find_where(plant => plant.flesh >= climb_length) else never
+  for i, plant in plants {
+    if plant.flesh >= climb_length and arrival(ascents[i]) < arrival(ascents[first]) { first = i }
+  }
+
+  first
+}
+
+pub fn arrival(ascent: Ascent) -> Int { ascent[climb_length - 1].end }
+
+pub fn win(edit plant: Plant, ascent: Ascent) {
+  proved require plant.flesh >= climb_length and plant.climb.is_empty()
+  claim plant.has_only_climbed_since(old plant)
+  claim plant.climb == ascent and plant.leaves >= ration.bud_tiles
+
+  for step in ascent { plant.lay_climb(step) }
+  plant.burst_into_leaf()
+}
+
+// Climbs until the tiles run out or the race is over.
+pub fn lose(edit plant: Plant, ascent: Ascent, finish: Int) {
+  proved require plant.climb.is_empty()
+  claim plant.has_only_climbed_since(old plant) and plant.leaves == old plant.leaves
+  claim plant.climb.size < climb_length and plant.climb == ascent[..plant.climb.size]
+
+  for step in ascent[..climb_length - 1] {
+    if plant.flesh == 0 or step.end > finish { return }
+    plant.lay_climb(step)
+  }
+}

@@ -1,0 +1,56 @@
+import ./grid { Cell }
+import ./phrase { Phrase }
+import ./samples { Sample, heap, odd_phrases }
+import ./setup { Setup, Spot }
+
+fn race_of(setup: Setup) -> (Cellar, Race) {
+  cellar = Cellar(Phrase(setup.phrase), setup.potatoes.size)
+  race = run(cellar, placement.settle(cellar, setup.potatoes), setup.seed)
+  (cellar, race)
+}
+
+fn expect_fair(setup: Setup) {
+  (cellar, race) = race_of(setup)
+  var tiled = List<Cell>()
+  for plant in race.plants {
+    steps = plant.root + plant.lettering + plant.climb
+    tiled.extend(steps.map(step => step.to))
+    expect steps.all(step => step.start < step.end <= race.won_at)
+    for i in 1..steps.size { expect steps[i - 1].end <= steps[i].end }
+    expect plant.lettering.all(step => step.end <= race.phrase_full_at)
+    expect plant.climb.all(step => step.start > race.phrase_full_at)
+  }
+
+  expect Set.of(tiled).size == tiled.size
+  expect Set.of(tiled.filter(cell => cellar.panel.has(cell)))
+    == Set.of(cellar.grooves.map(it => it.cell))
+  expect race.plants[race.winner].climb.last()?.to.y == 11
+}
+
+test "tiles are laid in order, one to a cell, and the panel shows just the phrase" (
+  sample: Sample,
+) {
+  expect_fair(sample.setup())
+}
+
+test "so they are for the oddest phrases, with the potatoes in a heap" {
+  expect_fair(heap(odd_phrases[each(0..4)], each(2..=5), Spot { x: 0, y: 0 }))
+}
+
+test "the same placement and seed give the same race" (sample: Sample) {
+  expect race_of(sample.setup()).1 == race_of(sample.setup()).1
+}
+
+fn three_friends(seed: Seed) -> Race {
+  var setup = heap("best spuds forever", 3, Spot { x: 160, y: 220 })
+  setup.potatoes[1].spot = Spot { x: 480, y: 850 }
+  setup.potatoes[2].spot = Spot { x: 840, y: 220 }
+  setup.seed = seed
+  race_of(setup).1
+}
+
+test "over many seeds each potato wins its share, and a hog often stalls" {
+  races = List.filled_by(100, i => three_friends(i + 1))
+  for potato in 0..3 { expect races.count(race => race.winner == potato) >= 20 }
+  expect races.count(race => race.plants.any(it => it.flesh == 0 and it.leaves == 0)) >= 50
+}

@@ -33,13 +33,14 @@ fn candidates(size: Int) -> List<Cell> {
   List.filled_by(side * side, i => Cell(i % side - reach, i / side - reach))
 }
 
-// Grows with the square of the distance from the middle, over an oval that's tilted a little and
-// is fatter at one end.
+// Grows with the square of the distance from the middle. The outline is a blunt oval that's tilted
+// and bent a little, and is fatter at one end.
 fn outwardness(variety: Variety, cell: Cell) -> Int {
   lean = if Int(variety) % 2 == 0 { 1 } else { -1 }
+  spine = (cell.x * 14 + cell.x * cell.x * 3 / 2) * lean
   across = cell.x * 100 + 20
-  down = (cell.y * 100 + 30 + cell.x * 9 * lean) * (variety.length + cell.x * 2 * lean) / 100
-  across * across + down * down
+  down = (cell.y * 100 + 30 + spine) * (variety.length + cell.x * 2 * lean) / 100
+  across * across + down * down - (across * down).abs() / 5
 }
 
 fn pucker(variety: Variety, cell: Cell) -> Int {

@@ -7,7 +7,7 @@ import ./ration { Rivals, climb_length }
 import ./variety { Variety }
 
 // The keyhole's lowest row, which a sprout has to touch.
-pub const sill = 10
+pub const sill = 12
 
 // How far the outer lanes are from the middle, at each step of the climb.
 const lane_spread = [12, 12, 12, 11, 10, 9, 8, 7, 6, 5, 4, 4, 3, 3]

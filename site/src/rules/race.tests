@@ -1,3 +1,4 @@
+import ./cellar { sill }
 import ./grid { Cell }
 import ./phrase { Phrase }
 import ./samples { Sample, heap, odd_phrases }
@@ -24,7 +25,7 @@ fn expect_fair(setup: Setup) {
   expect Set.of(tiled).size == tiled.size
   expect Set.of(tiled.filter(cell => cellar.panel.has(cell)))
     == Set.of(cellar.grooves.map(it => it.cell))
-  expect race.plants[race.winner].climb.last()?.to.y == 11
+  expect race.plants[race.winner].climb.last()?.to.y == sill + 1
 }
 
 test "tiles are laid in order, one to a cell, and the panel shows just the phrase" (

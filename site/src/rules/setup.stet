@@ -20,3 +20,15 @@ pub fn Potato.label(self) -> Text {
 pub type Lineup = List<Potato> where 2 <= it.size <= 5
 
 pub data Setup { phrase: Text, seed: Seed, potatoes: Lineup }
+
+pub fn Setup.opening() -> Setup {
+  Setup {
+    phrase: "Best spuds forever",
+    seed: 1,
+    potatoes: [
+      Potato { name: "Mabel", variety: :russet, spot: Spot { x: 160, y: 200 } },
+      Potato { name: "Otis", variety: :rose, spot: Spot { x: 480, y: 850 } },
+      Potato { name: "Priya", variety: :vitelotte, spot: Spot { x: 840, y: 200 } },
+    ],
+  }
+}

@@ -35,6 +35,12 @@ main {
 .stage svg { display: block; width: 100%; height: auto }
 svg { stroke-linecap: round; stroke-linejoin: round }
 #cellar { position: absolute; inset: 0; will-change: transform }
+.tips { fill: white; stroke-width: 16; stroke-opacity: 0.4; paint-order: stroke }
+
+.transport { display: flex; flex-wrap: wrap; align-items: center; gap: 0.5rem; margin-top: 0.6rem }
+.transport .primary { min-width: 10rem; font-weight: 650 }
+.transport button { min-height: 2.75rem }
+.transport input { flex: 1 1 8rem; width: auto; margin-inline: 0.4rem }
 
 @media (max-width: 54rem) {
   main { grid-template: "masthead" "arena" "controls" / minmax(0, 1fr); padding: 0.75rem }

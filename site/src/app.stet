@@ -1,4 +1,5 @@
 import ./stage { Stage }
+import ./transport { Transport }
 
 view Page() {
   <main class="dark">
@@ -6,6 +7,6 @@ view Page() {
       <h1>"Potato Letter Race"</h1>
       <p>"Fill the phrase, then bolt for the keyhole. Every tile comes out of the potato."</p>
     </header>
-    <section class="arena" aria-label="The race"><Stage/></section>
+    <section class="arena" aria-label="The race"><Stage/><Transport/></section>
   </main>
 }

@@ -21,6 +21,12 @@ pub fn Point.svg(self) -> Text { "{@x.round()} {@y.round()}" }
 
 pub fn blend(from: F64, to: F64, share: F64) -> F64 { from + (to - from) * share }
 
+pub data Pose { point: Point, angle: F64, scale: F64 }
+
+pub fn Pose.svg(self) -> Text {
+  "translate({@point.svg()}) rotate({@angle.round()}) scale({@scale.to_fixed(2)})"
+}
+
 // A color in a form that's easy to shade.
 pub data Tint { hue: Int, saturation: Int, lightness: Int }
 

@@ -11,12 +11,16 @@ const keyhole: List<Text> = [
   "ooo#####ooo",
   "ooo#####ooo",
   "oooo###oooo",
-  "ooooo#ooooo",
   "oooo###oooo",
-  ".ooo###ooo.",
+  "oooo###oooo",
+  ".oo#####oo.",
   ".oo#####oo.",
   "..ooooooo..",
 ]
+
+const keyhole_reach = 5
+
+pub fn keyhole_center(cellar: Cellar) -> Cell { Cell(cellar.middle(), sill - keyhole_reach) }
 
 // Tiles of one color share a path, which turns thousands of them into about a hundred shapes.
 pub fn tiles(cellar: Cellar) -> List<Shape> {
@@ -45,7 +49,8 @@ fn hand_cut(cell: Cell) -> Text {
 
 fn color_at(cellar: Cellar, cell: Cell) -> Tint {
   speckle = cell.noise(6, 3)
-  from_keyhole = Cell(cell.x - cellar.middle(), cell.y - (sill - 5))
+  center = keyhole_center(cellar)
+  from_keyhole = Cell(cell.x - center.x, cell.y - center.y)
   if keyhole_color(from_keyhole) is some(color) { return color.lighter(speckle * 3) }
   if not cellar.inside().has(cell) {
     return if (cell.x + cell.y) % 2 == 0 { Tint(22, 34, 20 + speckle) } else { Tint(250, 18, 12) }
@@ -57,8 +62,8 @@ fn color_at(cellar: Cellar, cell: Cell) -> Tint {
 }
 
 fn keyhole_color(offset: Cell) -> Tint? {
-  row = try keyhole.get(offset.y + 5)
-  match try row.bytes.get(offset.x + 5) {
+  row = try keyhole.get(offset.y + keyhole_reach)
+  match try row.bytes.get(offset.x + keyhole_reach) {
     'o' => Tint(39, 85, 36 - offset.y)
     '#' => Tint(52, 100, 88)
     else => none

@@ -1,0 +1,29 @@
+// One potato's part in a race, with all that's needed to draw it at any moment.
+import ../rules/cellar { Cellar }
+import ../rules/placement { Entrant }
+import ../rules/race { Race }
+import ./leaves
+import ./stems { Stem }
+import ./tiles { Tile }
+import ./wall
+
+pub data Actor { entrant: Entrant, tiles: List<Tile>, stems: List<Stem> }
+
+pub fn cast(cellar: Cellar, entrants: [Entrant], race: Race) -> List<Actor> {
+  List.filled_by(entrants.size, i => {
+    (entrant, plant) = (entrants[i], race.plants[i])
+    Actor {
+      entrant,
+      tiles: tiles.of_potato(
+        entrant,
+        cellar.body(entrant.variety),
+        plant,
+        wall.keyhole_center(cellar),
+      ),
+      stems: stems.of(plant),
+    }
+  })
+}
+
+// The time at which the last leaf has opened, rounded up to a notch of the page's slider.
+pub fn running_time(race: Race) -> Int { (race.won_at + leaves.burst_time).ceil_div(100) * 100 }

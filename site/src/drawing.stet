@@ -1,0 +1,62 @@
+// Draws the pictures from art/ on the page.
+import ./art/actor { Actor }
+import ./art/shape { Shape, paint }
+import ./art/stems { Stem, Weight }
+import ./art/tiles { Tile, flight_time }
+import ./art/tints
+
+pub view Shapes(shapes: [Shape]) {
+  for i, it in shapes key i {
+    <path d={it.path} fill="{paint(it.fill)}" stroke="{paint(it.stroke)}" stroke-width={it.width}/>
+  }
+}
+
+pub view Tiles(actor: Actor, now: Int) {
+  <g class="tiles {actor.entrant.variety.name}">
+    for i, tile in actor.tiles key i {
+      // A tile's clock runs only during its flight, so the others aren't drawn again.
+      lands_at = tile.trip?.lands_at else 0
+      <OneTile tile={tile} now={now.clamp(lands_at - flight_time, lands_at)}/>
+    }
+  </g>
+}
+
+view OneTile(tile: Tile, now: Int) {
+  live look = tile.look_at(now)
+
+  <path
+    class={@look.part.name}
+    d={@look.part.outline}
+    fill="{@look.tint.color()}"
+    transform={@look.pose.svg()}
+  />
+}
+
+pub view Stems(actor: Actor, now: Int) {
+  live grown_until = actor.stems.map(stem => stem.end).filter(end => end <= now).max() else 0
+
+  <g class="stems" fill="none" stroke="{stems.tint(actor.entrant.variety).color()}">
+    <StemPaths stems={actor.stems.filter(stem => stem.end <= @grown_until)}/>
+    <StemPaths stems={growing(actor, now)}/>
+  </g>
+}
+
+view StemPaths(stems: [Stem]) {
+  for weight in Weight.all {
+    path = stems.filter(stem => stem.weight == weight).map(stem => stem.path()).join("")
+    <path d={path} stroke-width={weight.width} stroke-opacity={weight.opacity}/>
+  }
+}
+
+// The glowing tip of each shoot that's on the move.
+pub view Tips(actor: Actor, now: Int) {
+  <g class="tips" stroke="{tints.sprout(actor.entrant.variety).color()}">
+    for i, stem in growing(actor, now) key i {
+      <circle cx={stem.to.x} cy={stem.to.y} r="6"/>
+    }
+  </g>
+}
+
+fn growing(actor: Actor, now: Int) -> List<Stem> {
+  actor.stems.filter(stem => stem.is_growing(now)).map(stem => stem.until(now))
+}

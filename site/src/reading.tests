@@ -1,0 +1,44 @@
+// Helpers that read the drawing back from the page.
+import test_tabs { BrowserTab, css }
+import ./rules/grid { Cell }
+
+pub data DrawnTile { part: Text, cell: Cell, fill: Text, transform: Text }
+
+pub fn tiles_of(tab: BrowserTab, variety: Str) -> List<DrawnTile> {
+  List.filled_by(tab.count(css(".tiles.{variety} path")), i => {
+    tile = css(".tiles.{variety} path:nth-child({i + 1})")
+    transform = attribute(tab, tile, "transform")
+    DrawnTile {
+      part: attribute(tab, tile, "class"),
+      cell: cell_of(transform),
+      fill: attribute(tab, tile, "fill"),
+      transform,
+    }
+  })
+}
+
+pub fn attribute(tab: BrowserTab, target: Str, name: Str) -> Text {
+  tab.attribute(target, name) else panic("the attribute is missing")
+}
+
+// Reads the cell from a transform that begins like "translate(250 90)".
+pub fn cell_of(transform: Str) -> Cell {
+  numbers =
+    transform.cut(')').0.replace("translate(", "").words().list().filter_map(it => it.to_int())
+  Cell(numbers[0] / 20, numbers[1] / 20)
+}
+
+// Draws the cells as rows of # and spaces, cropped to fit them.
+pub fn picture(cells: [Cell]) -> List<Text> {
+  (xs, ys) = (cells.map(it => it.x).sorted(), cells.map(it => it.y).sorted())
+  List.filled_by(ys[ys.size - 1] - ys[0] + 1, y => {
+    row = List.filled_by(xs[xs.size - 1] - xs[0] + 1, x => cells.has(Cell(xs[0] + x, ys[0] + y)))
+    row.map(is_set => if is_set { "#" } else { " " }).join("")
+  })
+}
+
+pub fn scrub_to(tab: BrowserTab, time: Int) { tab.type("Time in the race", "{time}") }
+
+pub fn skip_to_end(tab: BrowserTab) {
+  tab.type("Time in the race", attribute(tab, "Time in the race", "max"))
+}

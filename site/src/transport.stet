@@ -1,0 +1,29 @@
+// The controls that start, pause and scrub through the race.
+import icons { Icon }
+import ./game
+import ./playback
+
+pub view Transport() {
+  <div class="transport">
+    <button class="primary" on.click={game.play_or_pause()}>
+      if playback.is_playing {
+        <Icon name={icons.pause}/>"Pause"
+      } else if game.is_over {
+        <Icon name={icons.rotate_ccw}/>"Replay"
+      } else {
+        <Icon name={icons.play}/>
+        if playback.has_begun { "Carry on" } else { "Start the race" }
+      }
+    </button>
+    <input
+      type="range"
+      aria-label="Time in the race"
+      aria-valuetext="{playback.now / 1000} seconds"
+      min="0"
+      max={game.running_time}
+      step="100"
+      value={playback.now}
+      on.input={playback.pause_at(value)}
+    />
+  </div>
+}

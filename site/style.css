@@ -35,6 +35,7 @@ main {
 .stage svg { display: block; width: 100%; height: auto }
 svg { stroke-linecap: round; stroke-linejoin: round }
 #cellar { position: absolute; inset: 0; will-change: transform }
+.name-tag { font-family: ui-monospace, Menlo, Consolas, monospace; font-weight: bold; text-anchor: middle }
 .tips { fill: white; stroke-width: 16; stroke-opacity: 0.4; paint-order: stroke }
 
 .transport { display: flex; flex-wrap: wrap; align-items: center; gap: 0.5rem; margin-top: 0.6rem }

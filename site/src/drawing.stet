@@ -1,9 +1,12 @@
 // Draws the pictures from art/ on the page.
 import ./art/actor { Actor }
+import ./art/face
+import ./art/name_tag { NameTag }
 import ./art/shape { Shape, paint }
 import ./art/stems { Stem, Weight }
 import ./art/tiles { Tile, flight_time }
 import ./art/tints
+import ./rules/placement { Entrant }
 
 pub view Shapes(shapes: [Shape]) {
   for i, it in shapes key i {
@@ -59,4 +62,28 @@ pub view Tips(actor: Actor, now: Int) {
 
 fn growing(actor: Actor, now: Int) -> List<Stem> {
   actor.stems.filter(stem => stem.is_growing(now)).map(stem => stem.until(now))
+}
+
+pub view Face(actor: Actor, now: Int) {
+  live expression = actor.expression_at(now)
+
+  <g class="face {@expression.mood.name}" transform={@expression.pose.svg()}>
+    <Shapes shapes={face.shapes(actor.entrant.variety, @expression.mood)}/>
+  </g>
+}
+
+pub view Tag(entrant: Entrant, name: Str) {
+  live tag = NameTag(entrant, name)
+
+  <g class="name-tag">
+    <Shapes shapes={[@tag.board]}/>
+    <text
+      x={@tag.baseline.x}
+      y={@tag.baseline.y}
+      font-size={@tag.font_size}
+      fill="{@tag.tint.color()}"
+    >
+      {name}
+    </text>
+  </g>
 }

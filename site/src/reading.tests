@@ -2,18 +2,10 @@
 import test_tabs { BrowserTab, css }
 import ./rules/grid { Cell }
 
-pub data DrawnTile { part: Text, cell: Cell, fill: Text, transform: Text }
-
-pub fn tiles_of(tab: BrowserTab, variety: Str) -> List<DrawnTile> {
-  List.filled_by(tab.count(css(".tiles.{variety} path")), i => {
-    tile = css(".tiles.{variety} path:nth-child({i + 1})")
-    transform = attribute(tab, tile, "transform")
-    DrawnTile {
-      part: attribute(tab, tile, "class"),
-      cell: cell_of(transform),
-      fill: attribute(tab, tile, "fill"),
-      transform,
-    }
+// Returns where a potato's tiles of one kind are drawn, such as its "letter" tiles.
+pub fn cells_of(tab: BrowserTab, variety: Str, part: Str) -> List<Cell> {
+  List.filled_by(tab.count(css(".tiles.{variety} .{part}")), i => {
+    cell_of(attribute(tab, css(".tiles.{variety} > :nth-child({i + 1} of .{part})"), "transform"))
   })
 }
 
@@ -39,6 +31,8 @@ pub fn picture(cells: [Cell]) -> List<Text> {
 
 pub fn scrub_to(tab: BrowserTab, time: Int) { tab.type("Time in the race", "{time}") }
 
-pub fn skip_to_end(tab: BrowserTab) {
-  tab.type("Time in the race", attribute(tab, "Time in the race", "max"))
+pub fn running_time(tab: BrowserTab) -> Int {
+  attribute(tab, "Time in the race", "max").to_int() else panic("the slider has no end")
 }
+
+pub fn skip_to_end(tab: BrowserTab) { scrub_to(tab, running_time(tab)) }

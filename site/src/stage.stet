@@ -1,7 +1,7 @@
 // The cellar on the page. The wall is a picture of its own, so that a frame needn't repaint it.
 import ./art/shape { Shape, paint, unit }
 import ./art/wall
-import ./drawing { Shapes, Stems, Tiles, Tips }
+import ./drawing { Face, Shapes, Stems, Tag, Tiles, Tips }
 import ./game
 import ./playback
 
@@ -17,8 +17,12 @@ pub view Stage() {
       for actor in game.actors key actor.entrant.variety {
         <Stems actor={actor} now={playback.now}/>
       }
-      for actor in game.actors key actor.entrant.variety {
-        <Tiles actor={actor} now={playback.now}/>
+      for i, actor in game.actors key actor.entrant.variety {
+        <g class="potato {actor.entrant.variety.name}">
+          <Tag entrant={actor.entrant} name={game.setup.potatoes[i].label()}/>
+          <Tiles actor={actor} now={playback.now}/>
+          <Face actor={actor} now={playback.now}/>
+        </g>
         <Tips actor={actor} now={playback.now}/>
       }
     </svg>

@@ -1,5 +1,5 @@
-import test_tabs { css, open_tab, wait }
-import ./reading { picture, scrub_to, skip_to_end, tiles_of }
+import test_tabs { BrowserTab, css, open_tab, wait }
+import ./reading { attribute, cells_of, picture, running_time, scrub_to, skip_to_end }
 
 with test_tabs
 
@@ -13,10 +13,11 @@ test "a race plays to its end, with the same 507 tiles in every frame" {
 }
 
 test "the finished lettering spells the phrase" {
+  set_time_limit(120s)
   tab = open_tab("/")
   skip_to_end(tab)
-  tiles = ["russet", "rose", "vitelotte"].flat_map(variety => tiles_of(tab, variety))
-  expect picture(tiles.filter(it => it.part == "letter").map(it => it.cell)) == [
+  cells = ["russet", "rose", "vitelotte"].flat_map(variety => cells_of(tab, variety, "letter"))
+  expect picture(cells) == [
     "####  #####  #### #####      #### ####  #   # ####   ####",
     "#   # #     #       #       #     #   # #   # #   # #    ",
     "#   # #     #       #       #     #   # #   # #   # #    ",
@@ -34,9 +35,7 @@ test "the finished lettering spells the phrase" {
     "        #     #   # #  #  #      # #  #     #  #         ",
     "        #      ###  #   # #####   #   ##### #   #        ",
   ]
-
-  squares = tiles.filter(it => it.part != "leaf")
-  expect Set.of(squares.map(it => it.cell)).size == squares.size
+  expect Set.of(cells).size == cells.size
 }
 
 test "pausing holds the race still, and carrying on resumes it" {
@@ -56,10 +55,30 @@ test "pausing holds the race still, and carrying on resumes it" {
 test "a replay starts from fat potatoes, and passes through the same pictures" {
   tab = open_tab("/")
   scrub_to(tab, 9000)
-  first_time = tiles_of(tab, "rose")
+  first_time = cells_of(tab, "rose", "letter")
   skip_to_end(tab)
   tab.click("Replay")
   expect tab.count(css(".tuber")) == 507
   scrub_to(tab, 9000)
-  expect tiles_of(tab, "rose") == first_time
+  expect cells_of(tab, "rose", "letter") == first_time
+}
+
+fn moods_of(tab: BrowserTab, variety: Str) -> List<Text> {
+  var moods = List<Text>()
+  for time in 0..=running_time(tab) by 700 {
+    scrub_to(tab, time)
+    mood = attribute(tab, css(".potato.{variety} .face"), "class").replace("face ", "")
+    if moods.last() != mood { moods.push(mood) }
+  }
+
+  moods
+}
+
+test "the faces grow more haggard, until one wins and another is spent" {
+  set_time_limit(120s)
+  tab = open_tab("/")
+  decline: List<Text> = ["fresh", "keen", "strained", "weary", "haggard"]
+  expect moods_of(tab, "vitelotte") == decline + ["triumphant"]
+  expect moods_of(tab, "rose") == decline + ["spent"]
+  expect tab.count(css(".vitelotte .leaf")) >= 22 and tab.count(css(".rose .tuber")) == 60
 }

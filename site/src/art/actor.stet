@@ -2,12 +2,18 @@
 import ../rules/cellar { Cellar }
 import ../rules/placement { Entrant }
 import ../rules/race { Race }
+import ./expressions { Expression }
 import ./leaves
 import ./stems { Stem }
 import ./tiles { Tile }
 import ./wall
 
-pub data Actor { entrant: Entrant, tiles: List<Tile>, stems: List<Stem> }
+pub data Actor {
+  entrant: Entrant,
+  tiles: List<Tile>,
+  stems: List<Stem>,
+  expressions: List<Expression>,
+}
 
 pub fn cast(cellar: Cellar, entrants: [Entrant], race: Race) -> List<Actor> {
   List.filled_by(entrants.size, i => {
@@ -21,8 +27,13 @@ pub fn cast(cellar: Cellar, entrants: [Entrant], race: Race) -> List<Actor> {
         wall.keyhole_center(cellar),
       ),
       stems: stems.of(plant),
+      expressions: expressions.of(plant, entrant.center, race.won_at),
     }
   })
+}
+
+pub fn Actor.expression_at(self, now: Int) -> Expression {
+  @expressions.last_where(it => it.since <= now) else panic("the first expression is from time 0")
 }
 
 // The time at which the last leaf has opened, rounded up to a notch of the page's slider.

@@ -40,7 +40,7 @@ pub fn of_potato(entrant: Entrant, body: Body, plant: Plant, keyhole: Cell) -> L
   offsets = body.cells.sorted_by(offset => -(root.find(entrant.center.plus(offset)) else root.size))
   trips = trips_of(plant, tints.sprout(entrant.variety), keyhole)
   List.filled_by(offsets.size, i => {
-    pose = set_in(entrant.center.plus(offsets[i]), 0.0, 1.02)
+    pose = set_in(entrant.center.plus(offsets[i]), 0.0, 1.08)
     tint = tints.skin(entrant.variety).lighter(shading(body, offsets[i]))
     Tile { home: Look { part: :tuber, pose, tint }, trip: trips.get(offsets.size - 1 - i) }
   })

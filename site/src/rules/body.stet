@@ -2,6 +2,8 @@
 import ./grid { Area, Cell }
 import ./variety { Variety }
 
+pub const tag_height = 3
+
 // The cells are offsets from the potato's middle. Tiles are pulled from the end of the list.
 pub data Body { cells: List<Cell>, bounds: Area }
 
@@ -62,5 +64,5 @@ fn bounds_of(cells: [Cell]) -> Area {
 
 // The room that the potato needs when its middle is at `center`, with its name tag below it.
 pub fn Body.bed(self, center: Cell) -> Area {
-  Area { ..@bounds, bottom: @bounds.bottom + 3 }.moved(center)
+  Area { ..@bounds, bottom: @bounds.bottom + tag_height }.moved(center)
 }

@@ -11,6 +11,7 @@ pub const sill = 12
 
 // How far the outer lanes are from the middle, at each step of the climb.
 const lane_spread = [12, 12, 12, 11, 10, 9, 8, 7, 6, 5, 4, 4, 3, 3]
+const middle_lane_sway = [0, 1, 1, 0, -1, -1, -1, 0, 1, 1, 0, 0, 0, 0]
 const shaft_reach = 14
 const panel_margin = 2
 
@@ -76,7 +77,8 @@ pub fn Cellar.lane(self, number: Int) -> List<Cell> {
 
   side = 2 * number - (@rivals - 1)
   List.filled_by(climb_length, step => {
-    Cell(@middle() + side * lane_spread[step] / max(@rivals - 1, 2), @panel.top - 1 - step)
+    sway = if side == 0 { middle_lane_sway[step] } else { 0 }
+    Cell(@middle() + sway + side * lane_spread[step] / max(@rivals - 1, 2), @panel.top - 1 - step)
   })
 }
 

@@ -21,6 +21,10 @@ pub data Area { left: Int, top: Int, right: Int, bottom: Int }
 pub fn Area.width(self) -> Int { @right - @left + 1 }
 pub fn Area.height(self) -> Int { @bottom - @top + 1 }
 
+pub fn Area.cells(self) -> List<Cell> {
+  List.filled_by(@width() * @height(), i => Cell(@left + i % @width(), @top + i / @width()))
+}
+
 pub fn Area.has(self, cell: Cell) -> Bool {
   @left <= cell.x <= @right and @top <= cell.y <= @bottom
 }

@@ -1,4 +1,5 @@
 // Finds each potato a bed that's clear of the phrase, the light and the other potatoes.
+import ./body { tag_height }
 import ./cellar { Cellar }
 import ./grid { Area, Cell }
 import ./setup { Potato, Spot }
@@ -6,6 +7,8 @@ import ./variety { Variety }
 
 // A potato as the race sees it. It has no name, so renaming one can't change a result.
 pub data Entrant { variety: Variety, center: Cell, bed: Area }
+
+pub fn Entrant.tag_area(self) -> Area { Area { ..@bed, top: @bed.bottom + 1 - tag_height } }
 
 pub fn cell_at(cellar: Cellar, spot: Spot) -> Cell {
   Cell(spot.x * cellar.width / 1000, spot.y * cellar.height / 1000)

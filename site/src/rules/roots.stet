@@ -25,23 +25,27 @@ pub fn route(cellar: Cellar, entrant: Entrant, edit rng: Rng) -> List<Step> {
   steps
 }
 
-// It always gains on the axis that has further to go, and on the other only by chance.
 fn wander(from: Cell, goal: Cell, edit rng: Rng) -> Cell {
-  (across, down) = (goal.x - from.x, goal.y - from.y)
-  roll = rng.below(from.steps_to(goal))
-  x = if roll < across.abs() { across.clamp(-1, 1) } else { 0 }
-  y = if roll < down.abs() { down.clamp(-1, 1) } else { 0 }
+  steps_left = from.steps_to(goal)
+  x = drift(goal.x - from.x, steps_left, edit rng)
+  y = drift(goal.y - from.y, steps_left, edit rng)
   from.plus(Cell(x, y))
 }
 
-// Returns the cells that a root has to pass behind: its own potato's core, the other potatoes, and
-// the roots that have grown already.
+// Moves along one axis. It strays only when it has steps to spare, so it never gets there later.
+fn drift(gap: Int, steps_left: Int, edit rng: Rng) -> Int {
+  if gap.abs() + 2 <= steps_left { rng.between(-1, 1) } else { gap.clamp(-1, 1) }
+}
+
+// Returns the cells that a root has to pass behind: its own potato's core, the other potatoes, the
+// name tags, and the roots that have grown already.
 pub fn obstacles(cellar: Cellar, entrants: [Entrant], owner: Int, grown: [Plant]) -> Set<Cell> {
   var cells = Set.of(grown.flat_map(plant => plant.root.map(step => step.to)))
   for i, entrant in entrants {
     body = cellar.body(entrant.variety).cells
     solid = if i == owner { husk_tiles + bud_tiles } else { body.size }
     for offset in body[..solid] { cells.add(entrant.center.plus(offset)) }
+    for cell in entrant.tag_area().cells() { cells.add(cell) }
   }
 
   cells
@@ -55,7 +59,8 @@ pub fn grow(cellar: Cellar, flesh: Size, steps: [Step], blocked: Set<Cell>) -> P
 
   var plant = Plant(flesh)
   for step in steps {
-    is_free = not (cellar.panel.has(step.to) or cellar.shaft().has(step.to) or blocked.has(step.to))
+    is_reserved = cellar.panel.has(step.to) or cellar.shaft().has(step.to)
+    is_free = cellar.inside().has(step.to) and not is_reserved and not blocked.has(step.to)
     if is_free and plant.root.size < root_allowance {
       plant.lay_root(step)
     } else {

@@ -21,14 +21,15 @@ pub type Lineup = List<Potato> where 2 <= it.size <= 5
 
 pub data Setup { phrase: Text, seed: Seed, potatoes: Lineup }
 
+// The seed is chosen so that in someone's first race, Mabel leads and then stalls one tile short.
 pub fn Setup.opening() -> Setup {
   Setup {
     phrase: "Best spuds forever",
-    seed: 1,
+    seed: 118,
     potatoes: [
-      Potato { name: "Mabel", variety: :russet, spot: Spot { x: 160, y: 200 } },
-      Potato { name: "Otis", variety: :rose, spot: Spot { x: 480, y: 850 } },
-      Potato { name: "Priya", variety: :vitelotte, spot: Spot { x: 840, y: 200 } },
+      Potato { name: "Otis", variety: :russet, spot: Spot { x: 160, y: 220 } },
+      Potato { name: "Mabel", variety: :rose, spot: Spot { x: 480, y: 850 } },
+      Potato { name: "Priya", variety: :vitelotte, spot: Spot { x: 840, y: 220 } },
     ],
   }
 }

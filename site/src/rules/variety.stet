@@ -3,15 +3,15 @@
 // `length` is a potato's width as a percentage of its height. The four speeds are percentages of
 // the usual: to the phrase, along a stroke, between letters, and up to the keyhole.
 pub table Variety | title: Str     | length: Int | root: Int | write: Int | hop: Int | climb: Int {
-  russet          | "Ivory Russet" | 145         | 100       | 102        | 100      | 102
-  rose            | "Pink Désirée" | 130         | 90        | 107        | 90       | 100
-  vitelotte       | "Violet Baron" | 160         | 100       | 96         | 125      | 100
-  fingerling      | "Amber Finger" | 195         | 100       | 95         | 100      | 104
+  russet          | "Ivory Russet" | 145         | 100       | 102        | 100      | 100
+  rose            | "Pink Désirée" | 130         | 80        | 106        | 85       | 101
+  vitelotte       | "Violet Baron" | 160         | 100       | 94         | 125      | 101
+  fingerling      | "Amber Finger" | 195         | 100       | 97         | 105      | 102
   frost           | "Blue Boffin"  | 115         | 160       | 98         | 100      | 100
 }
 
 pub table knack(variety: Variety) -> Str {
-  :russet     => "Steady, and strong on the climb"
+  :russet     => "Steady from start to finish"
   :rose       => "Writes fast, and never counts"
   :vitelotte  => "Sneaks from letter to letter"
   :fingerling => "Dawdles, and then sprints"

@@ -43,6 +43,29 @@ svg { stroke-linecap: round; stroke-linejoin: round }
 .transport button { min-height: 2.75rem }
 .transport input { flex: 1 1 8rem; width: auto; margin-inline: 0.4rem }
 
+.controls { grid-area: controls; display: grid; align-content: start; gap: 0.8rem; min-width: 0 }
+.phrase input { height: 2.75rem; font-size: 1.15rem; font-weight: 600 }
+.problem { display: block; flex-basis: 100%; color: var(--gold) }
+.problem:not(:empty) { margin-top: 0.3rem }
+
+.lineup { display: grid; gap: 0.45rem; margin: 0; padding: 0; list-style: none }
+.lineup li {
+  display: grid;
+  grid-template-columns: minmax(0, 1fr) 9.4rem auto;
+  align-items: center;
+  gap: 0.35rem;
+  margin: 0;
+  padding: 0.5rem 0.6rem;
+  border-radius: var(--radius);
+  background: color-mix(in oklab, var(--sprout) 7%, var(--slate));
+}
+.lineup input { color: var(--sprout); font-weight: 700 }
+.lineup small { grid-column: 1 / -1; color: var(--faint) }
+
+.extras { display: flex; flex-wrap: wrap; align-items: center; gap: 0.4rem }
+.seed { display: flex; align-items: center; gap: 0.5rem; margin-inline-start: auto }
+.seed input { width: 4.2rem }
+
 @media (max-width: 54rem) {
   main { grid-template: "masthead" "arena" "controls" / minmax(0, 1fr); padding: 0.75rem }
   .masthead h1 { font-size: 1.7rem }

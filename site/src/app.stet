@@ -1,3 +1,4 @@
+import ./controls { Controls }
 import ./stage { Stage }
 import ./transport { Transport }
 
@@ -8,5 +9,6 @@ view Page() {
       <p>"Fill the phrase, then bolt for the keyhole. Every tile comes out of the potato."</p>
     </header>
     <section class="arena" aria-label="The race"><Stage/><Transport/></section>
+    <Controls/>
   </main>
 }

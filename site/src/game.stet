@@ -5,7 +5,9 @@ import ./rules/race as race_rules
 import ./rules/cellar { Cellar }
 import ./rules/phrase { Phrase }
 import ./rules/placement
-import ./rules/setup { Setup }
+import ./rules/arranging
+import ./rules/setup { Seed, Setup, Spot, max_seed }
+import ./rules/variety { Variety }
 
 pub var setup = Setup.opening()
 
@@ -18,10 +20,41 @@ pub live entrants = placement.settle(@cellar, @setup.potatoes)
 pub live race = race_rules.run(@cellar, @entrants, @seed)
 pub live actors = actor.cast(@cellar, @entrants, @race)
 pub live running_time = actor.running_time(@race)
+pub live can_race = not @cellar.grooves.is_empty()
 pub live is_over = playback.now >= @running_time
 
 pub fn play_or_pause() {
   if playback.is_playing { return playback.pause_at(playback.now) }
   if @is_over { playback.pause_at(0) }
   playback.play_until(@running_time)
+}
+
+pub fn race_again() {
+  reseed()
+  play_or_pause()
+}
+
+// Picks any seed but the present one.
+pub fn reseed() {
+  set_seed((@seed + Random.below(max_seed - 1)) % max_seed + 1)
+}
+
+// A name has no effect on the race, so this is the one change that doesn't rewind it.
+pub fn rename(position: Int, name: Str) { @setup.potatoes[position].name = name }
+
+pub fn set_phrase(phrase: Str) { change(it => it.phrase = phrase) }
+pub fn set_seed(new_seed: Seed) { change(it => it.seed = new_seed) }
+pub fn add_potato(spot: Spot) { change(it => arranging.add(edit it, spot)) }
+pub fn remove_potato(position: Int) { change(it => arranging.remove(edit it, position)) }
+
+pub fn set_variety(position: Int, variety: Variety) {
+  change(it => arranging.change_variety(edit it, position, variety))
+}
+
+fn change(edit_setup: fn(edit Setup)) {
+  var changed = @setup
+  edit_setup(edit changed)
+  if changed == @setup { return }
+  playback.pause_at(0)
+  @setup = changed
 }

@@ -5,7 +5,7 @@ import ./playback
 
 pub view Transport() {
   <div class="transport">
-    <button class="primary" on.click={game.play_or_pause()}>
+    <button class="primary" disabled={not game.can_race} on.click={game.play_or_pause()}>
       if playback.is_playing {
         <Icon name={icons.pause}/>"Pause"
       } else if game.is_over {
@@ -19,11 +19,19 @@ pub view Transport() {
       type="range"
       aria-label="Time in the race"
       aria-valuetext="{playback.now / 1000} seconds"
+      disabled={not game.can_race}
       min="0"
       max={game.running_time}
       step="100"
       value={playback.now}
       on.input={playback.pause_at(value)}
     />
+    <button
+      title="The same potatoes, with a new seed"
+      disabled={not playback.has_begun}
+      on.click={game.race_again()}
+    >
+      <Icon name={icons.dices}/>"Race again"
+    </button>
   </div>
 }

@@ -2,8 +2,9 @@
 //
 // Each gets enough for a root, an even share of the phrase and the whole climb. They can't all
 // write more than an even share, so at least one is sure to have enough left to reach the light.
+import ./setup { fewest_potatoes, most_potatoes }
 
-pub type Rivals = Int where 2 <= it <= 5
+pub type Rivals = Int where fewest_potatoes <= it <= most_potatoes
 
 // The most tiles that a root may use on its way to the phrase.
 pub const root_allowance = 9

@@ -2,24 +2,33 @@
 import ./variety { Variety }
 
 pub const max_name_length = 12
+pub const max_seed = 9999
+pub const fewest_potatoes = 2
+pub const most_potatoes = 5
 
-pub type Seed = Int where 1 <= it <= 9999, "A seed is a number from 1 to 9999."
+pub type Seed = Int where 1 <= it <= max_seed
+
+pub fn read_seed(text: Str) -> Seed? { Seed.of(try text.trim().to_int()) }
 
 // A place in thousandths of the cellar's width and height, so that a potato keeps its corner when
 // a new phrase changes the size of the cellar.
 pub data Spot { x: Thousandths, y: Thousandths }
 pub type Thousandths = Int where 0 <= it <= 999
 
-pub data Potato { name: Text, key variety: Variety, spot: Spot }
+pub data Potato { name: Text, variety: Variety, spot: Spot }
 
 // A potato that hasn't been named goes by its variety.
 pub fn Potato.label(self) -> Text {
   if @name.is_blank() { @variety.title } else { @name.trim() }
 }
 
-pub type Lineup = List<Potato> where 2 <= it.size <= 5
+pub type Lineup = List<Potato> where fewest_potatoes <= it.size <= most_potatoes
 
 pub data Setup { phrase: Text, seed: Seed, potatoes: Lineup }
+
+pub fn Setup.position_of(self, variety: Variety) -> Int? {
+  @potatoes.find_where(it => it.variety == variety)
+}
 
 // The seed is chosen so that in someone's first race, Mabel leads and then stalls one tile short.
 pub fn Setup.opening() -> Setup {

@@ -1,0 +1,121 @@
+// The fields beside the cellar.
+import icons { Icon }
+import ./art/tints
+import ./game
+import ./rules/arranging
+import ./rules/phrase { Spelling, max_characters }
+import ./rules/setup { Potato, Seed, fewest_potatoes, max_name_length, max_seed, most_potatoes }
+import ./rules/variety { Variety, knack }
+
+pub view Controls() {
+  <div class="controls">
+    <PhraseField/>
+    <ul class="lineup" aria-label="Potatoes" tabindex="-1">
+      // Rows go by position, so that a select keeps the focus when its variety is swapped.
+      for position, potato in game.setup.potatoes key position {
+        <PotatoRow position={position} potato={potato}/>
+      }
+    </ul>
+    <div class="extras">
+      <button
+        disabled={game.setup.potatoes.size == most_potatoes}
+        on.click={game.add_potato(arranging.roomiest_spot(game.setup))}
+      >
+        <Icon name={icons.plus}/>"Add a potato"
+      </button>
+      <SeedField/>
+    </div>
+  </div>
+}
+
+view PhraseField() {
+  <div>
+    <label class="phrase">
+      "Your phrase"
+      <input
+        maxlength={max_characters}
+        autocomplete="off"
+        aria-describedby="phrase-problem"
+        value={game.setup.phrase}
+        on.input={game.set_phrase(value)}
+      />
+    </label>
+    <small id="phrase-problem" class="problem" aria-live="polite">
+      {problem_with(phrase.spell(game.setup.phrase))}
+    </small>
+  </div>
+}
+
+fn problem_with(spelling: Spelling) -> Text {
+  if not spelling.unknown.is_empty() {
+    characters = spelling.unknown.map(character => "{character}").join(" ")
+    "Potatoes can't write {characters}. They know A to Z, digits and simple marks."
+  } else if spelling.is_cut_short {
+    "Only the first {max_characters} characters fit."
+  } else if spelling.text.is_empty() {
+    "Type something for the potatoes to write."
+  } else {
+    ""
+  }
+}
+
+view PotatoRow(position: Int, potato: Potato) {
+  <li class={potato.variety.name} style.--sprout="{tints.sprout(potato.variety).color()}">
+    <input
+      aria-label="Name of potato {position + 1}"
+      placeholder="Name a friend"
+      autocomplete="off"
+      maxlength={max_name_length}
+      value={potato.name}
+      on.input={game.rename(position, value)}
+    />
+    <select
+      aria-label="Variety of potato {position + 1}"
+      value={potato.variety}
+      on.change={game.set_variety(position, value)}
+    >
+      for choice in Variety.all {
+        <option value={choice.name}>{choice.title}</option>
+      }
+    </select>
+    <button
+      class="ghost icon"
+      aria-label="Remove {potato.label()}"
+      disabled={game.setup.potatoes.size == fewest_potatoes}
+      on.click={game.remove_potato(position)}
+    >
+      <Icon name={icons.x}/>
+    </button>
+    <small>{knack(potato.variety)}</small>
+  </li>
+}
+
+view SeedField() {
+  // This is what's in the field while it's being edited, which may not be a seed yet.
+  var draft: Text? = none
+  live is_wrong = @draft is some(text) and setup.read_seed(text) is none
+
+  <label class="seed">
+    "Seed"
+    <input
+      inputmode="numeric"
+      autocomplete="off"
+      aria-invalid={@is_wrong}
+      value={@draft else "{game.setup.seed}"}
+      on.input={@draft = value}
+      on.change={if setup.read_seed(value) is some(seed) { game.set_seed(seed) }}
+      on.blur={@draft = none}
+    />
+  </label>
+  <button
+    class="icon"
+    aria-label="Pick a new seed"
+    title="Pick a new seed"
+    on.click={game.reseed()}
+  >
+    <Icon name={icons.dices}/>
+  </button>
+  if @is_wrong {
+    <small class="problem" role="alert">"A seed is a number from 1 to {max_seed}."</small>
+  }
+}

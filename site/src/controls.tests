@@ -1,0 +1,85 @@
+import test_tabs { css, open_tab, wait }
+import ./reading { cells_of, picture, scrub_to, skip_to_end }
+
+with test_tabs
+
+test "a typed phrase is the one that gets written" {
+  tab = open_tab("/")
+  tab.type("Your phrase", "hí!")
+  skip_to_end(tab)
+  cells = ["russet", "rose", "vitelotte"].flat_map(variety => cells_of(tab, variety, "letter"))
+  expect picture(cells) == [
+    "#   # ### #",
+    "#   #  #  #",
+    "#   #  #  #",
+    "#####  #  #",
+    "#   #  #  #",
+    "#   #  #   ",
+    "#   # ### #",
+  ]
+}
+
+test "a phrase with nothing to write is explained, and can't be raced" {
+  tab = open_tab("/")
+  tab.type("Your phrase", "  ")
+  expect tab.is_visible("Type something for the potatoes to write.")
+  expect tab.is_disabled("Start the race") and tab.is_disabled("Time in the race")
+  tab.type("Your phrase", "%🥔")
+  expect tab.has_text(css("#phrase-problem"), "can't write % 🥔.")
+    and tab.is_disabled("Start the race")
+  tab.type("Your phrase", "ß".repeat(17))
+  expect tab.is_visible("Only the first 32 characters fit.") and tab.is_enabled("Start the race")
+}
+
+test "a new phrase stops the race, but a new name doesn't" {
+  tab = open_tab("/")
+  tab.set_frame_rate(4)
+  tab.click("Start the race")
+  wait(3s)
+  tab.type("Name of potato 1", "Ada")
+  tab.type("Name of potato 2", " ")
+  expect tab.texts(css(".name-tag")) == ["Ada", "Pink Désirée", "Priya"]
+  expect tab.is_visible("Pause") and tab.count(css(".letter")) > 0
+  tab.type("Your phrase", "Mash")
+  wait(3s)
+  expect tab.is_visible("Start the race") and tab.count(css(".letter")) == 0
+}
+
+test "there are always from two to five potatoes" {
+  tab = open_tab("/")
+  tab.click("Remove Otis")
+  expect tab.is_disabled("Remove Mabel") and tab.value("Name of potato 1") == "Mabel"
+  for _ in 0..3 { tab.click("Add a potato") }
+  expect tab.texts(css(".name-tag")) == ["Mabel", "Priya", "Otis", "Chip", "Wen"]
+  expect tab.is_disabled("Add a potato")
+}
+
+test "choosing a rival's variety swaps with it" {
+  tab = open_tab("/")
+  tab.type("Variety of potato 1", "Violet Baron")
+  expect tab.texts(css(".vitelotte .name-tag")) == ["Otis"]
+  expect tab.texts(css(".russet .name-tag")) == ["Priya"]
+}
+
+test "another seed gives another race, and the first seed brings the first race back" {
+  tab = open_tab("/")
+  scrub_to(tab, 7000)
+  first_race = cells_of(tab, "rose", "letter")
+  skip_to_end(tab)
+  tab.click("Race again")
+  expect tab.is_visible("Pause") and tab.value("Seed") != "118"
+  scrub_to(tab, 7000)
+  expect cells_of(tab, "rose", "letter") != first_race
+  tab.type("Name of potato 2", "Bo")
+  tab.type("Seed", "118")
+  scrub_to(tab, 7000)
+  expect cells_of(tab, "rose", "letter") == first_race
+}
+
+test "a seed that isn't one is explained, and the field goes back to the seed in use" {
+  tab = open_tab("/")
+  tab.type("Seed", each("", "0", "10000", "spud"))
+  expect tab.is_visible("A seed is a number from 1 to 9999.")
+  tab.focus("Your phrase")
+  expect tab.value("Seed") == "118" and not tab.is_visible("A seed is a number from 1 to 9999.")
+}

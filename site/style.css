@@ -19,7 +19,7 @@ main {
   display: grid;
   grid-template:
     "arena masthead" auto
-    "arena controls" 1fr / minmax(0, max(32rem, (100dvh - 8.5rem) * 4 / 3)) 21.5rem;
+    "arena controls" 1fr / minmax(0, max(32rem, (100dvh - 8rem) * 4 / 3)) 21.5rem;
   justify-content: center;
   gap: 0.9rem 1.5rem;
   padding: 1rem;
@@ -37,8 +37,12 @@ svg { stroke-linecap: round; stroke-linejoin: round }
 #cellar { position: absolute; inset: 0; will-change: transform }
 .name-tag { font-family: ui-monospace, Menlo, Consolas, monospace; font-weight: bold; text-anchor: middle }
 .tips { fill: white; stroke-width: 16; stroke-opacity: 0.4; paint-order: stroke }
+.spark { fill: none; stroke: #fff3c4; stroke-width: 16; stroke-dasharray: 1 4; stroke-linecap: butt }
 
-.transport { display: flex; flex-wrap: wrap; align-items: center; gap: 0.5rem; margin-top: 0.6rem }
+.commentary { display: grid; place-items: center; min-height: 2.4rem; margin: 0.3rem 0 0; color: var(--faint); line-height: 1.2; text-align: center }
+.commentary.racing { color: #fbf1d7; font-family: var(--font-heading); font-size: 1.4rem; font-style: italic }
+
+.transport { display: flex; flex-wrap: wrap; align-items: center; gap: 0.5rem; margin-top: 0.3rem }
 .transport .primary { min-width: 10rem; font-weight: 650 }
 .transport button { min-height: 2.75rem }
 .transport input { flex: 1 1 8rem; width: auto; margin-inline: 0.4rem }
@@ -66,8 +70,26 @@ svg { stroke-linecap: round; stroke-linejoin: round }
 .seed { display: flex; align-items: center; gap: 0.5rem; margin-inline-start: auto }
 .seed input { width: 4.2rem }
 
+.score { display: flex; align-items: center; justify-content: space-between; gap: 0.5rem; font-variant-numeric: tabular-nums }
+.score span:first-child { min-width: 7.2em }
+.score .left { min-width: 3.6em; text-align: end }
+.score strong { color: var(--sprout) }
+.score.winner strong { color: #8fe06c }
+.score i { position: relative; flex: 1; height: 0.45rem; background: linear-gradient(to right, var(--sprout) var(--left), var(--edge) 0) }
+.score i::after { content: ""; position: absolute; inset: -3px auto -3px var(--notch); width: 2px; background: var(--gold); outline: 1px solid var(--night) }
+
+/* The census reads as a sum. */
+.census { display: grid; grid-template-columns: repeat(5, 1fr); gap: 0; margin: 0; padding: 0.55rem 0; border-block: 1px solid var(--edge); text-align: center }
+.census div { position: relative; display: flex; flex-direction: column-reverse }
+.census div + div::before { content: "+"; position: absolute; inset: 0.2rem auto auto -0.3em; color: var(--faint) }
+.census div:last-child::before { content: "=" }
+.census div:last-child dd { color: var(--gold) }
+.census dd { margin: 0; font-size: 1.2rem; font-weight: 700; font-variant-numeric: tabular-nums }
+.census dt { color: var(--faint); font-size: 0.8rem; font-weight: 400 }
+
 @media (max-width: 54rem) {
   main { grid-template: "masthead" "arena" "controls" / minmax(0, 1fr); padding: 0.75rem }
   .masthead h1 { font-size: 1.7rem }
   .arena { position: static }
+  .commentary.racing { font-size: 1rem }
 }

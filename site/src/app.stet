@@ -1,4 +1,5 @@
 import ./controls { Controls }
+import ./scores { Commentary }
 import ./stage { Stage }
 import ./transport { Transport }
 
@@ -8,7 +9,7 @@ view Page() {
       <h1>"Potato Letter Race"</h1>
       <p>"Fill the phrase, then bolt for the keyhole. Every tile comes out of the potato."</p>
     </header>
-    <section class="arena" aria-label="The race"><Stage/><Transport/></section>
+    <section class="arena" aria-label="The race"><Stage/><Commentary/><Transport/></section>
     <Controls/>
   </main>
 }

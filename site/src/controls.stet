@@ -6,6 +6,8 @@ import ./rules/arranging
 import ./rules/phrase { Spelling, max_characters }
 import ./rules/setup { Potato, Seed, fewest_potatoes, max_name_length, max_seed, most_potatoes }
 import ./rules/variety { Variety, knack }
+import ./scores { Census, Score }
+import ./playback
 
 pub view Controls() {
   <div class="controls">
@@ -25,6 +27,7 @@ pub view Controls() {
       </button>
       <SeedField/>
     </div>
+    <Census/>
   </div>
 }
 
@@ -86,7 +89,11 @@ view PotatoRow(position: Int, potato: Potato) {
     >
       <Icon name={icons.x}/>
     </button>
-    <small>{knack(potato.variety)}</small>
+    if playback.has_begun {
+      <Score position={position}/>
+    } else {
+      <small>{knack(potato.variety)}</small>
+    }
   </li>
 }
 

@@ -2,11 +2,14 @@
 import ./art/actor { Actor }
 import ./art/face
 import ./art/name_tag { NameTag }
-import ./art/shape { Shape, paint }
+import ./art/shape { Shape, center_of, paint }
 import ./art/stems { Stem, Weight }
 import ./art/tiles { Tile, flight_time }
 import ./art/tints
 import ./rules/placement { Entrant }
+import ./rules/writing { Cut }
+
+const spark_time = 500.0
 
 pub view Shapes(shapes: [Shape]) {
   for i, it in shapes key i {
@@ -86,4 +89,22 @@ pub view Tag(entrant: Entrant, name: Str) {
       {name}
     </text>
   </g>
+}
+
+// A ring of sparks flies out wherever one sprout has just cut another off.
+pub view Sparks(cuts: [Cut], now: Int) {
+  for i, cut in cuts key i {
+    age = F64(now - cut.time) / spark_time
+    if 0.0 <= age < 1.0 {
+      center = center_of(cut.cell)
+      <circle
+        class="spark"
+        cx={center.x}
+        cy={center.y}
+        r={14.0 + 36.0 * age}
+        opacity={1.0 - age * age}
+        pathLength="40"
+      />
+    }
+  }
 }

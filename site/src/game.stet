@@ -15,6 +15,7 @@ live typed = @setup.phrase
 live seed = @setup.seed
 live rivals = @setup.potatoes.size
 
+pub live names = @setup.names()
 pub live cellar = Cellar(Phrase(@typed), @rivals)
 pub live entrants = placement.settle(@cellar, @setup.potatoes)
 pub live race = race_rules.run(@cellar, @entrants, @seed)

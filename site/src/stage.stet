@@ -1,7 +1,7 @@
 // The cellar on the page. The wall is a picture of its own, so that a frame needn't repaint it.
 import ./art/shape { Shape, paint, unit }
 import ./art/wall
-import ./drawing { Face, Shapes, Stems, Tag, Tiles, Tips }
+import ./drawing { Face, Shapes, Sparks, Stems, Tag, Tiles, Tips }
 import ./game
 import ./playback
 
@@ -19,12 +19,13 @@ pub view Stage() {
       }
       for i, actor in game.actors key actor.entrant.variety {
         <g class="potato {actor.entrant.variety.name}">
-          <Tag entrant={actor.entrant} name={game.setup.potatoes[i].label()}/>
+          <Tag entrant={actor.entrant} name={game.names[i]}/>
           <Tiles actor={actor} now={playback.now}/>
           <Face actor={actor} now={playback.now}/>
         </g>
         <Tips actor={actor} now={playback.now}/>
       }
+      <Sparks cuts={game.race.cuts} now={playback.now}/>
     </svg>
   </div>
 }

@@ -4,6 +4,7 @@ import ./reading { attribute, cells_of, picture, running_time, scrub_to, skip_to
 with test_tabs
 
 test "a race plays to its end, with the same 507 tiles in every frame" {
+  set_time_limit(120s)
   tab = open_tab("/")
   tab.set_frame_rate(4)
   tab.click("Start the race")

@@ -5,7 +5,7 @@ import ../rules/race { Race }
 import ./expressions { Expression }
 import ./leaves
 import ./stems { Stem }
-import ./tiles { Tile }
+import ./tiles { Part, Tile }
 import ./wall
 
 pub data Actor {
@@ -30,6 +30,11 @@ pub fn cast(cellar: Cellar, entrants: [Entrant], race: Race) -> List<Actor> {
       expressions: expressions.of(plant, entrant.center, race.won_at),
     }
   })
+}
+
+// Counts the tiles that are in any of these parts. One that's in the air still counts as tuber.
+pub fn Actor.count(self, parts: [Part], now: Int) -> Int {
+  @tiles.count(tile => parts.has(tile.part_at(now)))
 }
 
 pub fn Actor.expression_at(self, now: Int) -> Expression {

@@ -25,6 +25,10 @@ pub data Look { part: Part, pose: Pose, tint: Tint }
 pub data Trip { to: Look, lands_at: Int }
 pub data Tile { home: Look, trip: Trip? }
 
+pub fn Tile.part_at(self, now: Int) -> Part {
+  if @trip is some(trip) and now >= trip.lands_at { trip.to.part } else { @home.part }
+}
+
 pub fn Tile.look_at(self, now: Int) -> Look {
   trip = @trip else return @home
   if now >= trip.lands_at { return trip.to }

@@ -26,6 +26,8 @@ pub type Lineup = List<Potato> where fewest_potatoes <= it.size <= most_potatoes
 
 pub data Setup { phrase: Text, seed: Seed, potatoes: Lineup }
 
+pub fn Setup.names(self) -> List<Text> { @potatoes.map(potato => potato.label()) }
+
 pub fn Setup.position_of(self, variety: Variety) -> Int? {
   @potatoes.find_where(it => it.variety == variety)
 }

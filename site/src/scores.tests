@@ -1,0 +1,43 @@
+import test_tabs { becomes_true, css, open_tab, role }
+import ./reading { running_time, scrub_to, skip_to_end }
+
+with test_tabs
+
+test "the census and the scores match the drawing all through the race" {
+  tab = open_tab("/")
+  expect tab.texts(css(".census dd")) == ["507", "0", "0", "0", "507"]
+  for time in [900, 5000, 11_000, 15_500] {
+    scrub_to(tab, time)
+    drawn = [".tuber", ".letter", ".root, .climb", ".leaf"].map(it => "{tab.count(css(it))}")
+    expect tab.texts(css(".census dd")) == drawn + ["507"]
+    for variety in ["russet", "rose", "vitelotte"] {
+      written = tab.count(css(".{variety} .letter"))
+      left = tab.count(css(".{variety} .tuber")) - 60
+      expect tab.texts(css(".{variety} .score span")) == ["Wrote {written} tiles", "{left} left"]
+    }
+  }
+}
+
+test "the results match how far each stalk has climbed" {
+  tab = open_tab("/")
+  skip_to_end(tab)
+  expect ["russet", "rose", "vitelotte"].map(it => tab.count(css(".{it} .climb"))) == [8, 13, 14]
+  expect tab.texts(css(".score strong"))
+    == ["stalled 6 tiles short", "stalled 1 tile short", "reached the light"]
+  expect tab.texts(css(".census dd"))[3] == "{tab.count(css(".vitelotte .leaf"))}"
+  expect tab.texts(css(".census dd"))[4] == "507"
+}
+
+test "the commentary follows the race, and a name that's changed during it" {
+  set_time_limit(120s)
+  tab = open_tab("/")
+  tab.set_frame_rate(4)
+  tab.click("Start the race")
+  expect tab.is_visible("And they're off!")
+  expect becomes_true(20s, () => tab.count(css(".spark")) > 0)
+  expect becomes_true(20s, () => tab.is_visible("The phrase is full. Bolt for the keyhole!"))
+  expect tab.count(css(".letter")) == 257 and tab.count(css(".climb")) == 0
+  tab.type("Name of potato 3", "Ada")
+  expect becomes_true(10s, () => tab.is_visible("Mabel stalls 1 tile short!"))
+  expect becomes_true(10s, () => tab.is_visible("Ada wins, and bursts into leaf!"))
+}

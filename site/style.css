@@ -35,9 +35,18 @@ main {
 .stage svg { display: block; width: 100%; height: auto }
 svg { stroke-linecap: round; stroke-linejoin: round }
 #cellar { position: absolute; inset: 0; will-change: transform }
+.handle, .handle:hover, .handle:active { position: absolute; min-height: 0; padding: 0; border-radius: 1rem; background: none; cursor: grab; touch-action: none }
+.handle:active { cursor: grabbing }
+.landing { fill: #f5c45114; stroke: var(--gold); stroke-width: 4; stroke-dasharray: 10 14 }
 .name-tag { font-family: ui-monospace, Menlo, Consolas, monospace; font-weight: bold; text-anchor: middle }
 .tips { fill: white; stroke-width: 16; stroke-opacity: 0.4; paint-order: stroke }
 .spark { fill: none; stroke: #fff3c4; stroke-width: 16; stroke-dasharray: 1 4; stroke-linecap: butt }
+
+@media (prefers-reduced-motion: no-preference) {
+  .potato { animation: drop-in 0.45s cubic-bezier(0.3, 1.6, 0.6, 1) }
+}
+
+@keyframes drop-in { from { opacity: 0; transform: translateY(-90px) } }
 
 .commentary { display: grid; place-items: center; min-height: 2.4rem; margin: 0.3rem 0 0; color: var(--faint); line-height: 1.2; text-align: center }
 .commentary.racing { color: #fbf1d7; font-family: var(--font-heading); font-size: 1.4rem; font-style: italic }

@@ -4,7 +4,7 @@ import ./playback
 import ./rules/race as race_rules
 import ./rules/cellar { Cellar }
 import ./rules/phrase { Phrase }
-import ./rules/placement
+import ./rules/placement { Entrant }
 import ./rules/arranging
 import ./rules/setup { Seed, Setup, Spot, max_seed }
 import ./rules/variety { Variety }
@@ -50,6 +50,10 @@ pub fn remove_potato(position: Int) { change(it => arranging.remove(edit it, pos
 
 pub fn set_variety(position: Int, variety: Variety) {
   change(it => arranging.change_variety(edit it, position, variety))
+}
+
+pub fn move_potato(take moved: Entrant) {
+  change(it => arranging.move(edit it, @cellar, @entrants, moved))
 }
 
 fn change(edit_setup: fn(edit Setup)) {

@@ -13,6 +13,12 @@ pub fn center_of(cell: Cell) -> Point {
   Point(F64(cell.x * unit + unit / 2), F64(cell.y * unit + unit / 2))
 }
 
+pub fn Point.cell(self) -> Cell { Cell(cells_in(@x), cells_in(@y)) }
+
+fn cells_in(length: F64) -> Int { (length / F64(unit)).floor().to_int_clamped(-9999, 9999) }
+
+pub fn Point.plus(self, offset: Point) -> Point { Point(@x + offset.x, @y + offset.y) }
+
 pub fn Point.toward(self, goal: Point, share: F64) -> Point {
   Point(blend(@x, goal.x, share), blend(@y, goal.y, share))
 }

@@ -8,11 +8,11 @@ const keyhole: List<Text> = [
   "...ooooo...",
   "..oo###oo..",
   ".oo#####oo.",
+  "oo#######oo",
+  "oo#######oo",
   "ooo#####ooo",
-  "ooo#####ooo",
-  "oooo###oooo",
-  "oooo###oooo",
-  "oooo###oooo",
+  ".ooo###ooo.",
+  ".ooo###ooo.",
   ".oo#####oo.",
   ".oo#####oo.",
   "..ooooooo..",

@@ -1,4 +1,6 @@
 // The changes that someone can make to the lineup.
+import ./cellar { Cellar }
+import ./placement { Entrant }
 import ./setup { Potato, Setup, Spot, fewest_potatoes }
 import ./variety { Variety }
 
@@ -37,4 +39,13 @@ pub fn change_variety(edit setup: Setup, position: Int, variety: Variety) {
   }
 
   setup.potatoes[position].variety = variety
+}
+
+// Moves one potato to a free place. The rest are pinned where they've settled, so that none of
+// them rolls into the gap that it leaves.
+pub fn move(edit setup: Setup, cellar: Cellar, entrants: [Entrant], moved: Entrant) {
+  for i, entrant in entrants {
+    center = if entrant.variety == moved.variety { moved.center } else { entrant.center }
+    setup.potatoes[i].spot = placement.spot_at(cellar, center)
+  }
 }

@@ -1,3 +1,4 @@
+import widgets/toasts
 import ./controls { Controls }
 import ./scores { Commentary }
 import ./stage { Stage }
@@ -11,5 +12,6 @@ view Page() {
     </header>
     <section class="arena" aria-label="The race"><Stage/><Commentary/><Transport/></section>
     <Controls/>
+    <toasts.ToastList/>
   </main>
 }

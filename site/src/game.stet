@@ -52,7 +52,7 @@ pub fn set_variety(position: Int, variety: Variety) {
   change(it => arranging.change_variety(edit it, position, variety))
 }
 
-pub fn move_potato(take moved: Entrant) {
+pub fn move_potato(moved: Entrant) {
   change(it => arranging.move(edit it, @cellar, @entrants, moved))
 }
 

@@ -17,13 +17,7 @@ pub view Stage() {
       <Shapes shapes={wall.tiles(game.cellar)}/>
       <g class="grooves"><Shapes shapes={[wall.grooves(game.cellar)]}/></g>
     </svg>
-    <svg
-      id="cellar"
-      viewBox={@view_box}
-      role="img"
-      aria-label="The cellar"
-      on.click={drop_potato(event)}
-    >
+    <svg id="cellar" viewBox={@view_box} role="presentation" on.click={drop_potato(event)}>
       for actor in game.actors key actor.entrant.variety {
         <Stems actor={actor} now={playback.now}/>
       }

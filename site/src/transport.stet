@@ -2,6 +2,7 @@
 import icons { Icon }
 import ./game
 import ./playback
+import ./poster_button { PosterButton }
 
 pub view Transport() {
   <div class="transport">
@@ -33,5 +34,6 @@ pub view Transport() {
     >
       <Icon name={icons.dices}/>"Race again"
     </button>
+    <PosterButton/>
   </div>
 }

@@ -1,0 +1,37 @@
+// Downloads the race that's on show as a poster.
+import icons { Icon }
+import widgets/toasts
+import ./art/poster { Captions }
+import ./commentary
+import ./game
+
+pub view PosterButton() {
+  <button disabled={not game.can_race} on.click={save_poster()}>
+    <Icon name={icons.download}/>"Save a poster"
+  </button>
+}
+
+fn save_poster() {
+  Files.download(poster_file())
+  toasts.show("Your poster is an SVG file. Open it in a browser to watch it loop.", kind: :success)
+}
+
+fn poster_file() -> File {
+  captions = Captions {
+    title: game.setup.phrase,
+    headline: "{game.names[game.race.winner]} wins!",
+    names: game.names,
+    results: List.filled_by(game.names.size, i => result_line(i)),
+    footnote: "Potato Letter Race · seed {game.setup.seed}",
+  }
+
+  svg = poster.svg(game.cellar, game.actors, game.running_time, captions)
+  Files.from_bytes("potato-race-{game.setup.seed}.svg", "image/svg+xml", svg.bytes)
+}
+
+fn result_line(position: Int) -> Text {
+  written = commentary.tiles(game.race.plants[position].lettering.size)
+  outcome =
+    commentary.outcome(game.race, position, game.running_time) else panic("the race is over")
+  "{game.names[position]} · wrote {written} · {outcome}"
+}

@@ -54,6 +54,7 @@ svg { stroke-linecap: round; stroke-linejoin: round }
 .transport { display: flex; flex-wrap: wrap; align-items: center; gap: 0.5rem; margin-top: 0.3rem }
 .transport .primary { min-width: 10rem; font-weight: 650 }
 .transport button { min-height: 2.75rem }
+.transport .icon { width: 2.75rem }
 .transport input { flex: 1 1 8rem; width: auto; margin-inline: 0.4rem }
 
 .controls { grid-area: controls; display: grid; align-content: start; gap: 0.8rem; min-width: 0 }

@@ -1,15 +1,17 @@
 // The page's state. Only the setup is stored, and the race follows from it.
+import router
 import ./art/actor
 import ./playback
 import ./rules/race as race_rules
 import ./rules/cellar { Cellar }
-import ./rules/phrase { Phrase }
+import ./rules/link
+import ./rules/phrase { Phrase, first_characters, max_characters }
 import ./rules/placement { Entrant }
 import ./rules/arranging
-import ./rules/setup { Seed, Setup, Spot, max_seed }
+import ./rules/setup { Seed, Setup, Spot, max_name_length, max_seed }
 import ./rules/variety { Variety }
 
-pub var setup = Setup.opening()
+pub var setup = link.decode(router.query("race") else "") else Setup.opening()
 
 live typed = @setup.phrase
 live seed = @setup.seed
@@ -41,9 +43,15 @@ pub fn reseed() {
 }
 
 // A name has no effect on the race, so this is the one change that doesn't rewind it.
-pub fn rename(position: Int, name: Str) { @setup.potatoes[position].name = name }
+pub fn rename(position: Int, name: Str) {
+  @setup.potatoes[position].name = first_characters(name, max_name_length)
+}
 
-pub fn set_phrase(phrase: Str) { change(it => it.phrase = phrase) }
+// A phone's keyboard can overrun a field's maxlength, and a link with more would be refused.
+pub fn set_phrase(text: Str) {
+  change(it => it.phrase = first_characters(text, max_characters))
+}
+
 pub fn set_seed(new_seed: Seed) { change(it => it.seed = new_seed) }
 pub fn add_potato(spot: Spot) { change(it => arranging.add(edit it, spot)) }
 pub fn remove_potato(position: Int) { change(it => arranging.remove(edit it, position)) }

@@ -3,6 +3,7 @@ import icons { Icon }
 import ./game
 import ./playback
 import ./poster_button { PosterButton }
+import ./sharing { LinkButton }
 
 pub view Transport() {
   <div class="transport">
@@ -35,5 +36,6 @@ pub view Transport() {
       <Icon name={icons.dices}/>"Race again"
     </button>
     <PosterButton/>
+    <LinkButton/>
   </div>
 }

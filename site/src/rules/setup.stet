@@ -1,4 +1,5 @@
 // Everything that someone chooses before a race.
+import json { Json }
 import ./variety { Variety }
 
 pub const max_name_length = 12
@@ -25,6 +26,7 @@ pub fn Potato.label(self) -> Text {
 pub type Lineup = List<Potato> where fewest_potatoes <= it.size <= most_potatoes
 
 pub data Setup { phrase: Text, seed: Seed, potatoes: Lineup }
+Setup is Json
 
 pub fn Setup.names(self) -> List<Text> { @potatoes.map(potato => potato.label()) }
 

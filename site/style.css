@@ -97,6 +97,15 @@ svg { stroke-linecap: round; stroke-linejoin: round }
 .census dd { margin: 0; font-size: 1.2rem; font-weight: 700; font-variant-numeric: tabular-nums }
 .census dt { color: var(--faint); font-size: 0.8rem; font-weight: 400 }
 
+.history h2 { margin: 0 0 0.4rem; font-size: 1.15rem }
+.history p { margin: 0; color: var(--faint) }
+.history div { display: grid; grid-template-columns: repeat(2, minmax(0, 1fr)); gap: 0.4rem }
+.history button { display: block; padding: 0.35rem 0.6rem; border: 1px solid var(--edge); border-radius: var(--radius); background: var(--slate); text-align: start }
+.history button:hover, .history button[aria-current="true"] { border-color: var(--sprout) }
+.history button > * { display: block; overflow: hidden; text-overflow: ellipsis; white-space: nowrap }
+.history strong { color: var(--sprout) }
+.history small { color: var(--faint) }
+
 @media (max-width: 54rem) {
   main { grid-template: "masthead" "arena" "controls" / minmax(0, 1fr); padding: 0.75rem }
   .masthead h1 { font-size: 1.7rem }

@@ -2,6 +2,7 @@
 import icons { Icon }
 import ./art/tints
 import ./game
+import ./history { History }
 import ./rules/arranging
 import ./rules/phrase { Spelling, max_characters }
 import ./rules/setup { Potato, Seed, fewest_potatoes, max_name_length, max_seed, most_potatoes }
@@ -28,6 +29,7 @@ pub view Controls() {
       <SeedField/>
     </div>
     <Census/>
+    <History/>
   </div>
 }
 

@@ -37,6 +37,11 @@ pub fn race_again() {
   play_or_pause()
 }
 
+pub fn show_finish_of(past: Setup) {
+  @setup = past
+  playback.pause_at(@running_time)
+}
+
 // Picks any seed but the present one.
 pub fn reseed() {
   set_seed((@seed + Random.below(max_seed - 1)) % max_seed + 1)

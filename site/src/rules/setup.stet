@@ -34,6 +34,14 @@ pub fn Setup.position_of(self, variety: Variety) -> Int? {
   @potatoes.find_where(it => it.variety == variety)
 }
 
+// Names make no difference to a race.
+pub fn Setup.is_same_race(self, other: Setup) -> Bool {
+  @phrase == other.phrase
+    and @seed == other.seed
+    and @potatoes.map(it => (it.variety, it.spot))
+      == other.potatoes.map(it => (it.variety, it.spot))
+}
+
 // The seed is chosen so that in someone's first race, Mabel leads and then stalls one tile short.
 pub fn Setup.opening() -> Setup {
   Setup {

@@ -1,0 +1,39 @@
+import test_tabs { css, open_tab }
+import ./reading { skip_to_end }
+
+with test_tabs
+
+test "a finished race is listed once, under its winner's latest name" {
+  tab = open_tab("/")
+  tab.click("Start the race")
+  expect tab.count(css(".history button")) == 0
+  skip_to_end(tab)
+  tab.click("Replay")
+  skip_to_end(tab)
+  tab.type("Name of potato 3", "Ada")
+  expect tab.texts(css(".history button")) == ["Ada #118 Best spuds forever"]
+}
+
+test "choosing a past race brings back its potatoes and its finish" {
+  tab = open_tab("/")
+  skip_to_end(tab)
+  results = tab.texts(css(".score"))
+  tab.type("Your phrase", "Yam")
+  tab.click("Remove Priya")
+  tab.click("Start the race")
+  tab.click("Priya #118 Best spuds forever")
+  expect tab.value("Your phrase") == "Best spuds forever" and tab.is_visible("Replay")
+  expect tab.texts(css(".score")) == results
+}
+
+test "the eight latest races are kept, newest first" {
+  tab = open_tab("/")
+  tab.type("Your phrase", "I")
+  for seed in 1..=9 {
+    tab.type("Seed", "{seed}")
+    tab.press("enter")
+    skip_to_end(tab)
+  }
+
+  expect tab.texts(css(".history small")) == List.filled_by(8, i => "#{9 - i} I")
+}

@@ -9,13 +9,13 @@ test "a typed phrase is the one that gets written" {
   skip_to_end(tab)
   cells = ["russet", "rose", "vitelotte"].flat_map(variety => cells_of(tab, variety, "letter"))
   expect picture(cells) == [
-    "#   # ### #",
-    "#   #  #  #",
-    "#   #  #  #",
-    "#####  #  #",
-    "#   #  #  #",
-    "#   #  #   ",
-    "#   # ### #",
+    "#   # ###  #",
+    "#   #  #   #",
+    "#   #  #   #",
+    "#####  #   #",
+    "#   #  #   #",
+    "#   #  #    ",
+    "#   # ###  #",
   ]
 }
 

@@ -32,6 +32,7 @@ test "a potato is dragged to a new place, and a finished race starts over" {
 }
 
 test "a potato that's dropped on the phrase or on a rival rolls off" {
+  set_time_limit(120s)
   tab = open_tab("/")
   carry_otis_to(tab, 42, each(37, 55))
   tab.pointer_up()

@@ -39,10 +39,10 @@ view OneTile(tile: Tile, now: Int) {
 }
 
 pub view Stems(actor: Actor, now: Int) {
-  live grown_until = actor.stems.map(stem => stem.end).filter(end => end <= now).max() else 0
+  live grown = actor.stems.filter(stem => stem.is_grown(now))
 
   <g class="stems" fill="none" stroke="{stems.tint(actor.entrant.variety).color()}">
-    <StemPaths stems={actor.stems.filter(stem => stem.end <= @grown_until)}/>
+    <StemPaths stems={@grown}/>
     <StemPaths stems={growing(actor, now)}/>
   </g>
 }
@@ -50,7 +50,7 @@ pub view Stems(actor: Actor, now: Int) {
 view StemPaths(stems: [Stem]) {
   for weight in Weight.all {
     path = stems.filter(stem => stem.weight == weight).map(stem => stem.path()).join("")
-    <path d={path} stroke-width={weight.width} stroke-opacity={weight.opacity}/>
+    <path class={weight.name} d={path} stroke-width={weight.width} stroke-opacity={weight.opacity}/>
   }
 }
 

@@ -83,3 +83,12 @@ test "the faces grow more haggard, until one wins and another is spent" {
   expect moods_of(tab, "rose") == decline + ["spent"]
   expect tab.count(css(".vitelotte .leaf")) >= 22 and tab.count(css(".rose .tuber")) == 60
 }
+
+test "the trails between letters wither once the phrase is full" {
+  tab = open_tab("/")
+  drawn_trails = css(`.trail[d^="M"]`)
+  scrub_to(tab, 9000)
+  expect tab.count(drawn_trails) >= 3
+  skip_to_end(tab)
+  expect tab.count(drawn_trails) == 0 and tab.count(css(`.stalk[d^="M"]`)) == 3
+}

@@ -26,7 +26,7 @@ pub fn cast(cellar: Cellar, entrants: [Entrant], race: Race) -> List<Actor> {
         plant,
         wall.keyhole_center(cellar),
       ),
-      stems: stems.of(plant),
+      stems: stems.of(plant, race),
       expressions: expressions.of(plant, entrant.center, race.won_at),
     }
   })

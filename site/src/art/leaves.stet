@@ -34,7 +34,7 @@ pub fn of(plant: Plant, keyhole: Cell) -> List<Leaf> {
 
 // Leaves point along the wreath, and every other one leans further out.
 fn in_wreath(center: Point, side: F64, number: Int, count: Int) -> Pose {
-  turns = blend(0.04, 0.34, F64(number) / F64(count - 1))
+  turns = blend(0.09, 0.34, F64(number) / F64(count - 1))
   point = Point(
     center.x + side * wreath_radius * (turns * tau).sin(),
     center.y + wreath_radius * (turns * tau).cos(),

@@ -132,7 +132,7 @@ fn Loop.stem(self, stem: Stem, tint: Tint) -> Text {
     <animate attributeName="stroke-dashoffset" values="9999;9999;0;0"
       keyTimes="0;{@share(stem.start)};{@share(stem.end)};1" dur="{@length}ms" repeatCount="indefinite"/></path>
     """
-  @shown_between(stem.start, @held_until, drawing)
+  @shown_between(stem.start, stem.withers_at else @held_until, drawing)
 }
 
 fn Loop.shown_between(self, from: Int, until: Int, content: Str) -> Text {

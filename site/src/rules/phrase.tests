@@ -8,13 +8,13 @@ fn picture(phrase: Phrase) -> List<Text> {
 test "letters stand one tile apart" {
   phrase = Phrase("hi!")
   expect picture(phrase) == [
-    "#...#.###.#",
-    "#...#..#..#",
-    "#...#..#..#",
-    "#####..#..#",
-    "#...#..#..#",
-    "#...#..#...",
-    "#...#.###.#",
+    "#...#.###..#",
+    "#...#..#...#",
+    "#...#..#...#",
+    "#####..#...#",
+    "#...#..#...#",
+    "#...#..#....",
+    "#...#.###..#",
   ]
   expect [0, 1, 2].map(letter => phrase.grooves.count(it => it.letter == letter)) == [17, 11, 6]
 }

@@ -62,7 +62,7 @@ pub fn Sprout.branch(edit self, plant: Plant, laid: Step, open: Open, grooves: O
 }
 
 // A diagonal counts only where the stroke doesn't go around the corner.
-fn stroke_neighbors(cell: Cell, grooves: Open) -> List<Cell> {
+pub fn stroke_neighbors<T>(cell: Cell, grooves: Map<Cell, T>) -> List<Cell> {
   var found = List<Cell>()
   for y in cell.y - 1..=cell.y + 1 {
     for x in cell.x - 1..=cell.x + 1 {

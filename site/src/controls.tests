@@ -67,11 +67,11 @@ test "another seed gives another race, and the first seed brings the first race 
   first_race = cells_of(tab, "rose", "letter")
   skip_to_end(tab)
   tab.click("Race again")
-  expect tab.is_visible("Pause") and tab.value("Seed") != "118"
+  expect tab.is_visible("Pause") and tab.value("Seed") != "311"
   scrub_to(tab, 7000)
   expect cells_of(tab, "rose", "letter") != first_race
   tab.type("Name of potato 2", "Bo")
-  tab.type("Seed", "118")
+  tab.type("Seed", "311")
   scrub_to(tab, 7000)
   expect cells_of(tab, "rose", "letter") == first_race
 }
@@ -81,5 +81,5 @@ test "a seed that isn't one is explained, and the field goes back to the seed in
   tab.type("Seed", each("", "0", "10000", "spud"))
   expect tab.is_visible("A seed is a number from 1 to 9999.")
   tab.focus("Your phrase")
-  expect tab.value("Seed") == "118" and not tab.is_visible("A seed is a number from 1 to 9999.")
+  expect tab.value("Seed") == "311" and not tab.is_visible("A seed is a number from 1 to 9999.")
 }

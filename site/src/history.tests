@@ -11,7 +11,7 @@ test "a finished race is listed once, under its winner's latest name" {
   tab.click("Replay")
   skip_to_end(tab)
   tab.type("Name of potato 3", "Ada")
-  expect tab.texts(css(".history button")) == ["Ada #118 Best spuds forever"]
+  expect tab.texts(css(".history button")) == ["Ada #311 Best spuds forever"]
 }
 
 test "choosing a past race brings back its potatoes and its finish" {
@@ -21,7 +21,7 @@ test "choosing a past race brings back its potatoes and its finish" {
   tab.type("Your phrase", "Yam")
   tab.click("Remove Priya")
   tab.click("Start the race")
-  tab.click("Priya #118 Best spuds forever")
+  tab.click("Priya #311 Best spuds forever")
   expect tab.value("Your phrase") == "Best spuds forever" and tab.is_visible("Replay")
   expect tab.texts(css(".score")) == results
 }

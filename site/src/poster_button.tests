@@ -24,9 +24,9 @@ test "the poster gives the results, and a name can't break into its markup" {
   tab = open_tab("/")
   tab.type("Name of potato 3", "<script>&")
   svg = download(tab)
-  expect tab.downloads()[0].name == "potato-race-118.svg"
+  expect tab.downloads()[0].name == "potato-race-311.svg"
   expect svg.contains(">&lt;script&gt;&amp; wins!<") and not svg.contains("<script")
-  expect svg.contains(">Mabel · wrote 92 tiles · stalled 1 tile short<")
+  expect svg.contains(">Mabel · wrote 91 tiles · stalled 1 tile short<")
 }
 
 test "the poster is of the whole race, whenever it's saved" {

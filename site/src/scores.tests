@@ -21,9 +21,9 @@ test "the census and the scores match the drawing all through the race" {
 test "the results match how far each stalk has climbed" {
   tab = open_tab("/")
   skip_to_end(tab)
-  expect ["russet", "rose", "vitelotte"].map(it => tab.count(css(".{it} .climb"))) == [8, 13, 14]
+  expect ["russet", "rose", "vitelotte"].map(it => tab.count(css(".{it} .climb"))) == [7, 13, 14]
   expect tab.texts(css(".score strong"))
-    == ["stalled 6 tiles short", "stalled 1 tile short", "reached the light"]
+    == ["stalled 7 tiles short", "stalled 1 tile short", "reached the light"]
   expect tab.texts(css(".census dd"))[3] == "{tab.count(css(".vitelotte .leaf"))}"
   expect tab.texts(css(".census dd"))[4] == "507"
 }

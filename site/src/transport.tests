@@ -81,6 +81,7 @@ test "the faces grow more haggard, until one wins and another is spent" {
   decline: List<Text> = ["fresh", "keen", "strained", "weary", "haggard"]
   expect moods_of(tab, "vitelotte") == decline + ["triumphant"]
   expect moods_of(tab, "rose") == decline + ["spent"]
+  skip_to_end(tab)
   expect tab.count(css(".vitelotte .leaf")) >= 22 and tab.count(css(".rose .tuber")) == 60
 }
 

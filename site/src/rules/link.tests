@@ -9,7 +9,7 @@ test "a code that's cut short or tampered with is refused" {
   honest = json.encode(Setup.opening())
   (from, to) = each(
     ("rose", "russet"),
-    ("118", "0"),
+    ("311", "0"),
     ("160", "1000"),
     ("Otis", "Otis the 13th"),
     ("forever", "forever and ever again"),

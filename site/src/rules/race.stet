@@ -24,6 +24,7 @@ pub data Race {
 
 pub fn run(cellar: Cellar, entrants: [Entrant], seed: Seed) -> Race {
   require entrants.size == cellar.rivals
+  claim terminates
 
   // The number of tiles never changes, leaves included.
   claim result.plants.size == entrants.size
@@ -46,7 +47,11 @@ pub fn run(cellar: Cellar, entrants: [Entrant], seed: Seed) -> Race {
   cuts = writing.write(edit plants, edit sprouts, grooves)
   prove every groove in cellar.grooves { is_written(plants, groove.cell) }
   phrase_full_at = plants.filter_map(plant => plant.lettering.last()?.end).max() else 0
-  (winner, won_at) = bolt(cellar, entrants, edit plants, phrase_full_at + breather, edit rng)
+
+  // A tiny phrase can be full before a distant root has got there, so the bolt waits for that too.
+  rooted_at = plants.filter_map(plant => plant.creeps.last()?.end).max() else 0
+  signal = max(phrase_full_at + breather, rooted_at)
+  (winner, won_at) = bolt(cellar, entrants, edit plants, signal, edit rng)
   Race { plants, winner, cuts, phrase_full_at, won_at }
 }
 

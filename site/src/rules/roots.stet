@@ -15,8 +15,9 @@ pub fn route(cellar: Cellar, entrant: Entrant, edit rng: Rng) -> List<Step> {
   goal = nearest?.cell else return []
   pace = usual_pace * 100 / entrant.variety.root
   var steps = List<Step>(), tip = entrant.center
-  while not cellar.panel.has(tip) {
-    start = starting_time + steps.size * pace
+  for i in 0..entrant.center.steps_to(goal) {
+    if cellar.panel.has(tip) { break }
+    start = starting_time + i * pace
     next = wander(tip, goal, edit rng)
     steps.push(Step { from: tip, to: next, start, end: start + pace })
     tip = next
@@ -34,7 +35,8 @@ fn wander(from: Cell, goal: Cell, edit rng: Rng) -> Cell {
 
 // Moves along one axis. It strays only when it has steps to spare, so it never gets there later.
 fn drift(gap: Int, steps_left: Int, edit rng: Rng) -> Int {
-  if gap.abs() + 2 <= steps_left { rng.between(-1, 1) } else { gap.clamp(-1, 1) }
+  strays = gap.abs() + 2 <= steps_left and rng.below(steps_left) >= gap.abs()
+  if strays { rng.between(-1, 1) } else { gap.clamp(-1, 1) }
 }
 
 // Returns the cells that a root has to pass behind: its own potato's core, the other potatoes, the

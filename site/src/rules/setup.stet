@@ -46,7 +46,7 @@ pub fn Setup.is_same_race(self, other: Setup) -> Bool {
 pub fn Setup.opening() -> Setup {
   Setup {
     phrase: "Best spuds forever",
-    seed: 118,
+    seed: 311,
     potatoes: [
       Potato { name: "Otis", variety: :russet, spot: Spot { x: 160, y: 220 } },
       Potato { name: "Mabel", variety: :rose, spot: Spot { x: 480, y: 850 } },

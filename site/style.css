@@ -35,12 +35,30 @@ main {
 .stage svg { display: block; width: 100%; height: auto }
 svg { stroke-linecap: round; stroke-linejoin: round }
 #cellar { position: absolute; inset: 0; will-change: transform }
-.handle, .handle:hover, .handle:active { position: absolute; min-height: 0; padding: 0; border-radius: 1rem; background: none; cursor: grab; touch-action: none }
+.handle, .handle:hover, .handle:active {
+  position: absolute;
+  min-height: 0;
+  padding: 0;
+  border-radius: 1rem;
+  background: none;
+  cursor: grab;
+  touch-action: none;
+}
 .handle:active { cursor: grabbing }
 .landing { fill: #f5c45114; stroke: var(--gold); stroke-width: 4; stroke-dasharray: 10 14 }
-.name-tag { font-family: ui-monospace, Menlo, Consolas, monospace; font-weight: bold; text-anchor: middle }
+.name-tag {
+  font-family: ui-monospace, Menlo, Consolas, monospace;
+  font-weight: bold;
+  text-anchor: middle;
+}
 .tips { fill: white; stroke-width: 16; stroke-opacity: 0.4; paint-order: stroke }
-.spark { fill: none; stroke: #fff3c4; stroke-width: 16; stroke-dasharray: 1 4; stroke-linecap: butt }
+.spark {
+  fill: none;
+  stroke: #fff3c4;
+  stroke-width: 16;
+  stroke-dasharray: 1 4;
+  stroke-linecap: butt;
+}
 
 @media (prefers-reduced-motion: no-preference) {
   .potato { animation: drop-in 0.45s cubic-bezier(0.3, 1.6, 0.6, 1) }
@@ -48,8 +66,21 @@ svg { stroke-linecap: round; stroke-linejoin: round }
 
 @keyframes drop-in { from { opacity: 0; transform: translateY(-90px) } }
 
-.commentary { display: grid; place-items: center; min-height: 2.4rem; margin: 0.3rem 0 0; color: var(--faint); line-height: 1.2; text-align: center }
-.commentary.racing { color: #fbf1d7; font-family: var(--font-heading); font-size: 1.4rem; font-style: italic }
+.commentary {
+  display: grid;
+  place-items: center;
+  min-height: 2.4rem;
+  margin: 0.3rem 0 0;
+  color: var(--faint);
+  line-height: 1.2;
+  text-align: center;
+}
+.commentary.racing {
+  color: #fbf1d7;
+  font-family: var(--font-heading);
+  font-size: 1.4rem;
+  font-style: italic;
+}
 
 .transport { display: flex; flex-wrap: wrap; align-items: center; gap: 0.5rem; margin-top: 0.3rem }
 .transport .primary { min-width: 10rem; font-weight: 650 }
@@ -80,18 +111,49 @@ svg { stroke-linecap: round; stroke-linejoin: round }
 .seed { display: flex; align-items: center; gap: 0.5rem; margin-inline-start: auto }
 .seed input { width: 4.2rem }
 
-.score { display: flex; align-items: center; justify-content: space-between; gap: 0.5rem; font-variant-numeric: tabular-nums }
+.score {
+  display: flex;
+  align-items: center;
+  justify-content: space-between;
+  gap: 0.5rem;
+  font-variant-numeric: tabular-nums;
+}
 .score span:first-child { min-width: 7.2em }
 .score .left { min-width: 3.6em; text-align: end }
 .score strong { color: var(--sprout) }
 .score.winner strong { color: #8fe06c }
-.score i { position: relative; flex: 1; height: 0.45rem; background: linear-gradient(to right, var(--sprout) var(--left), var(--edge) 0) }
-.score i::after { content: ""; position: absolute; inset: -3px auto -3px var(--notch); width: 2px; background: var(--gold); outline: 1px solid var(--night) }
+.score i {
+  position: relative;
+  flex: 1;
+  height: 0.45rem;
+  background: linear-gradient(to right, var(--sprout) var(--left), var(--edge) 0);
+}
+.score i::after {
+  content: "";
+  position: absolute;
+  inset: -3px auto -3px var(--notch);
+  width: 2px;
+  background: var(--gold);
+  outline: 1px solid var(--night);
+}
 
 /* The census reads as a sum. */
-.census { display: grid; grid-template-columns: repeat(5, 1fr); gap: 0; margin: 0; padding: 0.55rem 0; border-block: 1px solid var(--edge); text-align: center }
+.census {
+  display: grid;
+  grid-template-columns: repeat(5, 1fr);
+  gap: 0;
+  margin: 0;
+  padding: 0.55rem 0;
+  border-block: 1px solid var(--edge);
+  text-align: center;
+}
 .census div { position: relative; display: flex; flex-direction: column-reverse }
-.census div + div::before { content: "+"; position: absolute; inset: 0.2rem auto auto -0.3em; color: var(--faint) }
+.census div + div::before {
+  content: "+";
+  position: absolute;
+  inset: 0.2rem auto auto -0.3em;
+  color: var(--faint);
+}
 .census div:last-child::before { content: "=" }
 .census div:last-child dd { color: var(--gold) }
 .census dd { margin: 0; font-size: 1.2rem; font-weight: 700; font-variant-numeric: tabular-nums }
@@ -100,9 +162,21 @@ svg { stroke-linecap: round; stroke-linejoin: round }
 .history h2 { margin: 0 0 0.4rem; font-size: 1.15rem }
 .history p { margin: 0; color: var(--faint) }
 .history div { display: grid; grid-template-columns: repeat(2, minmax(0, 1fr)); gap: 0.4rem }
-.history button { display: block; padding: 0.35rem 0.6rem; border: 1px solid var(--edge); border-radius: var(--radius); background: var(--slate); text-align: start }
+.history button {
+  display: block;
+  padding: 0.35rem 0.6rem;
+  border: 1px solid var(--edge);
+  border-radius: var(--radius);
+  background: var(--slate);
+  text-align: start;
+}
 .history button:hover, .history button[aria-current="true"] { border-color: var(--sprout) }
-.history button > * { display: block; overflow: hidden; text-overflow: ellipsis; white-space: nowrap }
+.history button > * {
+  display: block;
+  overflow: hidden;
+  text-overflow: ellipsis;
+  white-space: nowrap;
+}
 .history strong { color: var(--sprout) }
 .history small { color: var(--faint) }
 
@@ -110,5 +184,6 @@ svg { stroke-linecap: round; stroke-linejoin: round }
   main { grid-template: "masthead" "arena" "controls" / minmax(0, 1fr); padding: 0.75rem }
   .masthead h1 { font-size: 1.7rem }
   .arena { position: static }
+  .transport button:not(.icon, .primary) { flex: 1 0 auto }
   .commentary.racing { font-size: 1rem }
 }

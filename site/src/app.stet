@@ -1,5 +1,6 @@
 import widgets/toasts
 import ./controls { Controls }
+import ./rules/ration { climb_length }
 import ./scores { Commentary }
 import ./stage { Stage }
 import ./transport { Transport }
@@ -8,7 +9,10 @@ view Page() {
   <main class="dark">
     <header class="masthead">
       <h1>"Potato Letter Race"</h1>
-      <p>"Fill the phrase, then bolt for the keyhole. Every tile comes out of the potato."</p>
+      <p>
+        "Each potato spends its own tiles on your words. The last climb to the keyhole costs "
+        "{climb_length} more, so hogs beware."
+      </p>
     </header>
     <section class="arena" aria-label="The race"><Stage/><Commentary/><Transport/></section>
     <Controls/>

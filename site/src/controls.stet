@@ -43,6 +43,7 @@ view PhraseField() {
         aria-describedby="phrase-problem"
         value={game.setup.phrase}
         on.input={game.set_phrase(value)}
+        on.keydown.enter={if game.can_race and not playback.is_playing { game.play_or_pause() }}
       />
     </label>
     <small id="phrase-problem" class="problem" aria-live="polite">

@@ -83,3 +83,13 @@ test "a seed that isn't one is explained, and the field goes back to the seed in
   tab.focus("Your phrase")
   expect tab.value("Seed") == "311" and not tab.is_visible("A seed is a number from 1 to 9999.")
 }
+
+test "Enter in the phrase starts the race, unless there's nothing to write" {
+  tab = open_tab("/")
+  tab.type("Your phrase", "")
+  tab.press("enter")
+  expect tab.is_disabled("Start the race")
+  tab.type("Your phrase", "Go")
+  for _ in 0..2 { tab.press("enter") }
+  expect tab.is_visible("Pause")
+}

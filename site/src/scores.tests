@@ -1,5 +1,5 @@
-import test_tabs { becomes_true, css, open_tab, role }
-import ./reading { running_time, scrub_to, skip_to_end }
+import test_tabs { becomes_true, css, open_tab }
+import ./reading { attribute, scrub_to, skip_to_end }
 
 with test_tabs
 
@@ -40,4 +40,13 @@ test "the commentary follows the race, and a name that's changed during it" {
   tab.type("Name of potato 3", "Ada")
   expect becomes_true(10s, () => tab.is_visible("Mabel stalls 1 tile short!"))
   expect becomes_true(10s, () => tab.is_visible("Ada wins, and bursts into leaf!"))
+}
+
+// Each potato has 9 + 86 + 14 tiles to race with, so the climb's 14 are 12% of them.
+test "a potato's bar shows what it has left, and what the climb costs" {
+  tab = open_tab("/")
+  scrub_to(tab, 8000)
+  left = tab.count(css(".rose .tuber")) - 60
+  style = attribute(tab, css(".rose .score i"), "style").replace(" ", "")
+  expect style.contains("--left:{left * 100 / 109}%") and style.contains("--notch:12%")
 }

@@ -4,7 +4,8 @@ import ../rules/placement { Entrant }
 import ./shape { Point, Shape, Tint, grout, unit }
 import ./tints
 
-// The font is monospaced, so a name's width is known without measuring it.
+// The font is monospaced, so a name's width is known without measuring it. style.css gives the
+// page's tags the same one.
 pub const font = "ui-monospace, Menlo, Consolas, monospace"
 
 pub data NameTag { board: Shape, baseline: Point, font_size: Int, tint: Tint }

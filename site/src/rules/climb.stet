@@ -85,11 +85,15 @@ pub fn win(edit plant: Plant, ascent: Ascent) {
   plant.burst_into_leaf()
 }
 
-// Climbs until the tiles run out or the race is over.
+// Climbs until the tiles run out or the race is over. The last step is the winner's alone, even in
+// a dead heat.
 pub fn lose(edit plant: Plant, ascent: Ascent, finish: Int) {
   proved require plant.climb.is_empty()
   claim plant.has_only_climbed_since(old plant) and plant.leaves == old plant.leaves
   claim plant.climb.size < climb_length and plant.climb == ascent[..plant.climb.size]
+  claim plant.flesh == 0
+    or plant.climb.size == climb_length - 1
+    or ascent[plant.climb.size].end > finish
 
   for step in ascent[..climb_length - 1] {
     if plant.flesh == 0 or step.end > finish { return }

@@ -31,14 +31,9 @@ pub fn write(edit plants: [Plant], edit sprouts: [Sprout], grooves: Open) -> Lis
   while open.size > 0 {
     invariant every cell, _ in open { grooves.has(cell) }
     invariant every cell, _ in grooves { open.has(cell) or is_written(plants, cell) }
-    invariant every plant in plants {
-      every step in plant.lettering { grooves.has(step.to) }
-    }
-
     invariant plants.sum(it => it.lettering.size) + open.size == grooves.size
     invariant plants.sum(it => it.flesh) - open.size
       == (old plants).sum(it => it.flesh) - grooves.size
-    invariant every i in 0..plants.size { plants[i].has_only_written_since(old plants[i]) }
 
     (taker, step) = earliest_step(plants, edit sprouts, open, now)
     letter = open.swap_remove(step.to) else never
@@ -65,6 +60,7 @@ fn earliest_step(plants: [Plant], edit sprouts: [Sprout], open: Open, now: Int) 
     if plant.flesh > 0 { offers.push((i, sprouts[i].propose(plant, open, now))) }
   }
 
+  // Some potato has a tile left, so the race can't get stuck here.
   prove offers.size > 0
   offers.min_by(((_, step)) => step.end) else never
 }

@@ -24,7 +24,7 @@ test "a potato is dragged to a new place, and a finished race starts over" {
   tab = open_tab("/")
   skip_to_end(tab)
   carry_otis_to(tab, 70, 56)
-  expect tab.count(css(".landing")) == 1
+  expect tab.count(css(".landing")) == 1 and tab.count(css(".letter")) == 0
   tab.pointer_up()
   expect place_of(tab, "russet") == Cell(70, 56) and place_of(tab, "rose") == Cell(42, 55)
   expect tab.count(css(".landing")) == 0

@@ -1,3 +1,4 @@
+import colors
 import test_tabs { BrowserTab, css, open_tab, wait }
 import ./reading { attribute, cells_of, picture, running_time, scrub_to, skip_to_end }
 
@@ -92,4 +93,16 @@ test "the trails between letters wither once the phrase is full" {
   expect tab.count(drawn_trails) >= 3
   skip_to_end(tab)
   expect tab.count(drawn_trails) == 0 and tab.count(css(`.stalk[d^="M"]`)) == 3
+}
+
+test "each potato writes in its own color" {
+  tab = open_tab("/")
+  skip_to_end(tab)
+  [ivory, pink, violet] = ["russet", "rose", "vitelotte"].filter_map(variety => {
+    colors.parse(attribute(tab, css(".tiles.{variety} > :nth-child(1 of .letter)"), "fill"))
+  }) else panic("a fill isn't a color")
+
+  expect ivory.red() > ivory.green() > ivory.blue() > 180
+  expect pink.red() > pink.blue() > pink.green() > 110
+  expect violet.blue() > violet.red() > violet.green() > 110
 }

@@ -1,5 +1,6 @@
 import ../rules/phrase { Phrase }
 import ../rules/samples { Sample }
+import ../rules/setup { Seed, Setup }
 import ./shape { unit }
 
 test "every tile is drawn in a place of its own, and no leaf touches the words" (sample: Sample) {
@@ -29,4 +30,17 @@ test "every tile is drawn in a place of its own, and no leaf touches the words" 
   }
 
   expect Set.of(places).size == places.size
+}
+
+// An X has eight diagonal joints, and no tiles that touch at a corner otherwise.
+test "a stalk bridges every diagonal in a stroke, even where two shoots meet" (seed: Seed) {
+  cellar = Cellar(Phrase("x"), 3)
+  entrants = placement.settle(cellar, Setup.opening().potatoes)
+  drawn = cast(cellar, entrants, race.run(cellar, entrants, seed)).flat_map(actor => actor.stems)
+  joints = drawn.filter(it => {
+    is_in_letter = cellar.panel.grown(-2).has(it.from.cell()) and cellar.panel.has(it.to.cell())
+    it.weight == :stalk and is_in_letter and it.from.x != it.to.x and it.from.y != it.to.y
+  })
+
+  expect Set.of(joints.map(it => it.from.toward(it.to, 0.5).svg())).size == 8
 }

@@ -1,5 +1,8 @@
 import test_tabs { css, open_tab, wait }
 import ./reading { cells_of, skip_to_end }
+import ./rules/link
+import ./rules/replay { sent_links }
+import ./rules/samples { stage }
 
 with test_tabs
 
@@ -20,6 +23,29 @@ test "a copied link replays the same race in another browser" {
   expect friend.texts(css(".score")) == tab.texts(css(".score"))
   for part in ["root", "letter", "climb"] {
     expect cells_of(friend, "rose", part) == cells_of(tab, "rose", part)
+  }
+}
+
+// The page runs as JavaScript, and `stage` here is the native code that replay.tests pins down.
+test "a link that was sent long ago opens on the same results, with every tile in its place" {
+  set_time_limit(120s)
+  sent = sent_links[each(0..sent_links.size)]
+  tab = open_tab("/?race={sent.code}")
+  skip_to_end(tab)
+  (names, scores) = (tab.texts(css(".name-tag")), tab.texts(css(".score > *")))
+  expect List.filled_by(names.size, i => "{names[i]}: {scores[2 * i]}, {scores[2 * i + 1]}")
+    == sent.results
+
+  staged = stage(link.decode(sent.code) else panic("the link is refused"))
+  for i, plant in staged.race.plants {
+    for (part, steps) in [
+      ("root", plant.root),
+      ("letter", plant.lettering),
+      ("climb", plant.climb),
+    ] {
+      drawn = cells_of(tab, staged.entrants[i].variety.name, part)
+      expect Set.of(drawn) == Set.of(steps.map(step => step.to))
+    }
   }
 }
 

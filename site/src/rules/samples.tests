@@ -1,4 +1,8 @@
 // Builds setups from generated values, since random text has few letters that can be carved.
+import ./cellar { Cellar }
+import ./phrase { Phrase }
+import ./placement { Entrant }
+import ./race { Race }
 import ./setup { Potato, Seed, Setup, Spot }
 import ./ration { Rivals }
 import ./variety { Variety }
@@ -29,4 +33,13 @@ pub const odd_phrases: List<Text> = [".", "@".repeat(32), "♥".repeat(32), "B "
 pub fn heap(phrase: Str, rivals: Rivals, spot: Spot) -> Setup {
   potatoes = List.filled_by(rivals, i => Potato { name: "", variety: Variety.all[i], spot })
   Setup { phrase, seed: 1, potatoes }
+}
+
+// All that follows from a setup.
+pub data Staged { cellar: Cellar, entrants: List<Entrant>, race: Race }
+
+pub fn stage(setup: Setup) -> Staged {
+  cellar = Cellar(Phrase(setup.phrase), setup.potatoes.size)
+  entrants = placement.settle(cellar, setup.potatoes)
+  Staged { race: race.run(cellar, entrants, setup.seed), cellar, entrants }
 }

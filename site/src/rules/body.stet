@@ -5,7 +5,8 @@ import ./variety { Variety }
 pub const tag_height = 3
 
 // The cells are offsets from the potato's middle. Tiles are pulled from the end of the list.
-pub data Body { cells: List<Cell>, bounds: Area }
+pub type Body { pub readonly cells: List<Cell>, pub readonly bounds: Area }
+  claim @bounds.has(Cell(0, 0)) and every cell in @cells { @bounds.has(cell) }
 
 pub fn Body.new(variety: Variety, size: Size) -> Body {
   claim result.cells.size == size

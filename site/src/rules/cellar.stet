@@ -1,13 +1,14 @@
 // The plan of the cellar. From the top, it has the keyhole, a shaft of light with a lane for each
 // potato, the panel with the phrase, and a floor that has room for all the potatoes in a row.
-import ./body { Body }
+import ./body { Body, tag_height }
 import ./grid { Area, Cell }
 import ./phrase { Groove, Phrase }
 import ./ration { Rivals, climb_length }
 import ./variety { Variety }
 
-// The keyhole's lowest row, which a sprout has to touch.
+// The keyhole's lowest row, which a sprout has to touch, and how far that goes from the middle.
 pub const sill = 12
+const sill_reach = 3
 
 // How far the outer lanes are from the middle, at each step of the climb.
 const lane_spread = [12, 12, 12, 11, 10, 9, 8, 7, 6, 5, 4, 4, 3, 3]
@@ -15,17 +16,25 @@ const middle_lane_sway = [0, 1, 1, 0, -1, -1, -1, 0, 1, 1, 0, 0, 0, 0]
 const shaft_reach = 14
 const panel_margin = 2
 
-pub data Cellar {
-  width: Int,
-  height: Int,
-  rivals: Rivals,
+pub type Cellar {
+  pub readonly width: Int,
+  pub readonly height: Int,
+  pub readonly rivals: Rivals,
   // The phrase and a margin around it. No tile may lie here except in a groove.
-  panel: Area,
-  grooves: List<Groove>,
-  letters: List<Char>,
+  pub readonly panel: Area,
+  pub readonly grooves: List<Groove>,
+  pub readonly letters: List<Char>,
   // There's a body for each variety, in the table's order.
-  bodies: List<Body>,
+  pub readonly bodies: List<Body>,
 }
+  // The climb just fits between the panel and the keyhole.
+  claim @panel.top == sill + 1 + climb_length and @panel.top <= @panel.bottom
+  // The floor has room for a row of potatoes, whatever their varieties.
+  claim @bodies.size == Variety.all.size
+  claim every body in @bodies {
+    body.bounds.width() * @rivals <= @width - 2
+      and @panel.bottom + 1 + body.bounds.height() + tag_height <= @height - 2
+  }
 
 pub fn Cellar.new(phrase: Phrase, rivals: Rivals) -> Cellar {
   size = ration.whole_potato(phrase.grooves.size, rivals)
@@ -72,14 +81,29 @@ pub fn Cellar.shaft(self) -> Area {
 
 // The cells from the top of the panel to the sill. Lanes are numbered from the left.
 pub fn Cellar.lane(self, number: Int) -> List<Cell> {
-  claim result.size == climb_length
-  claim every cell in result { not @panel.has(cell) }
+  proved require 0 <= number < @rivals
+  claim @leads_to_keyhole(result)
 
   side = 2 * number - (@rivals - 1)
   List.filled_by(climb_length, step => {
     sway = if side == 0 { middle_lane_sway[step] } else { 0 }
     Cell(@middle() + sway + side * lane_spread[step] / max(@rivals - 1, 2), @panel.top - 1 - step)
   })
+}
+
+// The cells rise through the shaft with no gap, from just above the panel to just below the sill.
+pub spec fn Cellar.leads_to_keyhole(self, cells: [Cell]) -> Bool {
+  cells.size == climb_length
+    and cells[0].y == @panel.top - 1
+    and (every i in 1..cells.size {
+      cells[i].y == cells[i - 1].y - 1 and (cells[i].x - cells[i - 1].x).abs() <= 1
+    })
+    and (every cell in cells { @shaft().has(cell) })
+    and @touches_keyhole(cells[cells.size - 1])
+}
+
+pub fn Cellar.touches_keyhole(self, cell: Cell) -> Bool {
+  cell.y == sill + 1 and @middle() - sill_reach <= cell.x <= @middle() + sill_reach
 }
 
 // Whether a potato could lie here, if no other were in the way.

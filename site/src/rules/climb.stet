@@ -13,8 +13,17 @@ const climb_pace = 400
 // The steps that a potato would take up its lane if it never ran out of tiles.
 pub type Ascent = List<Step> where it.size == climb_length
 
+// Each step starts where the last one ended, and together they lead from the panel to the keyhole.
+pub spec fn reaches_keyhole(cellar: Cellar, steps: [Step]) -> Bool {
+  cellar.leads_to_keyhole(steps.map(step => step.to))
+    and every i in 1..steps.size { steps[i].from == steps[i - 1].to }
+}
+
 // Hands out the lanes from left to right, in the order of the potatoes' lettering.
 pub fn lane_number(entrants: [Entrant], plants: [Plant], climber: Int) -> Int {
+  proved require 0 <= climber < plants.size
+  claim 0 <= result < plants.size
+
   places = List.filled_by(plants.size, i => (middle_of(plants[i]) else entrants[i].center.x, i))
   places.count(place => place < places[climber])
 }
@@ -34,7 +43,8 @@ pub fn plan(
   signal: Int,
   edit rng: Rng,
 ) -> Ascent {
-  claim every step in result { not cellar.panel.has(step.to) }
+  proved require 0 <= lane < cellar.rivals
+  claim reaches_keyhole(cellar, result)
 
   cells = cellar.lane(lane)
   lightness = 90 + 60 * plant.lettering.size * cellar.rivals / max(cellar.grooves.size, 1)

@@ -12,15 +12,16 @@ const line_gap = 2
 // One tile's worth of a letter's stroke. `letter` is a position in the phrase's `letters`.
 pub data Groove { cell: Cell, letter: Int }
 
-pub data Phrase {
-  text: Text,
-  lines: List<Text>,
+pub type Phrase {
+  pub readonly text: Text,
+  pub readonly lines: List<Text>,
   // The characters that have grooves, in reading order.
-  letters: List<Char>,
-  grooves: List<Groove>,
-  width: Int,
-  height: Int,
+  pub readonly letters: List<Char>,
+  pub readonly grooves: List<Groove>,
+  pub readonly width: Int,
+  pub readonly height: Int,
 }
+  claim @height >= letter_height
 
 // What can be carved of some typed text, and what had to be left out.
 pub data Spelling { text: Text, unknown: List<Char>, is_cut_short: Bool }

@@ -21,7 +21,12 @@ pub fn spot_at(cellar: Cellar, cell: Cell) -> Spot {
 // Rolls each potato in turn to the nearest free place. If the first ones leave no gap that's big
 // enough for the rest, they all line up on the floor.
 pub fn settle(cellar: Cellar, potatoes: [Potato]) -> List<Entrant> {
-  claim result.size == potatoes.size
+  require potatoes.size == cellar.rivals
+  claim terminates
+  claim result.map(it => it.variety) == potatoes.map(it => it.variety)
+
+  // No potato lies on the wall, on the phrase, in the light or on a rival.
+  claim are_well_placed(cellar, result)
 
   var entrants = List<Entrant>()
   for potato in potatoes {
@@ -35,6 +40,10 @@ pub fn settle(cellar: Cellar, potatoes: [Potato]) -> List<Entrant> {
 }
 
 fn line_up(cellar: Cellar, potatoes: [Potato]) -> List<Entrant> {
+  proved require potatoes.size == cellar.rivals
+  claim result.map(it => it.variety) == potatoes.map(it => it.variety)
+  claim are_well_placed(cellar, result)
+
   floor = cellar.inside()
   List.filled_by(potatoes.size, i => {
     variety = potatoes[i].variety
@@ -46,6 +55,8 @@ fn line_up(cellar: Cellar, potatoes: [Potato]) -> List<Entrant> {
 }
 
 pub fn nearest_place(cellar: Cellar, others: [Entrant], variety: Variety, wish: Cell) -> Entrant? {
+  claim if result is some(it) { it.variety == variety and fits_among(cellar, others, it) }
+
   if place(cellar, others, variety, wish) is some(entrant) { return entrant }
   var best: Entrant? = none, least = Int.max_value()
   for y in 0..cellar.height {
@@ -63,6 +74,10 @@ pub fn nearest_place(cellar: Cellar, others: [Entrant], variety: Variety, wish: 
 
 // Returns the first free place in a direction, which may be on the far side of the phrase.
 pub fn next_place(cellar: Cellar, others: [Entrant], from: Entrant, direction: Cell) -> Entrant? {
+  claim if result is some(it) {
+    it.variety == from.variety and fits_among(cellar, others, it)
+  }
+
   for distance in 1..cellar.width {
     center = from.center.plus(Cell(direction.x * distance, direction.y * distance))
     if place(cellar, others, from.variety, center) is some(entrant) { return entrant }
@@ -75,4 +90,30 @@ fn place(cellar: Cellar, others: [Entrant], variety: Variety, center: Cell) -> E
   bed = cellar.body(variety).bed(center)
   if not cellar.has_room(bed) or others.any(other => other.bed.overlaps(bed)) { return none }
   Entrant { variety, center, bed }
+}
+
+pub spec fn are_well_placed(cellar: Cellar, entrants: [Entrant]) -> Bool {
+  every i, entrant in entrants { fits_among(cellar, entrants[..i], entrant) }
+}
+
+spec fn fits_among(cellar: Cellar, others: [Entrant], entrant: Entrant) -> Bool {
+  entrant.bed == cellar.body(entrant.variety).bed(entrant.center)
+    and cellar.has_room(entrant.bed)
+    and every other in others { not other.bed.overlaps(entrant.bed) }
+}
+
+// Whether one of the potato's tiles, or its name tag, is on the cell.
+spec fn covers(cellar: Cellar, entrant: Entrant, cell: Cell) -> Bool {
+  entrant.tag_area().has(cell) or any offset in cellar.body(entrant.variety).cells {
+    cell.x == entrant.center.x + offset.x and cell.y == entrant.center.y + offset.y
+  }
+}
+
+// Says cell by cell what it is to be well placed, so that a slip in the sums on beds can't hide.
+pub proof fn covers_only_free_cells(cellar: Cellar, entrants: [Entrant], owner: Int, cell: Cell) {
+  require are_well_placed(cellar, entrants)
+  require 0 <= owner < entrants.size and covers(cellar, entrants[owner], cell)
+  claim 0 < cell.x < cellar.width - 1 and 0 < cell.y < cellar.height - 1
+  claim not cellar.panel.has(cell) and not cellar.shaft().has(cell)
+  claim every i, rival in entrants { i == owner or not covers(cellar, rival, cell) }
 }

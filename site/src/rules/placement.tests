@@ -1,3 +1,4 @@
+import ./arranging
 import ./phrase { Phrase }
 import ./samples { Sample, heap, odd_phrases }
 import ./setup { Setup }
@@ -45,4 +46,20 @@ test "a nudge hops over the phrase, and stops at the wall" {
 
   cornered = nearest_place(cellar, [], :russet, Cell(0, 0)) else panic("no room")
   expect next_place(cellar, [], cornered, Cell(-1, 0)) is none
+}
+
+// A drag is kept as a spot and settled afresh, so this is what makes its outline tell the truth.
+test "a dragged potato settles where its outline was, and no rival moves" (
+  sample: Sample,
+  pick: u8,
+  to: Spot,
+) {
+  var setup = sample.setup()
+  cellar = Cellar(Phrase(setup.phrase), setup.potatoes.size)
+  before = settle(cellar, setup.potatoes)
+  held = before[Int(pick) % before.size]
+  others = before.filter(it => it != held)
+  landing = nearest_place(cellar, others, held.variety, cell_at(cellar, to)) else panic("no room")
+  arranging.move(edit setup, cellar, before, landing)
+  expect settle(cellar, setup.potatoes) == before.map(it => if it == held { landing } else { it })
 }

@@ -39,6 +39,10 @@ pub fn run(cellar: Cellar, entrants: [Entrant], seed: Seed) -> Race {
 
   // One potato climbs all the way and bursts into leaf, and no other does.
   claim is_sole_winner(result.plants, result.winner)
+  claim climb.reaches_keyhole(cellar, result.plants[result.winner].climb)
+  claim every i, plant in result.plants {
+    i == result.winner or every step in plant.climb { not cellar.touches_keyhole(step.to) }
+  }
 
   var rng = random.new(seed)
   flesh = ration.flesh(cellar.grooves.size, cellar.rivals)
@@ -103,9 +107,15 @@ fn bolt(
   signal: Int,
   edit rng: random.Rng,
 ) -> (Int, Int) {
-  proved require plants.size > 0 and plants.sum(it => it.flesh) >= plants.size * climb_length
+  proved require plants.size == cellar.rivals
+  proved require plants.sum(it => it.flesh) >= plants.size * climb_length
   proved require every plant in plants { plant.climb.is_empty() and plant.leaves == 0 }
   claim is_sole_winner(plants, result.0)
+  claim climb.reaches_keyhole(cellar, plants[result.0].climb)
+  claim every i, plant in plants {
+    i == result.0 or every step in plant.climb { not cellar.touches_keyhole(step.to) }
+  }
+
   claim every i in 0..plants.size { plants[i].has_only_climbed_since(old plants[i]) }
   claim every plant in plants {
     every step in plant.climb { not cellar.panel.has(step.to) }

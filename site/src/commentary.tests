@@ -20,6 +20,7 @@ fn climber(flesh: Size, height: Int) -> Plant {
 fn sample_race() -> Race {
   Race {
     plants: [climber(1, 0), climber(14, 13), climber(15, 14), climber(30, 11)],
+    ascents: [],
     winner: 2,
     cuts: [1000, 3000, 4000, 8000].map(time => Cut {
       time,
@@ -29,6 +30,7 @@ fn sample_race() -> Race {
       loser: 0,
     }),
     phrase_full_at: 15_000,
+    bolted_at: 19_000,
     won_at: 33_000,
   }
 }

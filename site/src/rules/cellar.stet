@@ -94,11 +94,8 @@ pub fn Cellar.lane(self, number: Int) -> List<Cell> {
 // The cells rise through the shaft with no gap, from just above the panel to just below the sill.
 pub spec fn Cellar.leads_to_keyhole(self, cells: [Cell]) -> Bool {
   cells.size == climb_length
-    and cells[0].y == @panel.top - 1
-    and (every i in 1..cells.size {
-      cells[i].y == cells[i - 1].y - 1 and (cells[i].x - cells[i - 1].x).abs() <= 1
-    })
-    and (every cell in cells { @shaft().has(cell) })
+    and (every i, cell in cells { cell.y == @panel.top - 1 - i and @shaft().has(cell) })
+    and (every i in 1..cells.size { (cells[i].x - cells[i - 1].x).abs() <= 1 })
     and @touches_keyhole(cells[cells.size - 1])
 }
 

@@ -19,6 +19,14 @@ pub spec fn reaches_keyhole(cellar: Cellar, steps: [Step]) -> Bool {
     and every i in 1..steps.size { steps[i].from == steps[i - 1].to }
 }
 
+// The first step starts on the signal, and each of the rest as soon as the one before it has ended.
+pub spec fn sets_off_at(signal: Int, steps: [Step]) -> Bool {
+  every i, step in steps {
+    step.start == (if i == 0 { signal } else { steps[i - 1].end })
+      and signal <= step.start <= step.end <= steps[steps.size - 1].end
+  }
+}
+
 // Hands out the lanes from left to right, in the order of the potatoes' lettering.
 pub fn lane_number(entrants: [Entrant], plants: [Plant], climber: Int) -> Int {
   proved require 0 <= climber < plants.size
@@ -44,16 +52,26 @@ pub fn plan(
   edit rng: Rng,
 ) -> Ascent {
   proved require 0 <= lane < cellar.rivals
-  claim reaches_keyhole(cellar, result)
+  claim reaches_keyhole(cellar, result) and sets_off_at(signal, result)
 
   cells = cellar.lane(lane)
   lightness = 90 + 60 * plant.lettering.size * cellar.rivals / max(cellar.grooves.size, 1)
   speed = entrant.variety.climb * lightness
   var from = foothold(plant, cells[0]) else entrant.center, start = signal, steps = List<Step>()
   for height, to in cells {
+    invariant steps.map(step => step.to) == cells[..height]
+    invariant if height == 0 {
+      start == signal
+    } else {
+      from == steps[height - 1].to and start == steps[height - 1].end
+    }
+
+    invariant signal <= start and sets_off_at(signal, steps)
+
     effort = rng.between(60, 140)
       + if plant.flesh < climb_length and height >= plant.flesh - 2 { 50 } else { 0 }
     end = start + dash_pace * from.steps_to(to) + climb_pace * effort * 100 / speed
+    prove start <= end
     steps.push(Step { from, to, start, end })
     from = to
     start = end
@@ -73,7 +91,7 @@ pub fn first_to_the_light(plants: [Plant], ascents: [Ascent]) -> Int {
   proved require any plant in plants { plant.flesh >= climb_length }
   claim 0 <= result < plants.size and plants[result].flesh >= climb_length
   claim every i, plant in plants {
-    plant.flesh < climb_length or arrival(ascents[result]) <= arrival(ascents[i])
+    plant.flesh < climb_length or (arrival(ascents[result]), result) <= (arrival(ascents[i]), i)
   }
 
   var first = plants.find_where(plant => plant.flesh >= climb_length) else never
@@ -104,6 +122,7 @@ pub fn lose(edit plant: Plant, ascent: Ascent, finish: Int) {
   claim plant.flesh == 0
     or plant.climb.size == climb_length - 1
     or ascent[plant.climb.size].end > finish
+  claim every step in plant.climb { step.end <= finish }
 
   for step in ascent[..climb_length - 1] {
     if plant.flesh == 0 or step.end > finish { return }

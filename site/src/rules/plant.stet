@@ -20,7 +20,7 @@ pub type Plant {
 }
   claim @size == husk_tiles + @bud + @flesh + @root.size + @lettering.size + @climb.size + @leaves
   claim @flesh >= 0 and @bud >= 0 and @leaves >= 0
-  claim @bud + @leaves >= bud_tiles
+  claim @bud + @leaves >= bud_tiles and @bud <= bud_tiles
 
 pub fn Plant.new(flesh: Size) -> Plant { Plant { size: husk_tiles + bud_tiles + flesh, flesh } }
 

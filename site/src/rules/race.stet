@@ -14,11 +14,13 @@ import ./writing { Cut, is_written }
 const breather = 900
 
 pub data Race {
-  // There's one plant for each entrant, and `winner` is a position among them.
+  // There's one plant and one ascent for each entrant, and `winner` is a position among them.
   plants: List<Plant>,
+  ascents: List<Ascent>,
   winner: Int,
   cuts: List<Cut>,
   phrase_full_at: Int,
+  bolted_at: Int,
   won_at: Int,
 }
 
@@ -44,19 +46,45 @@ pub fn run(cellar: Cellar, entrants: [Entrant], seed: Seed) -> Race {
     i == result.winner or every step in plant.climb { not cellar.touches_keyhole(step.to) }
   }
 
+  // Nobody climbs before the phrase is full, and then they all set off together.
+  claim every plant in result.plants {
+    (every step in plant.lettering { step.end <= result.phrase_full_at })
+      and every step in plant.climb {
+        result.phrase_full_at < step.start <= step.end <= result.won_at
+      }
+  }
+
+  claim result.ascents.size == entrants.size
+  claim every ascent in result.ascents {
+    climb.reaches_keyhole(cellar, ascent) and climb.sets_off_at(result.bolted_at, ascent)
+  }
+
+  // The winner is the first to arrive of those who can afford the climb, and nobody gives up early.
+  claim result.won_at == result.plants[result.winner].climb[climb_length - 1].end
+  claim every i, plant in result.plants {
+    if could_afford_climb(plant) {
+      (result.won_at, result.winner) <= (climb.arrival(result.ascents[i]), i)
+    }
+  }
+
+  claim every i, plant in result.plants {
+    climbs_all_it_can(plant, result.ascents[i], result.won_at)
+  }
+
   var rng = random.new(seed)
   flesh = ration.flesh(cellar.grooves.size, cellar.rivals)
   var (plants, sprouts) = take_root(cellar, entrants, flesh, edit rng)
   grooves = Map.of(cellar.grooves, groove => (groove.cell, groove.letter))
   cuts = writing.write(edit plants, edit sprouts, grooves)
   prove every groove in cellar.grooves { is_written(plants, groove.cell) }
-  phrase_full_at = plants.filter_map(plant => plant.lettering.last()?.end).max() else 0
+  phrase_full_at = time_of_last_letter(plants)
 
   // A tiny phrase can be full before a distant root has got there, so the bolt waits for that too.
   rooted_at = plants.filter_map(plant => plant.creeps.last()?.end).max() else 0
-  signal = max(phrase_full_at + breather, rooted_at)
-  (winner, won_at) = bolt(cellar, entrants, edit plants, signal, edit rng)
-  Race { plants, winner, cuts, phrase_full_at, won_at }
+  bolted_at = max(phrase_full_at + breather, rooted_at)
+  ascents = plan_ascents(cellar, entrants, plants, bolted_at, edit rng)
+  (winner, won_at) = bolt(edit plants, ascents)
+  Race { plants, ascents, winner, cuts, phrase_full_at, bolted_at, won_at }
 }
 
 spec fn is_sole_winner(plants: [Plant], winner: Int) -> Bool {
@@ -67,6 +95,23 @@ spec fn is_sole_winner(plants: [Plant], winner: Int) -> Bool {
       plant.climb.size < climb_length and plant.leaves == 0
     }
   }
+}
+
+// Its root and its lettering left it enough tiles for the whole climb.
+spec fn could_afford_climb(plant: Plant) -> Bool {
+  plant.size - husk_tiles - bud_tiles - plant.root.size - plant.lettering.size >= climb_length
+}
+
+// It keeps to its ascent, and stops short only if it has no tile left or the race is over. In a
+// dead heat the last step is the winner's alone.
+spec fn climbs_all_it_can(plant: Plant, ascent: Ascent, finish: Int) -> Bool {
+  height = plant.climb.size
+  height <= climb_length
+    and plant.climb == ascent[..height]
+    and (height == climb_length
+      or plant.flesh == 0
+      or ascent[height].end > finish
+      or (height == climb_length - 1 and ascent[height].end == finish))
 }
 
 spec fn keeps_phrase_clear(cellar: Cellar, plant: Plant) -> Bool {
@@ -99,32 +144,55 @@ fn take_root(
   (plants, sprouts)
 }
 
-// Returns the winner, and the time at which it touches the keyhole.
-fn bolt(
-  cellar: Cellar,
-  entrants: [Entrant],
-  edit plants: [Plant],
-  signal: Int,
-  edit rng: random.Rng,
-) -> (Int, Int) {
-  proved require plants.size == cellar.rivals
-  proved require plants.sum(it => it.flesh) >= plants.size * climb_length
-  proved require every plant in plants { plant.climb.is_empty() and plant.leaves == 0 }
-  claim is_sole_winner(plants, result.0)
-  claim climb.reaches_keyhole(cellar, plants[result.0].climb)
-  claim every i, plant in plants {
-    i == result.0 or every step in plant.climb { not cellar.touches_keyhole(step.to) }
+fn time_of_last_letter(plants: [Plant]) -> Int {
+  claim every plant in plants {
+    every step in plant.lettering { step.end <= result }
   }
 
-  claim every i in 0..plants.size { plants[i].has_only_climbed_since(old plants[i]) }
-  claim every plant in plants {
-    every step in plant.climb { not cellar.panel.has(step.to) }
+  var latest = 0
+  for plant in plants {
+    for step in plant.lettering { latest = max(latest, step.end) }
+  }
+
+  latest
+}
+
+fn plan_ascents(
+  cellar: Cellar,
+  entrants: [Entrant],
+  plants: [Plant],
+  signal: Int,
+  edit rng: random.Rng,
+) -> List<Ascent> {
+  proved require plants.size == cellar.rivals
+  claim result.size == plants.size
+  claim every ascent in result {
+    climb.reaches_keyhole(cellar, ascent) and climb.sets_off_at(signal, ascent)
   }
 
   var ascents = List<Ascent>()
   for i, plant in plants {
     lane = climb.lane_number(entrants, plants, i)
     ascents.push(climb.plan(cellar, entrants[i], plant, lane, signal, edit rng))
+  }
+
+  ascents
+}
+
+// Returns the winner, and the time at which it touches the keyhole.
+fn bolt(edit plants: [Plant], ascents: [Ascent]) -> (Int, Int) {
+  proved require plants.size > 0 and ascents.size == plants.size
+  proved require plants.sum(it => it.flesh) >= plants.size * climb_length
+  proved require every plant in plants { plant.climb.is_empty() and plant.leaves == 0 }
+  claim is_sole_winner(plants, result.0) and result.1 == climb.arrival(ascents[result.0])
+  claim every i in 0..plants.size { plants[i].has_only_climbed_since(old plants[i]) }
+  claim every i, plant in plants { climbs_all_it_can(plant, ascents[i], result.1) }
+  claim every i, plant in plants {
+    if could_afford_climb(plant) { (result.1, result.0) <= (climb.arrival(ascents[i]), i) }
+  }
+
+  claim every i, plant in plants {
+    i == result.0 or every step in plant.climb { step.end <= result.1 }
   }
 
   winner = climb.first_to_the_light(plants, ascents)

@@ -55,3 +55,16 @@ test "over many seeds each potato wins its share, and a hog often stalls" {
   for potato in 0..3 { expect races.count(race => race.winner == potato) >= 20 }
   expect races.count(race => race.plants.any(it => it.flesh == 0 and it.leaves == 0)) >= 50
 }
+
+// The bolt looks only at the times, so every step is to the same cell.
+fn ascent_at(pace: Int) -> Ascent {
+  List.filled_by(climb_length, i => {
+    Step { from: Cell(0, 0), to: Cell(0, 0), start: i * pace, end: (i + 1) * pace }
+  })
+}
+
+test "a hog that leads stalls a tile short, and a dead heat goes to the earlier potato" {
+  var plants = [Plant(20), Plant(13), Plant(14), Plant(20)]
+  expect bolt(edit plants, [200, 50, 100, 100].map(pace => ascent_at(pace))) == (2, 1400)
+  expect plants.map(it => (it.climb.size, it.leaves)) == [(7, 0), (13, 0), (14, 22), (13, 0)]
+}

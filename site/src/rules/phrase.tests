@@ -1,3 +1,6 @@
+import ./grid { Area }
+import ./samples { any_phrase, odd_phrases }
+
 fn picture(phrase: Phrase) -> List<Text> {
   cells = phrase.grooves.map(groove => groove.cell)
   List.filled_by(phrase.height, y => {
@@ -38,10 +41,18 @@ test "lines break between words, and only a very long word is split" {
   expect Phrase(" ").grooves.is_empty()
 }
 
-test "whatever is typed, no two letters touch" (typed: Text) {
-  phrase = Phrase(typed)
-  for groove in phrase.grooves {
-    expect 0 <= groove.cell.x < phrase.width and 0 <= groove.cell.y < phrase.height
-    expect phrase.grooves.all(it => it.letter == groove.letter or it.cell.steps_to(groove.cell) > 1)
+fn expect_letters_apart(phrase: Phrase) {
+  letter_at = Map.of(phrase.grooves, it => (it.cell, it.letter))
+  expect letter_at.size == phrase.grooves.size
+  for cell, letter in letter_at {
+    expect 0 <= cell.x < phrase.width and 0 <= cell.y < phrase.height
+    around = Area { left: cell.x, top: cell.y, right: cell.x, bottom: cell.y }.grown(1).cells()
+    expect around.filter_map(it => letter_at.get(it)).all(it => it == letter)
   }
+}
+
+test "whatever is typed, no two letters touch" (typed: Text) { expect_letters_apart(Phrase(typed)) }
+
+test "nor do they in a phrase that can all be carved" (seed: u32) {
+  expect_letters_apart(Phrase(any_phrase(seed)))
 }

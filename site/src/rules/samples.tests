@@ -1,4 +1,5 @@
 // Builds setups from generated values, since random text has few letters that can be carved.
+import random
 import ./cellar { Cellar }
 import ./phrase { Phrase }
 import ./placement { Entrant }
@@ -24,6 +25,20 @@ pub fn Sample.setup(self) -> Setup {
   })
 
   Setup { phrase, seed: @seed, potatoes }
+}
+
+// Returns 1 to 32 characters that can all be carved. Generated lists lean toward a few early
+// letters, but here a long phrase is as likely as a short one, and words are of every length.
+pub fn any_phrase(seed: u32) -> Text {
+  characters = "ABCDEFGHIJKLMNOPQRSTUVWXYZ0123456789!?.,'\":-+=/()&#@♥".chars.list()
+  var rng = random.new(seed), phrase = ""
+  word_length = rng.between(2, 20)
+  for i in 0..rng.between(1, 32) {
+    is_space = i > 0 and rng.below(word_length) == 0
+    phrase.push_char(if is_space { ' ' } else { characters[rng.below(characters.size)] })
+  }
+
+  phrase
 }
 
 // The phrases with the fewest grooves, the most, the widest line and the most words.

@@ -51,14 +51,24 @@ fn shape(cells: [Cell]) -> Set<Cell> {
   Set.of(cells.map(it => Cell(it.x - left, it.y)))
 }
 
+data Piece { row: Int, text: Text }
+
 // Lines break at spaces, or once inside a word of over 16 letters. A " looks just like two 's.
 fn expect_legible(setup: Setup) {
-  var found = lines_written_in(setup).join(" ").split(' ').list().map(it => "{it}")
+  var found = List<Piece>()
+  for row, line in lines_written_in(setup) {
+    for text in line.split(' ') { found.push(Piece { row, text }) }
+  }
+
   for word in setup.phrase.words() {
     expect not found.is_empty()
     var written = found.remove(0)
-    if word.char_count() > 16 { written.add(found.remove(0)) }
-    expect written == word.replace("\"", "''")
+    if word.char_count() > 16 {
+      expect found.first()?.row == written.row + 1
+      written.text.add(found.remove(0).text)
+    }
+
+    expect written.text == word.replace("\"", "''")
   }
 
   expect found.is_empty()
@@ -84,4 +94,9 @@ test "every character can be read back, however it's typed" {
     ("“Straße”—déjà\u{a0}vu… 🥔 ♡", "''STRASSE''-DEJA VU... ♥"),
   )
   expect lines_written_in(heap(typed, 2, Spot { x: 0, y: 0 })).join(" ") == expected
+}
+
+test "a long word of narrow marks gets no space that wasn't typed" {
+  typed = each("YES!!!!!!!!!!!!!!!!", "WAIT............. WHAT", ".".repeat(17) + " .........")
+  expect_legible(heap(typed, 2, Spot { x: 0, y: 0 }))
 }

@@ -93,8 +93,15 @@ pub fn Phrase.new(typed: Str) -> Phrase {
 // adds 12. Ties go to the narrowest wrapping, which has the most even lines.
 fn best_lines(text: Str) -> List<Text> {
   words = text.words().list().flat_map(word => break_word(word))
-  wrappings = List.filled_by(20, step => wrap(words, step * 6))
-  wrappings.min_by(lines => max(widest(lines), 46 + 12 * lines.size)) else []
+  wrappings = List.filled_by(20, step => wrap(words, step * 6)).filter(it => reads_as(it, text))
+  wrappings.min_by(lines => max(widest(lines), 46 + 12 * lines.size)) else [text]
+}
+
+// A wide wrapping can put both halves of a broken word on one line, with a space between them.
+fn reads_as(lines: [Text], text: Str) -> Bool {
+  var rest = text
+  for line in lines { rest = (rest.strip_prefix(line) else return false).trim() }
+  rest.is_empty()
 }
 
 fn break_word(word: Str) -> List<Text> {

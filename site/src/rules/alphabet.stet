@@ -3,13 +3,23 @@ import ./grid { Cell }
 
 pub const letter_height = 7
 
+// The chart is read while the page is built, so a glyph that strays from its box stops the build.
 pub data Glyph { width: Int, cells: List<Cell> }
+  where width > 0 and cells.all(cell => 0 <= cell.x < width and 0 <= cell.y < letter_height)
 
 // Each block of the chart has a row of characters, and their pictures below them.
 const chart: Str = embed "alphabet.txt"
 const glyphs: Map<Char, Glyph> = read_chart(chart)
 
-pub fn glyph(character: Char) -> Glyph? { glyphs.get(character) }
+const only_space_is_blank: Bool =
+  glyphs.all((character, it) => it.cells.is_empty() == (character == ' '))
+
+pub fn glyph(character: Char) -> Glyph? {
+  claim if result is some(it) { it.cells.is_empty() == (character == ' ') }
+
+  prove only_space_is_blank
+  glyphs.get(character)
+}
 
 fn read_chart(text: Str) -> Map<Char, Glyph> {
   var found = Map<Char, Glyph>()

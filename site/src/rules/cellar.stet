@@ -45,7 +45,15 @@ pub fn Cellar.new(phrase: Phrase, rivals: Rivals) -> Cellar {
   words = Area { left: 0, top: 0, right: phrase.width - 1, bottom: phrase.height - 1 }
   grooves = phrase.grooves.map(groove => Groove { ..groove, cell: groove.cell.plus(corner) })
   panel = words.moved(corner).grown(panel_margin)
-  Cellar { width, height, rivals, panel, grooves, letters: phrase.letters, bodies }
+  Cellar {
+    width,
+    height,
+    rivals,
+    panel,
+    grooves,
+    letters: phrase.letters.map(it => it.character),
+    bodies,
+  }
 }
 
 // Returns the smallest 4 by 3 cellar that holds the words, and a row of potatoes below them.

@@ -12,16 +12,57 @@ const line_gap = 2
 // One tile's worth of a letter's stroke. `letter` is a position in the phrase's `letters`.
 pub data Groove { cell: Cell, letter: Int }
 
+// A character, and the top left corner of the place where it's carved.
+pub type Letter {
+  pub readonly character: Char,
+  pub readonly glyph: Glyph,
+  pub readonly corner: Cell,
+}
+  claim alphabet.glyph(@character) == @glyph and not @glyph.cells.is_empty()
+
+pub spec fn Letter.has_stroke_at(self, x: Int, y: Int) -> Bool {
+  any cell in @glyph.cells { x == @corner.x + cell.x and y == @corner.y + cell.y }
+}
+
+// The other is further along the line or on a later one, with a clear column or row in between.
+pub spec fn Letter.comes_before(self, other: Letter) -> Bool {
+  (@corner.y == other.corner.y and @corner.x + @glyph.width < other.corner.x)
+    or @corner.y + letter_height < other.corner.y
+}
+
+spec fn are_in_reading_order(letters: [Letter]) -> Bool {
+  every later in 0..letters.size {
+    every earlier in 0..later { letters[earlier].comes_before(letters[later]) }
+  }
+}
+
+// Every stroke of every letter has its grooves, and there are no others.
+spec fn are_carved(letters: [Letter], grooves: [Groove]) -> Bool {
+  (every i, letter in letters {
+    every cell in letter.glyph.cells {
+      any it in grooves {
+        it.letter == i
+          and it.cell.x == letter.corner.x + cell.x
+          and it.cell.y == letter.corner.y + cell.y
+      }
+    }
+  })
+    and every it in grooves {
+      0 <= it.letter < letters.size and letters[it.letter].has_stroke_at(it.cell.x, it.cell.y)
+    }
+}
+
 pub type Phrase {
   pub readonly text: Text,
   pub readonly lines: List<Text>,
-  // The characters that have grooves, in reading order.
-  pub readonly letters: List<Char>,
+  pub readonly letters: List<Letter>,
   pub readonly grooves: List<Groove>,
   pub readonly width: Int,
   pub readonly height: Int,
 }
   claim @height >= letter_height
+  claim are_in_reading_order(@letters) and are_carved(@letters, @grooves)
+  claim every it in @grooves { 0 <= it.cell.x < @width and 0 <= it.cell.y < @height }
 
 // What can be carved of some typed text, and what had to be left out.
 pub data Spelling { text: Text, unknown: List<Char>, is_cut_short: Bool }
@@ -70,22 +111,64 @@ pub fn Phrase.new(typed: Str) -> Phrase {
   text = spell(typed).text
   lines = best_lines(text)
   width = widest(lines)
-  var letters = List<Char>(), grooves = List<Groove>()
-  for row, line in lines {
-    var corner = Cell((width - line_width(line)) / 2, row * (letter_height + line_gap))
-    for character in line.chars {
-      glyph = known_glyph(character)
-      for cell in glyph.cells {
-        grooves.push(Groove { cell: corner.plus(cell), letter: letters.size })
-      }
+  height = max(lines.size, 1) * (letter_height + line_gap) - line_gap
+  letters = set_out(lines, width)
+  Phrase { text, lines, grooves: carve(letters), letters, width, height }
+}
 
-      if character != ' ' { letters.push(character) }
-      corner.x += glyph.width + letter_gap
-    }
+fn set_out(lines: [Text], width: Int) -> List<Letter> {
+  proved require every line in lines { span(line) <= width }
+  claim are_in_reading_order(result)
+  claim every it in result {
+    0 <= it.corner.x <= width - it.glyph.width
+      and 0 <= it.corner.y <= (lines.size - 1) * (letter_height + line_gap)
   }
 
-  height = max(lines.size, 1) * (letter_height + line_gap) - line_gap
-  Phrase { text, lines, letters, grooves, width, height }
+  var letters = List<Letter>()
+  for row, line in lines {
+    letters += set_line(
+      line,
+      Cell((width - line_width(line)) / 2, row * (letter_height + line_gap)),
+    )
+  }
+
+  letters
+}
+
+fn set_line(line: Str, start: Cell) -> List<Letter> {
+  claim are_in_reading_order(result)
+  claim every it in result {
+    it.corner.y == start.y and start.x <= it.corner.x <= start.x + span(line) - it.glyph.width
+  }
+
+  characters = line.chars.list()
+  var letters = List<Letter>(), x = start.x
+  for i, character in characters {
+    invariant x == start.x + characters[..i].sum(advance) and x >= start.x
+    invariant every it in letters {
+      it.corner.y == start.y and start.x <= it.corner.x <= x - letter_gap - it.glyph.width
+    }
+
+    glyph = known_glyph(character)
+    if character != ' ' {
+      letters.push(Letter { character, glyph, corner: Cell(x, start.y) })
+    }
+
+    x += glyph.width + letter_gap
+  }
+
+  letters
+}
+
+fn carve(letters: [Letter]) -> List<Groove> {
+  claim are_carved(letters, result)
+
+  var grooves = List<Groove>()
+  for i, letter in letters {
+    grooves += letter.glyph.cells.map(cell => Groove { cell: letter.corner.plus(cell), letter: i })
+  }
+
+  grooves
 }
 
 // The cellar grows to hold the phrase, so the letters look largest when it needs to grow least.
@@ -126,7 +209,12 @@ fn wrap(words: [Text], width: Int) -> List<Text> {
 
 fn widest(lines: [Text]) -> Int { lines.map(line => line_width(line)).max() else 0 }
 
+spec fn advance(character: Char) -> Int { (alphabet.glyph(character)?.width else 0) + letter_gap }
+spec fn span(line: Str) -> Int { line.chars.list().sum(advance) - letter_gap }
+
 fn line_width(line: Str) -> Int {
+  claim result == span(line)
+
   line.chars.list().sum(character => known_glyph(character).width + letter_gap) - letter_gap
 }
 

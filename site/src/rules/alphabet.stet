@@ -11,11 +11,16 @@ pub data Glyph { width: Int, cells: List<Cell> }
 const chart: Str = embed "alphabet.txt"
 const glyphs: Map<Char, Glyph> = read_chart(chart)
 
-const only_space_is_blank: Bool =
-  glyphs.all((character, it) => it.cells.is_empty() == (character == ' '))
+const only_space_is_blank: Bool = glyphs.all((character, it) => if it.cells.is_empty() {
+  character == ' '
+} else {
+  character > ' '
+})
 
 pub fn glyph(character: Char) -> Glyph? {
-  claim if result is some(it) { it.cells.is_empty() == (character == ' ') }
+  claim if result is some(it) {
+    if it.cells.is_empty() { character == ' ' } else { character > ' ' }
+  }
 
   prove only_space_is_blank
   glyphs.get(character)

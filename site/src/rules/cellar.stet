@@ -14,7 +14,7 @@ const sill_reach = 3
 const lane_spread = [12, 12, 12, 11, 10, 9, 8, 7, 6, 5, 4, 4, 3, 3]
 const middle_lane_sway = [0, 1, 1, 0, -1, -1, -1, 0, 1, 1, 0, 0, 0, 0]
 const shaft_reach = 14
-const panel_margin = 2
+pub const panel_margin = 2
 
 pub type Cellar {
   pub readonly width: Int,
@@ -29,6 +29,12 @@ pub type Cellar {
 }
   // The climb just fits between the panel and the keyhole.
   claim @panel.top == sill + 1 + climb_length and @panel.top <= @panel.bottom
+  // The panel gives the grooves a margin, and is clear of the border.
+  claim every it in @grooves {
+    @panel.left + panel_margin <= it.cell.x <= @panel.right - panel_margin
+      and @panel.top + panel_margin <= it.cell.y <= @panel.bottom - panel_margin
+  }
+  claim 0 < @panel.left and @panel.right < @width - 1 and @panel.bottom < @height - 1
   // The floor has room for a row of potatoes, whatever their varieties.
   claim @bodies.size == Variety.all.size
   claim every body in @bodies {
@@ -37,6 +43,18 @@ pub type Cellar {
   }
 
 pub fn Cellar.new(phrase: Phrase, rivals: Rivals) -> Cellar {
+  claim result.rivals == rivals and result.grooves.size == phrase.grooves.size
+  claim every i, groove in phrase.grooves {
+    result.grooves[i].letter == groove.letter
+      and result.grooves[i].cell.x == result.panel.left + panel_margin + groove.cell.x
+      and result.grooves[i].cell.y == result.panel.top + panel_margin + groove.cell.y
+  }
+
+  // A potato is drawn with as many tiles as the race accounts for.
+  claim every body in result.bodies {
+    body.cells.size == ration.whole_potato(phrase.grooves.size, rivals)
+  }
+
   size = ration.whole_potato(phrase.grooves.size, rivals)
   bodies = Variety.all.map(variety => Body(variety, size))
   top = sill + 1 + climb_length + panel_margin

@@ -52,6 +52,11 @@ spec fn are_carved(letters: [Letter], grooves: [Groove]) -> Bool {
     }
 }
 
+spec fn is_mark(code: Int) -> Bool { code is not (9 | 10 | 12 | 13 | 32) }
+
+// The text's code points, less ASCII's white space.
+pub spec fn without_spaces(text: [u8]) -> List<Int> { utf8_chars(text).filter(is_mark) }
+
 pub type Phrase {
   pub readonly text: Text,
   pub readonly lines: List<Text>,
@@ -61,6 +66,7 @@ pub type Phrase {
   pub readonly height: Int,
 }
   claim @height >= letter_height
+  claim @letters.map(it => Int(it.character)) == without_spaces(@text)
   claim are_in_reading_order(@letters) and are_carved(@letters, @grooves)
   claim every it in @grooves { 0 <= it.cell.x < @width and 0 <= it.cell.y < @height }
 
@@ -108,6 +114,8 @@ fn plain_form(character: Char) -> Text {
 
 // Lays the text out in centered lines, with the top left corner of the whole at (0, 0).
 pub fn Phrase.new(typed: Str) -> Phrase {
+  claim result.text == spell(typed).text
+
   text = spell(typed).text
   lines = best_lines(text)
   width = widest(lines)
@@ -118,6 +126,7 @@ pub fn Phrase.new(typed: Str) -> Phrase {
 
 fn set_out(lines: [Text], width: Int) -> List<Letter> {
   proved require every line in lines { span(line) <= width }
+  claim result.map(it => Int(it.character)) == lines.flat_map(line => without_spaces(line))
   claim are_in_reading_order(result)
   claim every it in result {
     0 <= it.corner.x <= width - it.glyph.width
@@ -136,6 +145,7 @@ fn set_out(lines: [Text], width: Int) -> List<Letter> {
 }
 
 fn set_line(line: Str, start: Cell) -> List<Letter> {
+  claim result.map(it => Int(it.character)) == without_spaces(line)
   claim are_in_reading_order(result)
   claim every it in result {
     it.corner.y == start.y and start.x <= it.corner.x <= start.x + span(line) - it.glyph.width
@@ -145,6 +155,7 @@ fn set_line(line: Str, start: Cell) -> List<Letter> {
   var letters = List<Letter>(), x = start.x
   for i, character in characters {
     invariant x == start.x + characters[..i].sum(advance) and x >= start.x
+    invariant letters.map(it => Int(it.character)) == utf8_chars(line)[..i].filter(is_mark)
     invariant every it in letters {
       it.corner.y == start.y and start.x <= it.corner.x <= x - letter_gap - it.glyph.width
     }
@@ -175,6 +186,8 @@ fn carve(letters: [Letter]) -> List<Groove> {
 // A cellar that's tall enough for one line is about 58 tiles wide inside, and each further line
 // adds 12. Ties go to the narrowest wrapping, which has the most even lines.
 fn best_lines(text: Str) -> List<Text> {
+  claim result.flat_map(line => without_spaces(line)) == without_spaces(text)
+
   words = text.words().list().flat_map(word => break_word(word))
   wrappings = List.filled_by(20, step => wrap(words, step * 6)).filter(it => reads_as(it, text))
   wrappings.min_by(lines => max(widest(lines), 46 + 12 * lines.size)) else [text]
@@ -182,8 +195,22 @@ fn best_lines(text: Str) -> List<Text> {
 
 // A wide wrapping can put both halves of a broken word on one line, with a space between them.
 fn reads_as(lines: [Text], text: Str) -> Bool {
+  claim if result {
+    lines.flat_map(line => without_spaces(line)) == without_spaces(text)
+  }
+
   var rest = text
-  for line in lines { rest = (rest.strip_prefix(line) else return false).trim() }
+  for i, line in lines {
+    invariant lines[..i].flat_map(it => without_spaces(it)) + without_spaces(rest)
+      == without_spaces(text)
+
+    after = rest.strip_prefix(line) else return false
+    prove rest.bytes == line.bytes + after.bytes
+    proof utf8_chars_join(line, after)
+    proof utf8_chars_trimmed(after, is_mark)
+    rest = after.trim()
+  }
+
   rest.is_empty()
 }
 

@@ -152,8 +152,8 @@ fn Loop.hidden_between(self, from: Int, until: Int, content: Str) -> Text {
     """
 }
 
-// A time as a fraction of the loop, to four places.
-fn Loop.share(self, time: Int) -> F64 { F64(time * 10_000 / @length) / 10_000.0 }
+// A time as a fraction of the loop, to six places, which is well within a millisecond.
+fn Loop.share(self, time: Int) -> F64 { F64(time * 1_000_000 / @length) / 1_000_000.0 }
 
 fn look(it: Look) -> Text {
   pose = Pose { ..it.pose, point: Point(0.0, 0.0) }

@@ -1,5 +1,7 @@
 import test_tabs { BrowserTab, css, open_tab }
-import ./reading { cell_of, cells_of, skip_to_end }
+import ./art/frames { Frame, difference }
+import ./art/projector { Film }
+import ./reading { attribute, cell_of, cells_of, running_time, scrub_to, skip_to_end }
 
 with test_tabs
 
@@ -37,4 +39,90 @@ test "the poster is of the whole race, whenever it's saved" {
   expect download(tab) == early
   tab.click("Pick a new seed")
   expect download(tab) != early
+}
+
+fn look_of(tab: BrowserTab, selector: Str, names: [Str]) -> Text {
+  names.map(name => shortened(attribute(tab, css(selector), name))).join(" ")
+}
+
+// The page writes an opaque color as #rrggbbff, and the poster as #rrggbb.
+fn shortened(value: Str) -> Text {
+  if value.starts_with("#") and value[7..] == "ff" { value[..7] } else { value }
+}
+
+// Returns a selector for each child.
+fn children(tab: BrowserTab, parent: Str) -> List<Text> {
+  List.filled_by(tab.count(css("{parent} > *")), i => "{parent} > :nth-child({i + 1})")
+}
+
+fn frame_on(tab: BrowserTab, varieties: [Str]) -> Frame {
+  var frame = Frame {}
+  for i, variety in varieties {
+    for tile in children(tab, ".tiles.{variety}") {
+      frame.add_tile(look_of(tab, tile, ["class", "d", "fill"]), look_of(tab, tile, ["transform"]))
+    }
+
+    // The first half of the paths have the stems that are grown.
+    group = "#cellar > :nth-child({i + 1} of .stems)"
+    paths = children(tab, group)
+    for position, path in paths {
+      style = look_of(tab, group, ["stroke"])
+        + " "
+        + look_of(tab, path, ["stroke-width", "stroke-opacity"])
+      curves = look_of(tab, path, ["d"])
+      for curve in curves.split('M').list()[1..] {
+        frame.add_stem(style, "M{curve}", position < paths.size / 2)
+      }
+    }
+
+    face = ".potato.{variety} .face"
+    pose = look_of(tab, face, ["transform"])
+    for shape in children(tab, face) {
+      frame.faces.push("{pose} {look_of(tab, shape, ["d", "fill", "stroke", "stroke-width"])}")
+    }
+  }
+
+  frame
+}
+
+test "partway through its loop, the poster has the page's tiles, stems and faces" {
+  set_time_limit(240s)
+  tab = open_tab("/")
+  tab.type("Your phrase", "Ox")
+  tab.click("Remove Otis")
+  film = Film(download(tab))
+  end = running_time(tab)
+
+  // The moments are at the start, among the roots, letters, climb and leaves, and at the end.
+  var kinds = List<Int>()
+  for now in [0, 1000, 3000, end - 3500, end - 700, end] {
+    scrub_to(tab, now)
+    found = difference(film.frame_at(now), frame_on(tab, ["rose", "vitelotte"]))
+    expect found.map(it => "at {now} ms, {it}") == none
+    kinds.push([".root", ".letter", ".climb", ".leaf"].count(it => tab.count(css(it)) > 0))
+  }
+
+  expect kinds == [0, 1, 2, 3, 4, 4]
+}
+
+test "the poster gives the page's result, from the moment that the page lists the winner" {
+  set_time_limit(120s)
+  tab = open_tab("/")
+  tab.type("Your phrase", "Yam")
+  for _ in 0..2 { tab.click("Add a potato") }
+  film = Film(download(tab))
+  (names, end) = (tab.texts(css(".name-tag")), running_time(tab))
+  for now in [0, end / 200 * 100, end - 100] {
+    scrub_to(tab, now)
+    expect tab.count(css(".history strong")) == 0
+    expect film.words_at(now)
+      == names + ["Who will reach the light?", "Potato Letter Race · seed 311"]
+  }
+
+  skip_to_end(tab)
+  scores = tab.texts(css(".score > *"))
+  results =
+    List.filled_by(5, i => "{names[i]} · {scores[2 * i].lower_ascii()} · {scores[2 * i + 1]}")
+  headline = tab.texts(css(".history strong")).map(winner => "{winner} wins!")
+  expect film.words_at(end) == names + headline + results + ["Potato Letter Race · seed 311"]
 }

@@ -38,8 +38,9 @@ pub type Cellar {
   // The floor has room for a row of potatoes, whatever their varieties.
   claim @bodies.size == Variety.all.size
   claim every body in @bodies {
-    body.bounds.width() * @rivals <= @width - 2
-      and @panel.bottom + 1 + body.bounds.height() + tag_height <= @height - 2
+    across = body.bounds.right - body.bounds.left + 1
+    down = body.bounds.bottom - body.bounds.top + 1
+    across * @rivals <= @width - 2 and @panel.bottom + 1 + down + tag_height <= @height - 2
   }
 
 pub fn Cellar.new(phrase: Phrase, rivals: Rivals) -> Cellar {

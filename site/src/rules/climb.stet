@@ -66,12 +66,9 @@ pub fn plan(
       from == steps[height - 1].to and start == steps[height - 1].end
     }
 
-    invariant signal <= start and sets_off_at(signal, steps)
-
     effort = rng.between(60, 140)
       + if plant.flesh < climb_length and height >= plant.flesh - 2 { 50 } else { 0 }
     end = start + dash_pace * from.steps_to(to) + climb_pace * effort * 100 / speed
-    prove start <= end
     steps.push(Step { from, to, start, end })
     from = to
     start = end

@@ -66,6 +66,7 @@ pub type Phrase {
   pub readonly height: Int,
 }
   claim @height >= letter_height
+  // Every character of the text has a letter, in order, and every letter has its grooves.
   claim @letters.map(it => Int(it.character)) == without_spaces(@text)
   claim are_in_reading_order(@letters) and are_carved(@letters, @grooves)
   claim every it in @grooves { 0 <= it.cell.x < @width and 0 <= it.cell.y < @height }
@@ -155,7 +156,6 @@ fn set_line(line: Str, start: Cell) -> List<Letter> {
   var letters = List<Letter>(), x = start.x
   for i, character in characters {
     invariant x == start.x + characters[..i].sum(advance) and x >= start.x
-    invariant letters.map(it => Int(it.character)) == utf8_chars(line)[..i].filter(is_mark)
     invariant every it in letters {
       it.corner.y == start.y and start.x <= it.corner.x <= x - letter_gap - it.glyph.width
     }
@@ -205,8 +205,6 @@ fn reads_as(lines: [Text], text: Str) -> Bool {
       == without_spaces(text)
 
     after = rest.strip_prefix(line) else return false
-    prove rest.bytes == line.bytes + after.bytes
-    proof utf8_chars_join(line, after)
     proof utf8_chars_trimmed(after, is_mark)
     rest = after.trim()
   }
@@ -236,8 +234,9 @@ fn wrap(words: [Text], width: Int) -> List<Text> {
 
 fn widest(lines: [Text]) -> Int { lines.map(line => line_width(line)).max() else 0 }
 
-spec fn advance(character: Char) -> Int { (alphabet.glyph(character)?.width else 0) + letter_gap }
+// `span` is `line_width` for proofs, which can't rely on code that might panic.
 spec fn span(line: Str) -> Int { line.chars.list().sum(advance) - letter_gap }
+spec fn advance(character: Char) -> Int { (alphabet.glyph(character)?.width else 0) + letter_gap }
 
 fn line_width(line: Str) -> Int {
   claim result == span(line)

@@ -20,16 +20,23 @@ Each potato starts with enough tiles for a root, an even share of the phrase and
 
 ## The rules that it keeps
 
-The proofs are about `run` in site/src/rules/race.stet, which works out a whole race, and they hold for every cellar, placement and seed. They show that it always ends, but don't rule out a panic, such as an overflow. That's only tested.
+The proofs cover the four steps in site/src/rules/ that work out a race: `Phrase.new`, `Cellar.new`, `settle` and `run`. They hold for every phrase, placement and seed. They show that settling and racing always end, but don't rule out a panic, such as an overflow. That's only tested, and so are the page's calls to those steps and all that it draws.
 
 | Rule | Proved | Only tested |
 |-|-|-|
-| The number of tiles never changes, leaves included. | After every move, what's left of a potato plus its root, lettering, climb and leaves is what it started with. | The page draws each tile once, in every frame, and the poster has the same tiles. Apart from leaves, no two end up in one cell. |
-| The phrase ends complete and easy to read. | Every groove gets a tile, lettering goes only in grooves, and no root or climb puts a tile on the phrase's panel. | The grooves spell what was typed, letters don't touch, the panel gives them a margin, and the leaves stay above them. The letters' shapes and colors were judged by eye. |
-| At least one potato can reach the light. | Exactly one potato pays for all 14 tiles of the climb and grows leaves. | Those 14 cells lead from the panel to the keyhole. |
-| The same placement and seed replay the same race. | There's no claim, but the compiler checks that working out a race uses no clock or outside randomness. | Running a setup twice, replaying it, or opening its link gives the same race. |
+| The number of tiles never changes, leaves included. | After every move, what's left of a potato plus its root, lettering, climb and leaves is what it started with. Its body has that many tiles. | The page draws each tile once, in every frame. Apart from leaves, no two end up in one cell. |
+| The phrase ends complete and easy to read. | Each character of the tidied text, other than a space, is carved whole and in reading order. No two letters touch, and the panel gives them a margin. At the finish, the roots, lettering and climbs cover just those cells of the panel that are in a letter's strokes. | Tidying what was typed, reading the alphabet's chart, the gaps between words, where lines break, and that the leaves stay above the words. Generated phrases are read back from their finished tiles. The letters' shapes and colors were judged by eye. |
+| At least one potato can reach the light. | Exactly one potato lays all 14 tiles of the climb and grows leaves. Each touches the one before, from just above the panel to the keyhole. No rival's climb touches the keyhole. | The keyhole is painted where the climb ends, and no two potatoes share a lane. |
+| The race is fair. | Nobody climbs until the last letter is tiled, and then all get the same signal. The winner is the first to arrive of those who can afford the climb, and a dead heat goes to the earlier in the lineup. A loser stops only when it has no tile left to race with, or the race is over. | How fast each variety moves, and that each of the opening race's three wins its share. |
+| No potato lies on the phrase, in the light or on a rival. | Every potato gets a place. None of its tiles, and no part of the room for its name tag, is on the border, the panel, the shaft or a rival. The shaft is the rectangle that holds the climbs, and the painted beam's faint edge can spill past it. | A potato that's put in a free place stays there. A dragged one settles where its outline was, and moves no rival. |
+| The same placement and seed replay the same race. | There's no claim, but the compiler checks that working out a race uses no clock or outside randomness. | Four saved links, with all five varieties, give their recorded races move for move, and open on the same results and tiles in the page. Sixty more setups give their recorded races too. |
+| The poster shows the page's race. | Nothing. | At six moments of a race, a downloaded poster has the page's tiles, stems and faces, and other posters are compared with their races at many more. It gives the page's result once the last leaf has opened, loops with no jump, and shows the finish if it can't be animated. The tests play the file by SVG's rules, and not in a browser. The poster leaves out the page's sparks and glowing tips. |
 
-Finding room for the potatoes, the commentary, the scores, the controls, the links and the poster's animation are tested, and not proved. A link replays its race only for as long as the race's tuning stays the same.
+Three things are checked as the code runs. The build checks that each glyph stays in its box. Each way of wrapping a phrase is checked against its text, and is passed over if it doesn't read the same. A link is refused if the controls couldn't have made its setup.
+
+The commentary, the scores and the controls are tested, and not proved.
+
+A link holds a setup and no version, so retuning the race, the alphabet or the layout would change what it replays. site/src/rules/replay.tests has the recorded races, and is there to fail if that happens.
 
 ## The code
 

@@ -33,6 +33,11 @@ test "what can't be carved is reported" {
   expect spell("x".repeat(33)) == Spelling { text: "X".repeat(32), unknown: [], is_cut_short: true }
 }
 
+test "≠ isn't written as its opposite" {
+  expect spell(each("yam ≠ spud", "yam =\u{338} spud"))
+    == Spelling { text: "YAM SPUD", unknown: ['≠'], is_cut_short: false }
+}
+
 test "lines break between words, and only a very long word is split" {
   expect Phrase("hot spud").lines == ["HOT SPUD"]
   expect Phrase("best spuds forever").lines == ["BEST SPUDS", "FOREVER"]

@@ -38,6 +38,31 @@ test "≠ isn't written as its opposite" {
     == Spelling { text: "YAM SPUD", unknown: ['≠'], is_cut_short: false }
 }
 
+// Each pair is a mark that isn't in the alphabet, and one that's read the same way.
+const stand_ins: List<Text> = ["‘'", "’'", "“\"", "”\"", "–-", "—-", "…...", "❤♥", "♡♥"]
+
+// Types the character between two letters, and judges what the page would write and say.
+fn is_spelled_honestly(character: Char) -> Bool {
+  spelling = spell("Q{character}Q")
+  written = spelling.text[1..spelling.text.size - 1]
+  if character.is_space() { return written == " " and spelling.unknown.is_empty() }
+  is_accent_or_unseen = unicode.is_default_ignorable(character)
+    or unicode.category(character) is :nonspacing_mark | :enclosing_mark | :control
+  if written.is_empty() { return spelling.unknown.is_empty() == is_accent_or_unseen }
+  is_its_letter =
+    unicode.is_letter(character) and unicode.nfkd(unicode.upper("{character}")).starts_with(written)
+  spelling.unknown.is_empty()
+    and (written == "{character}" or is_its_letter or stand_ins.has("{character}{written}"))
+}
+
+test "each character in Unicode is written as it reads, or named if a reader would miss it" {
+  set_time_limit(120s)
+  characters = List.filled_by(0x110000, code => code).filter_map(code => Char.of(code))
+  assigned = characters.filter(it => unicode.category(it) != :unassigned)
+  wrong = assigned.filter(it => not is_spelled_honestly(it))
+  expect wrong.map(it => Int(it).hex(4)).join(" ") == ""
+}
+
 test "lines break between words, and only a very long word is split" {
   expect Phrase("hot spud").lines == ["HOT SPUD"]
   expect Phrase("best spuds forever").lines == ["BEST SPUDS", "FOREVER"]

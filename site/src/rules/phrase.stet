@@ -76,7 +76,7 @@ pub data Spelling { text: Text, unknown: List<Char>, is_cut_short: Bool }
 
 pub fn spell(typed: Str) -> Spelling {
   var known = "", unknown = List<Char>()
-  for character in typed.chars {
+  for character in unicode.nfc(typed).chars {
     plain = plain_form(character)
     if plain.chars.list().all(part => alphabet.glyph(part) is not none) {
       known.add(plain)
@@ -105,12 +105,20 @@ fn plain_form(character: Char) -> Text {
     '–' | '—' => "-"
     '…' => "..."
     '❤' | '♡' => "♥"
-    '\t' | '\n' | '\u{a0}' => " "
+    // To Unicode this is = with an accent.
+    '≠' => "≠"
+    _ if character.is_space() => " "
     else => {
-      parts = unicode.nfd(unicode.upper("{character}")).chars.list()
-      text_of(parts.filter(part => unicode.char_width(part) > 0))
+      parts = unicode.nfd("{character}").chars.list()
+      unicode.upper(text_of(parts.filter(part => not is_dropped_quietly(part))))
     }
   }
+}
+
+// Nobody needs to be told of an accent, or of a character that can't be seen.
+fn is_dropped_quietly(character: Char) -> Bool {
+  unicode.category(character) is :nonspacing_mark | :enclosing_mark | :control
+    or unicode.is_default_ignorable(character)
 }
 
 // Lays the text out in centered lines, with the top left corner of the whole at (0, 0).

@@ -31,6 +31,16 @@ test "a phrase with nothing to write is explained, and can't be raced" {
   expect tab.is_visible("Only the first 32 characters fit.") and tab.is_enabled("Start the race")
 }
 
+test "a phrase never loses its end without a word" {
+  tab = open_tab("/")
+  tab.type("Your phrase", "")
+  tab.paste(
+    "Your phrase",
+    each("Happy birthday to my dearest friend Sam", "100% of us wait… and wait… again"),
+  )
+  expect tab.has_text(css(".controls"), "Only the first 32 characters fit.")
+}
+
 test "a new phrase stops the race, but a new name doesn't" {
   tab = open_tab("/")
   tab.set_frame_rate(4)

@@ -1,5 +1,6 @@
+import random
 import test_tabs { css, open_tab, wait }
-import ./reading { cells_of, picture, scrub_to, skip_to_end }
+import ./reading { attribute, cells_of, picture, scrub_to, skip_to_end }
 
 with test_tabs
 
@@ -39,6 +40,39 @@ test "a phrase never loses its end without a word" {
     each("Happy birthday to my dearest friend Sam", "100% of us wait… and wait… again"),
   )
   expect tab.has_text(css(".controls"), "Only the first 32 characters fit.")
+}
+
+// What's typed, and the number of characters and grooves that it's carved with.
+table Key  | typed: Str | length: Int | grooves: Int {
+  letter   | "l"        | 1           | 11
+  accented | "l\u{301}" | 1           | 11
+  ellipsis | "…"        | 3           | 3
+  new_word | " l"       | 2           | 11
+  emoji    | "🥔"       | 0           | 0
+}
+
+test "whatever is pasted is carved in full, or else the page says what's missing" {
+  set_time_limit(120s)
+  tab = open_tab("/")
+  var rng = random.new(1)
+  for count in 1..=36 {
+    var keys: List<Key> = [:letter]
+    for _ in 0..count { keys.push(Key.all[rng.below(Key.all.size)]) }
+    pasted = keys.map(it => it.typed).join("")
+    tab.type("Your phrase", "")
+    tab.paste("Your phrase", pasted)
+
+    carved = attribute(tab, css(".grooves path"), "d").bytes.count(it => it == 'M')
+    warning = tab.texts(css("#phrase-problem")).join("")
+    if warning.contains("Only the first 32 characters fit.") {
+      expect pasted.char_count() > 32 or keys.sum(it => it.length) > 32
+    } else {
+      expect carved == keys.sum(it => it.grooves)
+      expect warning.contains("🥔") == keys.has(:emoji)
+    }
+
+    expect tab.value("Your phrase") == pasted
+  }
 }
 
 test "a new phrase stops the race, but a new name doesn't" {

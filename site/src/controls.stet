@@ -4,7 +4,7 @@ import ./art/tints
 import ./game
 import ./history { History }
 import ./rules/arranging
-import ./rules/phrase { Spelling, max_characters }
+import ./rules/phrase { first_characters, max_characters }
 import ./rules/setup { Potato, Seed, fewest_potatoes, max_name_length, max_seed, most_potatoes }
 import ./rules/variety { Variety, knack }
 import ./scores { Census, Score }
@@ -34,35 +34,46 @@ pub view Controls() {
 }
 
 view PhraseField() {
+  // The setup keeps only what fits. The field keeps the rest too, so that it can be cut down.
+  var draft = ""
+  live is_overfull =
+    @draft != game.setup.phrase and first_characters(@draft, max_characters) == game.setup.phrase
+
   <div>
     <label class="phrase">
       "Your phrase"
       <input
-        maxlength={max_characters}
         autocomplete="off"
         aria-describedby="phrase-problem"
-        value={game.setup.phrase}
-        on.input={game.set_phrase(value)}
+        value={if @is_overfull { @draft } else { game.setup.phrase }}
+        on.input={
+          @draft = value
+          game.set_phrase(value)
+        }
         on.keydown.enter={if game.can_race and not playback.is_playing { game.play_or_pause() }}
       />
     </label>
     <small id="phrase-problem" class="problem" aria-live="polite">
-      {problem_with(phrase.spell(game.setup.phrase))}
+      {problems_with(game.setup.phrase, @is_overfull).join(" ")}
     </small>
   </div>
 }
 
-fn problem_with(spelling: Spelling) -> Text {
+fn problems_with(kept: Str, is_overfull: Bool) -> List<Text> {
+  spelling = phrase.spell(kept)
+  var problems = List<Text>()
   if not spelling.unknown.is_empty() {
     characters = spelling.unknown.map(character => "{character}").join(" ")
-    "Potatoes can't write {characters}. They know A to Z, digits and simple marks."
-  } else if spelling.is_cut_short {
-    "Only the first {max_characters} characters fit."
+    problems.push("Potatoes can't write {characters}. They know A to Z, digits and simple marks.")
   } else if spelling.text.is_empty() {
-    "Type something for the potatoes to write."
-  } else {
-    ""
+    problems.push("Type something for the potatoes to write.")
   }
+
+  if is_overfull or spelling.is_cut_short {
+    problems.push("Only the first {max_characters} characters fit.")
+  }
+
+  problems
 }
 
 view PotatoRow(position: Int, potato: Potato) {

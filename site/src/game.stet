@@ -52,7 +52,7 @@ pub fn rename(position: Int, name: Str) {
   @setup.potatoes[position].name = first_characters(name, max_name_length)
 }
 
-// A phone's keyboard can overrun a field's maxlength, and a link with more would be refused.
+// A link with a longer phrase would be refused.
 pub fn set_phrase(text: Str) {
   change(it => it.phrase = first_characters(text, max_characters))
 }

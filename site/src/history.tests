@@ -1,5 +1,5 @@
 import test_tabs { css, open_tab }
-import ./reading { skip_to_end }
+import ./reading { running_time, scrub_to, skip_to_end }
 
 with test_tabs
 
@@ -12,6 +12,14 @@ test "a finished race is listed once, under its winner's latest name" {
   skip_to_end(tab)
   tab.type("Name of potato 3", "Ada")
   expect tab.texts(css(".history button")) == ["Ada #311 Best spuds forever"]
+}
+
+test "a race is listed even if the next one is started while its leaves are opening" {
+  tab = open_tab("/")
+  scrub_to(tab, running_time(tab) - 1000)
+  expect tab.is_visible("Priya wins, and bursts into leaf!")
+  tab.click("Race again")
+  expect tab.texts(css(".history button")) == ["Priya #311 Best spuds forever"]
 }
 
 test "choosing a past race brings back its potatoes and its finish" {

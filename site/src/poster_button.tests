@@ -126,3 +126,22 @@ test "the poster gives the page's result, from the moment that the page lists th
   headline = tab.texts(css(".history strong")).map(winner => "{winner} wins!")
   expect film.words_at(end) == names + headline + results + ["Potato Letter Race · seed 311"]
 }
+
+test "everything that names the winner does so from the moment that it touches the keyhole" {
+  set_time_limit(120s)
+  tab = open_tab("/")
+  tab.type("Your phrase", each(".", "Ox", "Yam"))
+  film = Film(download(tab))
+  for now in 0..=running_time(tab) by 200 {
+    scrub_to(tab, now)
+    is_won = ["russet", "rose", "vitelotte"].any(it => tab.count(css(".{it} .climb")) == 14)
+    tellers = [
+      ("commentary", tab.has_text(css(".commentary"), "wins")),
+      ("score", tab.count(css(".score.winner")) == 1),
+      ("face", tab.count(css(".face.triumphant")) == 1),
+      ("history", tab.count(css(".history button")) == 1),
+      ("poster", film.words_at(now).any(it => it.ends_with(" wins!"))),
+    ]
+    expect tellers.filter(it => it.1 != is_won).map(it => "{it.0} at {now} ms").join(", ") == ""
+  }
+}

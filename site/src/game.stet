@@ -24,6 +24,9 @@ pub live race = race_rules.run(@cellar, @entrants, @seed)
 pub live actors = actor.cast(@cellar, @entrants, @race)
 pub live running_time = actor.running_time(@race)
 pub live can_race = not @cellar.grooves.is_empty()
+
+// The race is won when a sprout touches the keyhole, and over once its leaves have opened.
+pub live is_won = playback.now >= @race.won_at
 pub live is_over = playback.now >= @running_time
 
 pub fn play_or_pause() {

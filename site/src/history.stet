@@ -10,7 +10,7 @@ data PastRace { setup: Setup, winner: Potato }
 var past: List<PastRace> = []
 
 task record_race {
-  run while game.is_over
+  run while game.is_won
   restart on game.setup
 
   race = PastRace { setup: game.setup, winner: game.setup.potatoes[game.race.winner] }

@@ -25,7 +25,7 @@ fn poster_file() -> File {
     footnote: "Potato Letter Race · seed {game.setup.seed}",
   }
 
-  svg = poster.svg(game.cellar, game.actors, game.running_time, captions)
+  svg = poster.svg(game.cellar, game.actors, game.race, captions)
   Files.from_bytes("potato-race-{game.setup.seed}.svg", "image/svg+xml", svg.bytes)
 }
 

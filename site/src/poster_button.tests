@@ -112,7 +112,7 @@ test "the poster gives the page's result, from the moment that the page lists th
   for _ in 0..2 { tab.click("Add a potato") }
   film = Film(download(tab))
   (names, end) = (tab.texts(css(".name-tag")), running_time(tab))
-  for now in [0, end / 200 * 100, end - 100] {
+  for now in [0, end / 200 * 100, end - 1600] {
     scrub_to(tab, now)
     expect tab.count(css(".history strong")) == 0
     expect film.words_at(now)

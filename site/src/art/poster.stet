@@ -4,6 +4,7 @@
 // Html won't take numbers in an animation's attributes, so it's used only for what people typed.
 import markup { Html }
 import ../rules/cellar { Cellar }
+import ../rules/race { Race }
 import ./actor { Actor }
 import ./face
 import ./name_tag { NameTag }
@@ -27,25 +28,24 @@ pub data Captions {
   footnote: Text,
 }
 
-// The times at which the race is over, the finish stops being shown, the tiles are home, and the
-// loop starts again.
-data Loop { over_at: Int, held_until: Int, home_at: Int, length: Int }
+// The times at which the finish stops being shown, the tiles are home, and the loop starts again.
+data Loop { held_until: Int, home_at: Int, length: Int }
 
 fn Loop.new(over_at: Int) -> Loop {
   held_until = over_at + hold_time
   home_at = held_until + return_time
-  Loop { over_at, held_until, home_at, length: home_at + rest_time }
+  Loop { held_until, home_at, length: home_at + rest_time }
 }
 
-pub fn svg(cellar: Cellar, actors: [Actor], running_time: Int, captions: Captions) -> Text {
-  timing = Loop(running_time)
+pub fn svg(cellar: Cellar, actors: [Actor], race: Race, captions: Captions) -> Text {
+  timing = Loop(actor.running_time(race))
   var layers = (wall.tiles(cellar) + [wall.grooves(cellar)]).map(it => path(it))
   for actor in actors {
     layers += actor.stems.map(it => timing.stem(it, stems.tint(actor.entrant.variety)))
   }
 
   for i, actor in actors { layers.push(timing.potato(actor, captions.names[i])) }
-  layers.push(timing.legend(cellar, actors, captions))
+  layers.push(timing.legend(cellar, actors, race.won_at, captions))
 
   side = cellar.width * unit
   title: Html = "<title>{captions.title}</title>"
@@ -61,8 +61,8 @@ pub fn svg(cellar: Cellar, actors: [Actor], running_time: Int, captions: Caption
 }
 
 // The words fill the strip that makes the 4 by 3 cellar up to a square. They keep the result back
-// until the race is over.
-fn Loop.legend(self, cellar: Cellar, actors: [Actor], captions: Captions) -> Text {
+// until the race is won.
+fn Loop.legend(self, cellar: Cellar, actors: [Actor], won_at: Int, captions: Captions) -> Text {
   gold = Tint(44, 90, 64)
   question = legend_line(cellar, "Who will reach the light?", 52, 14, gold)
   var answer = legend_line(cellar, captions.headline, 38 - 3 * actors.size, 16, gold)
@@ -73,8 +73,8 @@ fn Loop.legend(self, cellar: Cellar, actors: [Actor], captions: Captions) -> Tex
     )
   }
 
-  @hidden_between(@over_at, @home_at, question)
-    + @shown_between(@over_at, @home_at, answer)
+  @hidden_between(won_at, @home_at, question)
+    + @shown_between(won_at, @home_at, answer)
     + legend_line(cellar, captions.footnote, 94, 6, Tint(262, 12, 58))
 }
 

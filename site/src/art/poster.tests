@@ -26,7 +26,7 @@ test "a tile flies out on time, changes its look as it lands, and flies home for
   expect away.contains(`values="none;inline;none" ` + timing)
 }
 
-data Showing { film: Film, actors: List<Actor>, over_at: Int }
+data Showing { film: Film, actors: List<Actor>, won_at: Int, over_at: Int }
 
 fn Showing.new(setup: Setup) -> Showing {
   staged = stage(setup)
@@ -40,7 +40,8 @@ fn Showing.new(setup: Setup) -> Showing {
     footnote: "footnote",
   }
 
-  Showing { film: Film(svg(staged.cellar, actors, over_at, captions)), actors, over_at }
+  film = Film(svg(staged.cellar, actors, staged.race, captions))
+  Showing { film, actors, won_at: staged.race.won_at, over_at }
 }
 
 // Asks the actors what to draw, as the page does. poster_button.tests reads the page itself, which
@@ -118,13 +119,13 @@ test "a poster holds the finish, and then goes back to the start with no jump as
   }
 }
 
-test "a poster keeps the result back until the race is over, unless it can't be animated" {
+test "a poster keeps the result back until the race is won, unless it can't be animated" {
   showing = Showing(heap("hi", 2, Spot { x: 500, y: 900 }))
-  for now in [0, showing.over_at - 1, showing.film.length - 1] {
+  for now in [0, showing.won_at - 1, showing.film.length - 1] {
     expect showing.film.words_at(now) == ["name", "name", "Who will reach the light?", "footnote"]
   }
 
-  for now in [some(showing.over_at), some(showing.over_at + 3499), none] {
+  for now in [some(showing.won_at), some(showing.over_at), some(showing.over_at + 3499), none] {
     expect showing.film.words_at(now)
       == ["name", "name", "headline", "result", "result", "footnote"]
   }

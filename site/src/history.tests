@@ -1,4 +1,4 @@
-import test_tabs { css, open_tab }
+import test_tabs { BrowserTab, css, open_tab }
 import ./reading { running_time, scrub_to, skip_to_end }
 
 with test_tabs
@@ -34,14 +34,28 @@ test "choosing a past race brings back its potatoes and its finish" {
   expect tab.texts(css(".score")) == results
 }
 
+fn use_seed(tab: BrowserTab, seed: Int) {
+  tab.type("Seed", "{seed}")
+  tab.press("enter")
+}
+
+fn finish(tab: BrowserTab, seed: Int) {
+  use_seed(tab, seed)
+  skip_to_end(tab)
+}
+
 test "the eight latest races are kept, newest first" {
   tab = open_tab("/")
   tab.type("Your phrase", "I")
-  for seed in 1..=9 {
-    tab.type("Seed", "{seed}")
-    tab.press("enter")
-    skip_to_end(tab)
-  }
-
+  for seed in 1..=9 { finish(tab, seed) }
   expect tab.texts(css(".history small")) == List.filled_by(8, i => "#{9 - i} I")
+}
+
+test "a favorite that has just been brought back isn't the next to go" {
+  tab = open_tab("/")
+  tab.type("Your phrase", "I")
+  for seed in 1..=8 { finish(tab, seed) }
+  tab.click(css(".history button", showing: "#1 I"))
+  finish(tab, 9)
+  expect tab.texts(css(".history small")) == [9, 8, 7, 6, 5, 4, 3, 1].map(it => "#{it} I")
 }

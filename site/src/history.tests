@@ -1,3 +1,4 @@
+import random
 import test_tabs { BrowserTab, css, open_tab }
 import ./reading { running_time, scrub_to, skip_to_end }
 
@@ -58,4 +59,29 @@ test "a favorite that has just been brought back isn't the next to go" {
   tab.click(css(".history button", showing: "#1 I"))
   finish(tab, 9)
   expect tab.texts(css(".history small")) == [9, 8, 7, 6, 5, 4, 3, 1].map(it => "#{it} I")
+}
+
+// Moves the seed to the front, and keeps eight.
+fn see(edit seeds: List<Int>, seed: Int) {
+  seeds = [seed] + seeds.filter(it => it != seed)
+  seeds.truncate(8)
+}
+
+test "in any order of racing and going back, the list has the races that were seen last" {
+  set_time_limit(120s)
+  tab = open_tab("/")
+  tab.type("Your phrase", "I")
+  var rng = random.new(each(1, 2)), finished = List<Int>()
+  for fresh in 1..=60 {
+    is_new = finished.is_empty() or rng.below(2) == 0
+    seed = if is_new { fresh } else { finished[rng.below(finished.size)] }
+    if is_new or rng.below(3) == 0 {
+      finish(tab, seed)
+    } else {
+      tab.click(css(".history button", showing: "#{seed} I"))
+    }
+
+    see(edit finished, seed)
+    expect tab.texts(css(".history small")) == finished.sorted().reversed().map(it => "#{it} I")
+  }
 }

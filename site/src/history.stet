@@ -5,21 +5,21 @@ import ./rules/setup { Potato, Setup }
 
 const most_kept = 8
 
-data PastRace { setup: Setup, winner: Potato }
+// The buttons go by `number`, so that they hold still while someone goes from one to another.
+data PastRace { key number: Int, setup: Setup, winner: Potato }
 
+// The race that was seen last comes first.
 var past: List<PastRace> = []
 
 task record_race {
   run while game.is_won
   restart on game.setup
 
-  race = PastRace { setup: game.setup, winner: game.setup.potatoes[game.race.winner] }
-  if @past.find_where(it => it.setup.is_same_race(race.setup)) is some(position) {
-    @past[position] = race
-  } else {
-    @past.insert(0, race)
-    @past.truncate(most_kept)
-  }
+  highest = @past.map(it => it.number).max() else 0
+  number = @past.first_where(it => it.setup.is_same_race(game.setup))?.number else (highest + 1)
+  race = PastRace { number, setup: game.setup, winner: game.setup.potatoes[game.race.winner] }
+  @past = [race] + @past.filter(it => it.number != number)
+  @past.truncate(most_kept)
 }
 
 pub view History() {
@@ -29,7 +29,7 @@ pub view History() {
       <p>"Finished races wait here, so you can go back to your favorite."</p>
     }
     <div>
-      for position, race in @past key position {
+      for race in @past.sorted_by(it => -it.number) {
         <button
           class="plain"
           aria-current={race.setup.is_same_race(game.setup)}

@@ -35,6 +35,28 @@ test "choosing a past race brings back its potatoes and its finish" {
   expect tab.texts(css(".score")) == results
 }
 
+test "a race that's still being set up isn't lost by looking back at another" {
+  tab = open_tab("/")
+  skip_to_end(tab)
+  tab.type("Your phrase", "Mash")
+  tab.type("Name of potato 1", "Ada")
+  tab.click("Priya #311 Best spuds forever")
+  tab.click(css(".history button", showing: "#311 Mash"))
+  expect tab.value("Your phrase") == "Mash" and tab.value("Name of potato 1") == "Ada"
+  expect tab.is_visible("Start the race")
+  expect tab.texts(css(".history strong")) == ["Not finished", "Priya"]
+}
+
+test "nor is a name that was changed during a replay" {
+  tab = open_tab("/")
+  skip_to_end(tab)
+  tab.click("Replay")
+  tab.type("Name of potato 3", "Ada")
+  tab.click(css(".history button"))
+  expect tab.is_visible("Ada wins, and bursts into leaf!")
+  expect tab.texts(css(".history strong")) == ["Ada"]
+}
+
 fn use_seed(tab: BrowserTab, seed: Int) {
   tab.type("Seed", "{seed}")
   tab.press("enter")

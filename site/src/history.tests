@@ -1,5 +1,6 @@
 import random
 import test_tabs { BrowserTab, css, open_tab }
+import ./choosing { Change, change, choices }
 import ./reading { running_time, scrub_to, skip_to_end }
 
 with test_tabs
@@ -105,5 +106,33 @@ test "in any order of racing and going back, the list has the races that were se
 
     see(edit finished, seed)
     expect tab.texts(css(".history small")) == finished.sorted().reversed().map(it => "#{it} I")
+  }
+}
+
+test "whatever has been changed, going back to a winner and returning undoes none of it" {
+  set_time_limit(120s)
+  tab = open_tab("/")
+  tab.type("Your phrase", "I")
+  for seed in 1..=8 { finish(tab, seed) }
+  winners = tab.texts(css(".history button"))
+  var rng = random.new(1)
+  for round in 1..=12 {
+    use_seed(tab, 100 + round)
+    for _ in 0..3 { change(tab, Change.all[rng.below(Change.all.size)], round) }
+    is_finished = round == 12
+    if is_finished { skip_to_end(tab) }
+    made = choices(tab)
+    seed = tab.value("Seed")
+
+    tab.click(css(".history button", showing: "#8 I"))
+    expect choices(tab) != made
+    tab.click(css(".history button", showing: "#{seed} "))
+    expect choices(tab) == made and tab.is_visible("Replay") == is_finished
+
+    // Races that were set aside are limited too, and never push out a winner.
+    expect tab.count(css(".history button", showing: "Not finished")) == min(round, 8)
+    if not is_finished {
+      expect tab.texts(css(".history button"))[min(round, 8)..] == winners
+    }
   }
 }

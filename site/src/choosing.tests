@@ -1,6 +1,6 @@
 // Helpers that change a setup through the page's controls, and read it back.
 import test_tabs { BrowserTab, css }
-import ./reading { attribute }
+import ./reading { attribute, cell_of }
 
 pub type Change = phrase | name | variety | place | lineup | seed
 
@@ -22,7 +22,9 @@ pub fn change(tab: BrowserTab, kind: Change, number: Int) {
 pub fn choices(tab: BrowserTab) -> List<Text> {
   var found: List<Text> = [tab.value("Your phrase"), tab.value("Seed")]
   for i, name in tab.texts(css(".name-tag")) {
-    found += [name, tab.value("Variety of potato {i + 1}"), attribute(tab, "Move {name}", "style")]
+    variety = tab.value("Variety of potato {i + 1}")
+    place = cell_of(attribute(tab, css(".{variety} .face"), "transform"))
+    found += [name, variety, "{place.x} {place.y}"]
   }
 
   found

@@ -40,10 +40,7 @@ pub fn race_again() {
   play_or_pause()
 }
 
-pub fn show_finish_of(past: Setup) {
-  @setup = past
-  playback.pause_at(@running_time)
-}
+pub fn restore(past: Setup) { change(it => it = past) }
 
 // Picks any seed but the present one.
 pub fn reseed() {

@@ -1,25 +1,48 @@
-// The races that have been finished on this visit, so that a favorite can be brought back.
+// The races of this visit, so that a favorite can be brought back.
 import ./art/tints
 import ./game
-import ./rules/setup { Potato, Setup }
+import ./playback
+import ./rules/setup { Setup }
 
+// This many finished races are kept, and as many that were set aside before they finished.
 const most_kept = 8
 
-// The buttons go by `number`, so that they hold still while someone goes from one to another.
-data PastRace { key number: Int, setup: Setup, winner: Potato }
+// The buttons go by `number`, so that they keep their order while someone goes from one to another.
+// `winner` is a position in the lineup, and is none until the win has been seen.
+data PastRace { key number: Int, setup: Setup, winner: Int? }
 
-// The race that was seen last comes first.
+// In each kind, the race that was seen last comes first.
 var past: List<PastRace> = []
 
 task record_race {
   run while game.is_won
   restart on game.setup
 
+  _ = remember()
+}
+
+// Lists the race that's on show, or brings its entry up to date.
+fn remember() -> PastRace {
+  earlier = copy @past.first_where(it => it.setup.is_same_race(game.setup))
   highest = @past.map(it => it.number).max() else 0
-  number = @past.first_where(it => it.setup.is_same_race(game.setup))?.number else (highest + 1)
-  race = PastRace { number, setup: game.setup, winner: game.setup.potatoes[game.race.winner] }
-  @past = [race] + @past.filter(it => it.number != number)
-  @past.truncate(most_kept)
+  race = PastRace {
+    number: earlier?.number else (highest + 1),
+    setup: game.setup,
+    winner: if game.is_won { game.race.winner } else { earlier?.winner },
+  }
+
+  races = [race] + @past.filter(it => it.number != race.number)
+  @past = latest(races.filter(it => it.winner is not none))
+    + latest(races.filter(it => it.winner is none))
+  race
+}
+
+fn latest(races: [PastRace]) -> List<PastRace> { races[..min(races.size, most_kept)] }
+
+fn go_back_to(chosen: PastRace) {
+  // If it's the race on show, that has the newer names.
+  if remember().number != chosen.number { game.restore(chosen.setup) }
+  playback.pause_at(if chosen.winner is none { 0 } else { game.running_time })
 }
 
 pub view History() {
@@ -30,13 +53,14 @@ pub view History() {
     }
     <div>
       for race in @past.sorted_by(it => -it.number) {
+        winner = race.winner.map(position => race.setup.potatoes[position])
         <button
           class="plain"
           aria-current={race.setup.is_same_race(game.setup)}
-          style.--sprout="{tints.sprout(race.winner.variety).color()}"
-          on.click={game.show_finish_of(race.setup)}
+          style.--sprout="{(winner.map(it => tints.sprout(it.variety)) else tints.faint).color()}"
+          on.click={go_back_to(race)}
         >
-          <strong>{race.winner.label()}</strong>
+          <strong>{winner?.label() else "Not finished"}</strong>
           " "
           <small>"#{race.setup.seed} {race.setup.phrase}"</small>
         </button>

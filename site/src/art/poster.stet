@@ -75,7 +75,7 @@ fn Loop.legend(self, cellar: Cellar, actors: [Actor], won_at: Int, captions: Cap
 
   @hidden_between(won_at, @home_at, question)
     + @shown_between(won_at, @home_at, answer)
-    + legend_line(cellar, captions.footnote, 94, 6, Tint(262, 12, 58))
+    + legend_line(cellar, captions.footnote, 94, 6, tints.faint)
 }
 
 // `depth` and `size` are percentages of the strip's height.

@@ -2,6 +2,7 @@ import ../rules/variety { Variety }
 import ./shape { Tint }
 
 pub const leaf = Tint(112, 55, 42)
+pub const faint = Tint(262, 12, 58)
 
 pub table skin(variety: Variety) -> Tint {
   :russet     => Tint(32, 42, 52)

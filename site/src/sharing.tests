@@ -57,6 +57,17 @@ test "a reload keeps the setup" {
   expect tab.value("Your phrase") == "Mash"
 }
 
+test "so does one that comes straight after a long run of changes" {
+  tab = open_tab("/")
+  for typed in ["M", "Ma", "Mas", "Mash"] {
+    wait(200ms)
+    tab.type("Your phrase", typed)
+  }
+
+  tab.reload()
+  expect tab.value("Your phrase") == "Mash"
+}
+
 test "a broken link says so, and opens a race that works" {
   tab = open_tab("/?race=eyJwaHJhc2Ui")
   expect tab.is_visible("That link's race couldn't be read, so here's a fresh one.")

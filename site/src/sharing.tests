@@ -1,4 +1,5 @@
 import test_tabs { css, open_tab, wait }
+import ./choosing { Change, change, choices }
 import ./reading { cells_of, skip_to_end }
 import ./rules/link
 import ./rules/replay { sent_links }
@@ -66,6 +67,18 @@ test "so does one that comes straight after a long run of changes" {
 
   tab.reload()
   expect tab.value("Your phrase") == "Mash"
+}
+
+test "the moment that anything is changed, the address gives the race that's on show" {
+  set_time_limit(120s)
+  tab = open_tab("/")
+  friend = open_tab("/", browser: "phone")
+  for number, kind in Change.all {
+    before = choices(tab)
+    change(tab, kind, number)
+    friend.visit(tab.address())
+    expect choices(friend) == choices(tab) and choices(tab) != before
+  }
 }
 
 test "a broken link says so, and opens a race that works" {

@@ -10,15 +10,12 @@ import ./rules/setup { Setup }
 task keep_address {
   restart on game.setup
 
-  // Browsers limit how often the address may change, and a held arrow key would pass that.
-  await sleep(300ms)
-  if game.setup != Setup.opening() or router.query("race") is not none { update_address() }
-}
-
-task report_bad_link {
-  if router.query("race") is some(code) and link.decode(code) is none {
+  code = router.query("race")
+  if code is some(given) and link.decode(given) is none {
     toasts.show("That link's race couldn't be read, so here's a fresh one.", kind: :warning)
   }
+
+  if code is not none or game.setup != Setup.opening() { update_address() }
 }
 
 pub view LinkButton() {
@@ -36,7 +33,10 @@ fn update_address() { router.replace("?race={link.encode(game.setup)}") }
 
 fn copy_link() {
   update_address()
-  if await Clipboard.write(window.location.href) {
+
+  // The address itself can trail a burst of changes, since browsers limit how often it changes.
+  page = window.location.origin + window.location.pathname
+  if await Clipboard.write("{page}?race={link.encode(game.setup)}") {
     toasts.show("Link copied. It replays this very race.", kind: :success)
   } else {
     toasts.show(

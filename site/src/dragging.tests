@@ -1,4 +1,4 @@
-import test_tabs { BrowserTab, css, open_blank_tab, open_tab }
+import test_tabs { BrowserTab, css, open_blank_tab, open_tab, wait }
 import ./reading { attribute, cell_of, skip_to_end }
 import ./rules/grid { Cell }
 
@@ -66,6 +66,13 @@ test "the arrow keys move a potato a tile at a time" {
   tab = open_tab("/")
   for key in ["left", "left", "up"] { tab.press_in("Move Otis", key) }
   expect place_of(tab, "russet") == Cell(12, 13)
+}
+
+test "someone who tabs to a potato is told about the arrow keys" {
+  tab = open_tab("/")
+  tab.press("tab")
+  wait(1s)
+  expect tab.is_focused("Move Otis") and tab.is_visible("Drag, or use the arrow keys")
 }
 
 test "a tap on the wall drops in a potato there" {

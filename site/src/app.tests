@@ -1,4 +1,4 @@
-import test_tabs { css, open_tab }
+import test_tabs { css, open_tab, role, wait }
 import ./reading { skip_to_end }
 
 with test_tabs
@@ -21,6 +21,30 @@ test "the page fits a phone, even with five potatoes and long names" {
   for number in 1..=5 { tab.type("Name of potato {number}", "W".repeat(12)) }
   skip_to_end(tab)
   expect not tab.overflows_horizontally(css("html"))
+}
+
+test "each button that Tab stops at says in words what it does, and keeps nothing for a mouse" {
+  set_time_limit(120s)
+  tab = open_tab("/")
+  skip_to_end(tab)
+  tab.focus("Move Mabel")
+  tab.press("shift+tab")
+  var unexplained = List<Text>(), buttons = 0
+  for _ in 0..tab.count(css("button, input, select")) {
+    wait(1s)
+    if tab.count(css("button:focus")) == 1 {
+      buttons += 1
+      words = tab.texts(css("button:focus")) + tab.texts(role(:tooltip))
+      if words.join("").is_blank() or tab.attribute(css(":focus"), "title") is not none {
+        unexplained.push(tab.name_of(css(":focus")))
+      }
+    }
+
+    tab.press("tab")
+  }
+
+  expect unexplained.join(", ") == ""
+  expect buttons == tab.count(css("button"))
 }
 
 test "nothing breaks when someone mashes the controls" {

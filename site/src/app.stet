@@ -1,4 +1,5 @@
 import widgets/toasts
+import widgets/tooltips
 import ./controls { Controls }
 import ./rules/ration { climb_length }
 import ./scores { Commentary }
@@ -17,5 +18,6 @@ view Page() {
     <section class="arena" aria-label="The race"><Stage/><Commentary/><Transport/></section>
     <Controls/>
     <toasts.ToastList/>
+    <tooltips.Tooltips/>
   </main>
 }

@@ -98,6 +98,7 @@ view PotatoRow(position: Int, potato: Potato) {
     <button
       class="ghost icon"
       aria-label="Remove {potato.label()}"
+      data-tip="Remove this potato"
       disabled={game.setup.potatoes.size == fewest_potatoes}
       on.click={game.remove_potato(position)}
     >
@@ -131,7 +132,7 @@ view SeedField() {
   <button
     class="icon"
     aria-label="Pick a new seed"
-    title="Pick a new seed"
+    data-tip="Pick a new seed"
     on.click={game.reseed()}
   >
     <Icon name={icons.dices}/>

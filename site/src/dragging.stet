@@ -26,7 +26,7 @@ pub view Handle(entrant: Entrant, name: Str) {
   <button
     class="plain handle"
     aria-label="Move {name}"
-    title="Drag, or use the arrow keys"
+    data-tip="Drag, or use the arrow keys"
     style.left="{percent(entrant.bed.left, game.cellar.width)}%"
     style.top="{percent(entrant.bed.top, game.cellar.height)}%"
     style.width="{percent(entrant.bed.width(), game.cellar.width)}%"

@@ -51,6 +51,15 @@ test "Escape puts a dragged potato back" {
   expect place_of(tab, "russet") == Cell(14, 14) and tab.count(css(".potato")) == 3
 }
 
+test "so it does after a pause that's long enough to bring up its hint" {
+  tab = open_tab("/")
+  carry_otis_to(tab, 70, 56)
+  wait(1s)
+  tab.press("escape")
+  tab.pointer_up()
+  expect place_of(tab, "russet") == Cell(14, 14)
+}
+
 test "a touch that the browser cancels puts it back too" {
   tab = open_blank_tab()
   tab.add_touch_screen()

@@ -22,7 +22,7 @@ pub view LinkButton() {
   <button
     class="icon"
     aria-label="Copy a link to this race"
-    title="Copy a link to this race"
+    data-tip="Copy a link to this race"
     on.click={await copy_link()}
   >
     <Icon name={icons.link}/>

@@ -29,7 +29,7 @@ pub view Transport() {
       on.input={playback.pause_at(value)}
     />
     <button
-      title="The same potatoes, with a new seed"
+      data-tip="The same potatoes, with a new seed"
       disabled={not playback.has_begun}
       on.click={game.race_again()}
     >

@@ -52,7 +52,7 @@ pub view History() {
       <p>"Finished races wait here, so you can go back to your favorite."</p>
     }
     <div>
-      for race in @past.sorted_by(it => -it.number) {
+      for race in @past.sorted_by(it => (it.winner is none, -it.number)) {
         winner = race.winner.map(position => race.setup.potatoes[position])
         <button
           class="plain"

@@ -45,7 +45,7 @@ test "a race that's still being set up isn't lost by looking back at another" {
   tab.click(css(".history button", showing: "#311 Mash"))
   expect tab.value("Your phrase") == "Mash" and tab.value("Name of potato 1") == "Ada"
   expect tab.is_visible("Start the race")
-  expect tab.texts(css(".history strong")) == ["Not finished", "Priya"]
+  expect tab.texts(css(".history strong")) == ["Priya", "Not finished"]
 }
 
 test "nor is a name that was changed during a replay" {
@@ -131,8 +131,6 @@ test "whatever has been changed, going back to a winner and returning undoes non
 
     // Races that were set aside are limited too, and never push out a winner.
     expect tab.count(css(".history button", showing: "Not finished")) == min(round, 8)
-    if not is_finished {
-      expect tab.texts(css(".history button"))[min(round, 8)..] == winners
-    }
+    if not is_finished { expect tab.texts(css(".history button"))[..8] == winners }
   }
 }

@@ -128,6 +128,17 @@ test "a seed that isn't one is explained, and the field goes back to the seed in
   expect tab.value("Seed") == "311" and not tab.is_visible("A seed is a number from 1 to 9999.")
 }
 
+test "a recent winner can be pressed while the seed's warning is showing" {
+  set_time_limit(120s)
+  tab = open_tab("/")
+  skip_to_end(tab)
+  tab.type("Your phrase", "Mash")
+  tab.type("Seed", "")
+  expect tab.bounding_box(css(".history button")).y > tab.bounding_box(css(".extras .problem")).y
+  tab.click(css(".history button"))
+  expect tab.value("Your phrase") == "Best spuds forever"
+}
+
 test "Enter in the phrase starts the race, unless there's nothing to write" {
   tab = open_tab("/")
   tab.type("Your phrase", "")

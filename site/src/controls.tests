@@ -139,6 +139,24 @@ test "a recent winner can be pressed while the seed's warning is showing" {
   expect tab.value("Your phrase") == "Best spuds forever"
 }
 
+// A press takes the focus from a field before it becomes a click.
+test "no button moves when a field is left, whatever was typed in it" {
+  set_time_limit(120s)
+  tab = open_tab("/")
+  tab.resize(each(1280, 360), 1400)
+  skip_to_end(tab)
+  for field in ["Your phrase", "Name of potato 1", "Seed"] {
+    for typed in ["", "%", "7"] {
+      tab.type(field, typed)
+      before = tab.bounding_boxes(css("button"))
+      tab.focus("Add a potato")
+      expect tab.bounding_boxes(css("button")) == before
+    }
+
+    skip_to_end(tab)
+  }
+}
+
 test "Enter in the phrase starts the race, unless there's nothing to write" {
   tab = open_tab("/")
   tab.type("Your phrase", "")

@@ -107,9 +107,20 @@ svg { stroke-linecap: round; stroke-linejoin: round }
 .lineup input { color: var(--sprout); font-weight: 700 }
 .lineup small { grid-column: 1 / -1; color: var(--faint) }
 
-.extras { display: flex; flex-wrap: wrap; align-items: center; gap: 0.4rem }
+.extras { position: relative; display: flex; flex-wrap: wrap; align-items: center; gap: 0.4rem }
 .seed { display: flex; align-items: center; gap: 0.5rem; margin-inline-start: auto }
 .seed input { width: 4.2rem }
+
+/* This goes as the field is left, so it takes no room, or a button would move out from under a press. */
+.extras .problem {
+  position: absolute;
+  inset: 100% 0 auto auto;
+  z-index: 1;
+  padding: 0.3rem 0.6rem;
+  border: 1px solid var(--edge);
+  border-radius: var(--radius);
+  background: var(--slate);
+}
 
 .score {
   display: flex;

@@ -77,11 +77,15 @@ test "the arrow keys move a potato a tile at a time" {
   expect place_of(tab, "russet") == Cell(12, 13)
 }
 
-test "Alt+Right is the browser's Forward, and doesn't move a potato" {
+test "an arrow with Alt, Ctrl or Meta is the browser's, and doesn't move a potato" {
   tab = open_tab("/")
   skip_to_end(tab)
-  tab.press_in("Move Otis", "alt+right")
-  expect place_of(tab, "russet") == Cell(14, 14) and tab.is_visible("Replay")
+  for modifier in ["alt", "ctrl", "meta"] {
+    for key in ["left", "right", "up", "down"] {
+      tab.press_in("Move Otis", "{modifier}+{key}")
+      expect place_of(tab, "russet") == Cell(14, 14) and tab.is_visible("Replay")
+    }
+  }
 }
 
 test "someone who tabs to a potato is told about the arrow keys" {

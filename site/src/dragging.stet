@@ -68,6 +68,7 @@ fn let_go(event: PointerEvent) {
 
 fn press_key(entrant: Entrant, event: KeyEvent) {
   if event.key == "Escape" { @grip = none }
+  if event.alt or event.ctrl or event.meta { return }
   direction = arrow(event.key) else return
   event.prevent_default()
   others = game.entrants.filter(it => it.variety != entrant.variety)

@@ -41,7 +41,8 @@ fn collapse(potato: Int, plant: Plant) -> Remark? {
     return Remark { time: step.end, event: :stalls(potato, climb_length - plant.climb.size) }
   }
 
-  Remark { time: try plant.lettering.last()?.end, event: :runs_dry(potato) }
+  last = plant.lettering.last() else panic("a root alone never uses up a potato")
+  Remark { time: last.end, event: :runs_dry(potato) }
 }
 
 pub fn Event.sentence(self, names: [Text]) -> Text {

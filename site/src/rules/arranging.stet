@@ -18,7 +18,8 @@ const handy_spots = [
 pub fn add(edit setup: Setup, spot: Spot) {
   variety = Variety.all.first_where(it => setup.position_of(it) is none) else return
   names = [stock_names[Int(variety)]] + stock_names
-  name = names.first_where(name => setup.potatoes.all(it => it.name != name)) else ""
+  name = names.first_where(name => setup.potatoes.all(it => it.name != name))
+    else panic("there are as many stock names as varieties")
   setup.potatoes.push(Potato { name, variety, spot })
 }
 

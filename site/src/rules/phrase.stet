@@ -198,7 +198,8 @@ fn best_lines(text: Str) -> List<Text> {
 
   words = text.words().list().flat_map(word => break_word(word))
   wrappings = List.filled_by(20, step => wrap(words, step * 6)).filter(it => reads_as(it, text))
-  wrappings.min_by(lines => max(widest(lines), 46 + 12 * lines.size)) else [text]
+  wrappings.min_by(lines => max(widest(lines), 46 + 12 * lines.size))
+    else panic("one word to a line always reads the same")
 }
 
 // A wide wrapping can put both halves of a broken word on one line, with a space between them.

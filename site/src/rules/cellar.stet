@@ -110,12 +110,19 @@ pub fn Cellar.shaft(self) -> Area {
 pub fn Cellar.lane(self, number: Int) -> List<Cell> {
   proved require 0 <= number < @rivals
   claim @leads_to_keyhole(result)
+  claim every step, cell in result { cell.x == @middle() + lane_offset(@rivals, number, step) }
 
-  side = 2 * number - (@rivals - 1)
-  List.filled_by(climb_length, step => {
-    sway = if side == 0 { middle_lane_sway[step] } else { 0 }
-    Cell(@middle() + sway + side * lane_spread[step] / max(@rivals - 1, 2), @panel.top - 1 - step)
-  })
+  List.filled_by(
+    climb_length,
+    step => Cell(@middle() + lane_offset(@rivals, number, step), @panel.top - 1 - step),
+  )
+}
+
+pub fn lane_offset(rivals: Rivals, number: Int, step: Int) -> Int {
+  proved require 0 <= number < rivals and 0 <= step < climb_length
+
+  side = 2 * number - (rivals - 1)
+  if side == 0 { middle_lane_sway[step] } else { side * lane_spread[step] / max(rivals - 1, 2) }
 }
 
 // The cells rise through the shaft with no gap, from just above the panel to just below the sill.

@@ -1,6 +1,6 @@
 // The last leg of the race, in which every potato bolts for the keyhole on what it has left.
 import random { Rng }
-import ./cellar { Cellar }
+import ./cellar { Cellar, lane_offset }
 import ./grid { Cell }
 import ./placement { Entrant }
 import ./plant { Plant, Step }
@@ -28,12 +28,14 @@ pub spec fn sets_off_at(signal: Int, steps: [Step]) -> Bool {
 }
 
 // Hands out the lanes from left to right, in the order of the potatoes' lettering.
-pub fn lane_number(entrants: [Entrant], plants: [Plant], climber: Int) -> Int {
-  proved require 0 <= climber < plants.size
-  claim 0 <= result < plants.size
+pub fn lane_numbers(entrants: [Entrant], plants: [Plant]) -> List<Int> {
+  claim result.size == plants.size
+  claim every i, lane in result {
+    0 <= lane < plants.size and every earlier in 0..i { result[earlier] != lane }
+  }
 
   places = List.filled_by(plants.size, i => (middle_of(plants[i]) else entrants[i].center.x, i))
-  places.count(place => place < places[climber])
+  places.map(own => places.count(place => place < own))
 }
 
 fn middle_of(plant: Plant) -> Int? {
@@ -53,6 +55,9 @@ pub fn plan(
 ) -> Ascent {
   proved require 0 <= lane < cellar.rivals
   claim reaches_keyhole(cellar, result) and sets_off_at(signal, result)
+  claim every height, step in result {
+    step.to.x == cellar.middle() + lane_offset(cellar.rivals, lane, height)
+  }
 
   cells = cellar.lane(lane)
   lightness = 90 + 60 * plant.lettering.size * cellar.rivals / max(cellar.grooves.size, 1)

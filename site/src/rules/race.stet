@@ -1,6 +1,6 @@
 // A whole race, worked out before its first frame. The page and the poster only play it back.
 import random
-import ./cellar { Cellar }
+import ./cellar { Cellar, lane_offset }
 import ./climb { Ascent }
 import ./placement { Entrant }
 import ./plant { Plant, Step }
@@ -57,6 +57,15 @@ pub fn run(cellar: Cellar, entrants: [Entrant], seed: Seed) -> Race {
   claim result.ascents.size == entrants.size
   claim every ascent in result.ascents {
     climb.reaches_keyhole(cellar, ascent) and climb.sets_off_at(result.bolted_at, ascent)
+  }
+
+  // No two potatoes climb through the same cell.
+  claim every later, plant in result.plants {
+    every rival in result.plants[..later] {
+      every a in plant.climb {
+        every b in rival.climb { a.to != b.to }
+      }
+    }
   }
 
   // The winner is the first to arrive of those who can afford the climb, and nobody gives up early.
@@ -170,10 +179,22 @@ fn plan_ascents(
     climb.reaches_keyhole(cellar, ascent) and climb.sets_off_at(signal, ascent)
   }
 
+  claim every later in 0..result.size {
+    every earlier in 0..later {
+      every height in 0..climb_length { result[earlier][height].to != result[later][height].to }
+    }
+  }
+
+  lanes = climb.lane_numbers(entrants, plants)
   var ascents = List<Ascent>()
   for i, plant in plants {
-    lane = climb.lane_number(entrants, plants, i)
-    ascents.push(climb.plan(cellar, entrants[i], plant, lane, signal, edit rng))
+    invariant ascents.size == i and every climber, ascent in ascents {
+      every height, step in ascent {
+        step.to.x == cellar.middle() + lane_offset(cellar.rivals, lanes[climber], height)
+      }
+    }
+
+    ascents.push(climb.plan(cellar, entrants[i], plant, lanes[i], signal, edit rng))
   }
 
   ascents

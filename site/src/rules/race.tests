@@ -1,7 +1,8 @@
 import ./cellar { sill }
 import ./grid { Cell }
 import ./phrase { Phrase }
-import ./samples { Sample, heap, odd_phrases }
+import ./ration { Rivals }
+import ./samples { Sample, any_phrase, heap, odd_phrases, stage }
 import ./setup { Setup, Spot }
 
 fn race_of(setup: Setup) -> (Cellar, Race) {
@@ -36,6 +37,23 @@ test "tiles are laid in order, one to a cell, and the panel shows just the phras
 
 test "so they are for the oddest phrases, with the potatoes in a heap" {
   expect_fair(heap(odd_phrases[each(0..4)], each(2..=5), Spot { x: 0, y: 0 }))
+}
+
+// The claims say where the lettering ends up, and would let a sprout start from a rival's tile.
+test "a sprout grows only from a cell that its own potato has reached" (
+  seed: u32,
+  rivals: Rivals,
+  spot: Spot,
+) {
+  set_time_limit(120s)
+  staged = stage(heap(any_phrase(seed), rivals, spot))
+  for i, plant in staged.race.plants {
+    steps = plant.root + plant.creeps + plant.lettering + plant.climb
+    for step in steps {
+      expect step.from == staged.entrants[i].center
+        or steps.any(earlier => earlier.to == step.from and earlier.end < step.end)
+    }
+  }
 }
 
 test "the same placement and seed give the same race" (sample: Sample) {

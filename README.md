@@ -9,12 +9,22 @@ It's a web page of HTML and SVG, written in Stet. Stet's pages are experimental,
     stet prove
     stet release        # writes the site to site/dist
 
+## Questions for the owner
+
+The spec doesn't settle these.
+
+- **Should the list of races outlast a reload?** Only the race on show does. Keeping the rest would store friends' names on the device.
+- **Should links have a version?** They have none, so any change to the race, the alphabet or the spelling changes what some old link replays. A version would mean keeping each old set of rules.
+- **Should Ø, Ł, Đ, Æ and Œ be written as O, L, D, AE and OE?** They're left out with a warning, so Søren is SREN. Writing them would change those phrases' races.
+- **Should a word of over 16 characters get a hyphen?** It's cut in half with none, and its marks count, so "Congratulations!!" is CONGRATU over LATIONS!!. Any other break would change those races, as would a `"` that didn't look like two `'`s.
+- **May a potato win without writing?** It now and then does, if the phrase is full before it gets there. The alternative is to keep a groove for each.
+
 ## Playing
 
-- **Type a phrase** of up to 32 characters. The alphabet has A to Z, digits and `! ? . , ' " : - + = / ( ) & # @ ♥`. Accents are dropped, and the page names anything else that it leaves out.
-- **Place two to five potatoes.** Tap the wall to drop one in, and move one by dragging or with the arrow keys. It rolls clear of the phrase, the light and its rivals. Name them, and pick from five varieties, each with its own color, face and knack.
+- **Type a phrase** of up to 32 characters. The alphabet has A to Z, digits and `! ? . , ' " : - + = / ( ) & # @ ♥`. Accents and invisible characters are dropped. The page names any other that it leaves out, and says if the end doesn't fit.
+- **Place two to five potatoes.** Tap the wall to drop one in, and move one by dragging or with the arrow keys. It rolls clear of the phrase, the light and its rivals. Name them, in up to 12 characters, and pick from five varieties, each with its own color, face and knack.
 - **Start the race.** You can pause it and scrub through it. Any change but a name rewinds it. *Replay* shows the same race, and *Race again* picks a new seed.
-- **Keep a favorite.** *Save a poster* downloads one SVG file that loops in a browser. The page's address holds the race, so a link replays it. The last eight finishes are listed until you reload.
+- **Keep a favorite.** *Save a poster* downloads one SVG file that loops in a browser. The page's address holds the race, so a link replays it. The eight finishes that you saw last are listed until you reload. If you go back to one from an unfinished race, that's listed too, and up to eight of those are kept.
 
 Each potato starts with enough tiles for a root, an even share of the phrase and the 14-tile climb. Writing more makes it lighter, so it climbs faster, but a hog has spent its climb on letters and stalls. It also has 60 tiles that it can't race with: a husk for its face, and a bud that opens only in the light. Between letters a sprout slips along the grout as a thin thread, which costs time but no tiles.
 
@@ -25,16 +35,16 @@ The proofs cover the four steps in site/src/rules/ that work out a race: `Phrase
 | Rule | Proved | Only tested |
 |-|-|-|
 | The number of tiles never changes, leaves included. | After every move, what's left of a potato plus its root, lettering, climb and leaves is what it started with. Its body has that many tiles. | The page draws each tile once, in every frame. Apart from leaves, no two end up in one cell. |
-| The phrase ends complete and easy to read. | Each character of the tidied text, other than a space, is carved whole and in reading order. No two letters touch, and the panel gives them a margin. At the finish, the roots, lettering and climbs cover just those cells of the panel that are in a letter's strokes. | Tidying what was typed, reading the alphabet's chart, the gaps between words, where lines break, and that the leaves stay above the words. Generated phrases are read back from their finished tiles. The letters' shapes and colors were judged by eye. |
-| At least one potato can reach the light. | Exactly one potato lays all 14 tiles of the climb and grows leaves. Each touches the one before, from just above the panel to the keyhole. No rival's climb touches the keyhole. | The keyhole is painted where the climb ends, and no two potatoes share a lane. |
-| The race is fair. | Nobody climbs until the last letter is tiled, and then all get the same signal. The winner is the first to arrive of those who can afford the climb, and a dead heat goes to the earlier in the lineup. A loser stops only when it has no tile left to race with, or the race is over. | How fast each variety moves, and that each of the opening race's three wins its share. |
+| The phrase ends complete and easy to read. | Each character of the tidied text, other than a space, is carved whole and in reading order. No two letters touch, and the panel gives them a margin. At the finish, the roots, lettering and climbs cover just those cells of the panel that are in a letter's strokes. | Tidying what was typed, reading the alphabet's chart, the gaps between words, where lines break, and that the leaves stay above the words. Every character in Unicode is tidied and judged, and generated phrases are read back from their finished tiles. The letters' shapes and colors were judged by eye. |
+| At least one potato can reach the light. | Exactly one potato lays all 14 tiles of the climb and grows leaves. Each touches the one before, from just above the panel to the keyhole. No rival's climb touches the keyhole, and no two climbs share a cell. | The keyhole is painted where the climb ends. |
+| The race is fair. | Nobody climbs until the last letter is tiled, and then all get the same signal. The winner is the first to arrive of those who can afford the climb, and a dead heat goes to the earlier in the lineup. A loser stops only when it has no tile left to race with, or the race is over. | How fast each variety moves, that a sprout grows only from cells that its own potato has reached, and that each of the opening race's three wins its share. |
 | No potato lies on the phrase, in the light or on a rival. | Every potato gets a place. None of its tiles, and no part of the room for its name tag, is on the border, the panel, the shaft or a rival. The shaft is the rectangle that holds the climbs, and the painted beam's faint edge can spill past it. | A potato that's put in a free place stays there. A dragged one settles where its outline was, and moves no rival. |
 | The same placement and seed replay the same race. | There's no claim, but the compiler checks that working out a race uses no clock or outside randomness. | Four saved links, with all five varieties, give their recorded races move for move, and open on the same results and tiles in the page. Sixty more setups give their recorded races too. |
-| The poster shows the page's race. | Nothing. | At six moments of a race, a downloaded poster has the page's tiles, stems and faces, and other posters are compared with their races at many more. It gives the page's result once the last leaf has opened, loops with no jump, and shows the finish if it can't be animated. The tests play the file by SVG's rules, and not in a browser. The poster leaves out the page's sparks and glowing tips. |
+| The poster shows the page's race. | Nothing. | At six moments of a race, a downloaded poster has the page's tiles, stems and faces, and other posters are compared with their races at many more. It gives the page's result as the winner touches the keyhole, loops with no jump, and shows the finish if it can't be animated. The tests play the file by SVG's rules, and not in a browser. The poster leaves out the page's sparks and glowing tips. |
 
-Three things are checked as the code runs. The build checks that each glyph stays in its box. Each way of wrapping a phrase is checked against its text, and is passed over if it doesn't read the same. A link is refused if the controls couldn't have made its setup.
+Three things are checked as the code runs. The build checks that each glyph stays in its box. Each way of wrapping a phrase is checked against its text, and is passed over if it doesn't read the same. A link is refused if it repeats a variety, or if its phrase, names, seed, places or number of potatoes are outside the controls' limits.
 
-The commentary, the scores and the controls are tested, and not proved.
+The commentary, the scores, the controls and the list of races are tested, and not proved. The address follows each change at once, but can trail a long burst of them by a moment.
 
 A link holds a setup and no version, so retuning the race, the alphabet or the layout would change what it replays. site/src/rules/replay.tests has the recorded races, and is there to fail if that happens.
 
@@ -44,4 +54,4 @@ A link holds a setup and no version, so retuning the race, the alphabet or the l
 - site/src/art/ turns a race into shapes, which the page and the poster share.
 - The rest of site/src/ is the page. Its state is in game.stet and playback.stet.
 
-The page uses Stet's look, icons and toasts. It leaves out the dialog, which would have previewed the poster, since showing an SVG file in a page takes an opt-out from Stet's safety checks.
+The page uses Stet's look, icons, toasts and tooltips. It leaves out the dialog, which would have previewed the poster, since showing an SVG file in a page takes an opt-out from Stet's safety checks.

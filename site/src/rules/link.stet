@@ -6,7 +6,7 @@ import ./setup { Setup, max_name_length }
 
 pub fn encode(setup: Setup) -> Text { codec.base64_url(json.encode(setup).bytes) }
 
-// Anyone can write a link, so this refuses any setup that the page's controls couldn't have made.
+// Anyone can write a link, so this refuses any setup that's outside the controls' limits.
 pub fn decode(code: Str) -> Setup? {
   bytes = try codec.from_base64(code)
   setup = try json.try_decode<Setup>(try bytes.utf8())

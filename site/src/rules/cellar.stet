@@ -118,6 +118,7 @@ pub fn Cellar.lane(self, number: Int) -> List<Cell> {
   )
 }
 
+// How far to the right of the middle a lane is, at one step of the climb.
 pub fn lane_offset(rivals: Rivals, number: Int, step: Int) -> Int {
   proved require 0 <= number < rivals and 0 <= step < climb_length
 

@@ -9,24 +9,25 @@ It's a web page of HTML and SVG, written in Stet. Stet's pages are experimental,
     stet prove
     stet release        # writes the site to site/dist
 
-## Questions for the owner
-
-The spec doesn't settle these.
-
-- **Should the list of races outlast a reload?** Only the race on show does. Keeping the rest would store friends' names on the device.
-- **Should links have a version?** They have none, so any change to the race, the alphabet or the spelling changes what some old link replays. A version would mean keeping each old set of rules.
-- **Should Ø, Ł, Đ, Æ and Œ be written as O, L, D, AE and OE?** They're left out with a warning, so Søren is SREN. Writing them would change those phrases' races.
-- **Should a word of over 16 characters get a hyphen?** It's cut in half with none, and its marks count, so "Congratulations!!" is CONGRATU over LATIONS!!. Any other break would change those races, as would a `"` that didn't look like two `'`s.
-- **May a potato win without writing?** It now and then does, if the phrase is full before it gets there. The alternative is to keep a groove for each.
-
 ## Playing
 
 - **Type a phrase** of up to 32 characters. The alphabet has A to Z, digits and `! ? . , ' " : - + = / ( ) & # @ ♥`. Accents and invisible characters are dropped. The page names any other that it leaves out, and says if the end doesn't fit.
+  - Ø is written as O, Ł as L, Đ and Ð as D, Ħ as H, Æ as AE, Œ as OE, Þ as TH and ẞ as SS, with no warning. So are their small letters, and any with an accent. One that becomes two letters counts as two. Name tags keep their spelling.
+  - A word of up to 20 characters stays whole on one line. They're counted as the potatoes write them, marks included. A longer word is cut in half with no hyphen, and the page says so.
+  - A `"` looks like two `'`s.
 - **Place two to five potatoes.** Tap the wall to drop one in, and move one by dragging or with the arrow keys. It rolls clear of the phrase, the light and its rivals. Name them, in up to 12 characters, and pick from five varieties, each with its own color, face and knack.
 - **Start the race.** You can pause it and scrub through it. Any change but a name rewinds it. *Replay* shows the same race, and *Race again* picks a new seed.
-- **Keep a favorite.** *Save a poster* downloads one SVG file that loops in a browser. The page's address holds the race, so a link replays it. The eight finishes that you saw last are listed until you reload. If you go back to one from an unfinished race, that's listed too, and up to eight of those are kept.
+- **Keep a favorite.** *Save a poster* downloads one SVG file that loops in a browser. The page's address holds the race, so a link replays it. The eight finishes that you saw last are listed. If you go back to one from an unfinished race, that's listed too, and up to eight of those are kept.
 
-Each potato starts with enough tiles for a root, an even share of the phrase and the 14-tile climb. Writing more makes it lighter, so it climbs faster, but a hog has spent its climb on letters and stalls. It also has 60 tiles that it can't race with: a husk for its face, and a bud that opens only in the light. Between letters a sprout slips along the grout as a thin thread, which costs time but no tiles.
+Each potato starts with enough tiles for a root, an even share of the phrase and the 14-tile climb. Writing more makes it lighter, so it climbs faster, but a hog has spent its climb on letters and stalls. It also has 60 tiles that it can't race with: a husk for its face, and a bud that opens only in the light. Between letters a sprout slips along the grout as a thin thread, which costs time but no tiles. A potato may win without writing, if the phrase is full before it gets there.
+
+### The list of races
+
+- It's kept on the device, and the page says so. After a reload or on a later visit it has the same entries in the same order, and the same one is next to be dropped. A listed winner brings back the very race that it won.
+- The address decides which race is on show. Opening the page or a link adds nothing to the list and drops nothing. No link or poster carries the list.
+- Tabs share one list, and a race finished in one doesn't erase a race finished in another.
+- *Forget these races* empties it in every tab, and leaves no name or phrase in what the page has stored. The race on show stays as it is, and isn't listed again just for standing at its finish.
+- If what was stored can't be read, the list starts empty. A stored race that would be refused as a link is never listed or run. If the device won't store anything, races still run, and the list lasts until a reload.
 
 ## The rules that it keeps
 
@@ -46,7 +47,7 @@ Three things are checked as the code runs. The build checks that each glyph stay
 
 The commentary, the scores, the controls and the list of races are tested, and not proved. The address follows each change at once, but can trail a long burst of them by a moment.
 
-A link holds a setup and no version, so retuning the race, the alphabet or the layout would change what it replays. site/src/rules/replay.tests has the recorded races, and is there to fail if that happens.
+A link has no version, because it keeps its race for good. The one exception is a link whose words were written wrongly, as those with a word of 17 to 20 characters or a letter such as Ø once were. Retuning the race, the alphabet or the layout would change what links replay. site/src/rules/replay.tests has the recorded races, and is there to fail if that happens.
 
 ## The code
 

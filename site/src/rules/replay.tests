@@ -3,8 +3,10 @@
 // answers.
 import codec
 import sha256
+import unicode
 import ./link
-import ./samples { Sample, Staged, stage }
+import ./phrase { Phrase, spell }
+import ./samples { Sample, Staged, any_phrase, stage }
 import ./setup { Setup, Spot }
 import ./variety { Variety }
 
@@ -120,4 +122,28 @@ test "sixty more races are as they were, with every character and every size of 
   })
 
   expect digest(prints.join(" ")) == "af1c48ffe331d9ed"
+}
+
+// A word of 17 to 20 characters used to be cut, so links with one are free to change.
+test "two thousand phrases break into the lines that they did" {
+  set_time_limit(120s)
+  phrases = List
+    .filled_by(2000, n => any_phrase(u32(n)))
+    .filter(it => it.words().list().all(word => word.char_count() is not 17..=20))
+  expect digest(phrases.map(it => Phrase(it).lines.join("\n")).join("\n\n")) == "d5ac232f5a97c9e2"
+}
+
+// So are links with one of these letters, which used to be left out.
+test "every other character in Unicode is written as it was" {
+  set_time_limit(120s)
+  respelled = "ØøǾǿŁłĐđÐðĦħÆæǢǣǼǽŒœÞþẞ".chars.list()
+  var record = ""
+  for code in 0..0x110000 {
+    character = Char.of(code) else continue
+    if unicode.category(character) == :unassigned or respelled.has(character) { continue }
+    written = spell("Q{character}Q").text
+    if written != "QQ" { record.add("{code} {written}\n") }
+  }
+
+  expect digest(record) == "d60d503bc8bde396"
 }

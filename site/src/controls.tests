@@ -1,5 +1,5 @@
 import random
-import test_tabs { css, open_tab, wait }
+import test_tabs { BrowserTab, css, open_tab, wait }
 import ./reading { attribute, cells_of, picture, scrub_to, skip_to_end }
 
 with test_tabs
@@ -63,7 +63,7 @@ test "whatever is pasted is carved in full, or else the page says what's missing
     tab.paste("Your phrase", pasted)
 
     carved = attribute(tab, css(".grooves path"), "d").bytes.count(it => it == 'M')
-    warning = tab.texts(css("#phrase-problem")).join("")
+    warning = warnings(tab)
     if warning.contains("Only the first 32 characters fit.") {
       expect pasted.char_count() > 32 or keys.sum(it => it.length) > 32
     } else {
@@ -73,6 +73,34 @@ test "whatever is pasted is carved in full, or else the page says what's missing
 
     expect tab.value("Your phrase") == pasted
   }
+}
+
+// Races the phrase, and returns how many lines it ends on, its letter tiles and all the tiles.
+fn race_phrase(tab: BrowserTab, typed: Str) -> (Int, Int, Int) {
+  tab.type("Your phrase", "")
+  tab.paste("Your phrase", typed)
+  skip_to_end(tab)
+  cells = ["russet", "rose", "vitelotte"].flat_map(variety => cells_of(tab, variety, "letter"))
+  (picture(cells).size.ceil_div(9), cells.size, tab.count(css(".tiles path")))
+}
+
+fn warnings(tab: BrowserTab) -> Text { tab.texts(css("#phrase-problem")).join("") }
+
+const cut_warning = "A word of over 20 characters is cut in half. "
+  + "Add a space where you'd like it to break."
+
+test "an ordinary greeting isn't cut in half" {
+  set_time_limit(120s)
+  tab = open_tab("/")
+  expect race_phrase(tab, "Congratulations!!") == (1, 236, 486) and warnings(tab) == ""
+  expect race_phrase(tab, "Happy 90th great-grandmother") == (2, 404, 654) and warnings(tab) == ""
+}
+
+test "a word is cut only from its 21st character, and then the page says so" {
+  set_time_limit(120s)
+  tab = open_tab("/")
+  expect race_phrase(tab, "Supercalifragilistic!").0 == 2 and warnings(tab) == cut_warning
+  expect race_phrase(tab, "Supercalifragilistic").0 == 1 and warnings(tab) == ""
 }
 
 test "a new phrase stops the race, but a new name doesn't" {

@@ -100,3 +100,13 @@ test "a long word of narrow marks gets no space that wasn't typed" {
   typed = each("YES!!!!!!!!!!!!!!!!", "WAIT............. WHAT", ".".repeat(17) + " .........")
   expect_legible(heap(typed, 2, Spot { x: 0, y: 0 }))
 }
+
+test "long words are read back from the lines that they belong on" {
+  (typed, expected) = each(
+    ("Congratulations!!", "CONGRATULATIONS!!"),
+    ("Happy 90th great-grandmother", "HAPPY 90TH | GREAT-GRANDMOTHER"),
+    ("Supercalifragilistic", "SUPERCALIFRAGILISTIC"),
+    ("Supercalifragilistic!", "SUPERCALIF | RAGILISTIC!"),
+  )
+  expect lines_written_in(Setup { ..Setup.opening(), phrase: typed }).join(" | ") == expected
+}

@@ -86,8 +86,8 @@ fn race_phrase(tab: BrowserTab, typed: Str) -> (Int, Int, Int) {
 
 fn warnings(tab: BrowserTab) -> Text { tab.texts(css("#phrase-problem")).join("") }
 
-const cut_warning = "A word of over 20 characters is cut in half. "
-  + "Add a space where you'd like it to break."
+const cut_warning =
+  "A word of over 20 characters is cut in half. " + "Add a space where you'd like it to break."
 
 test "an ordinary greeting isn't cut in half" {
   set_time_limit(120s)
@@ -101,6 +101,19 @@ test "a word is cut only from its 21st character, and then the page says so" {
   tab = open_tab("/")
   expect race_phrase(tab, "Supercalifragilistic!").0 == 2 and warnings(tab) == cut_warning
   expect race_phrase(tab, "Supercalifragilistic").0 == 1 and warnings(tab) == ""
+}
+
+test "the page warns of just those words that are written with over 20 characters" {
+  set_time_limit(120s)
+  tab = open_tab("/")
+  key = Key.all[each(0..Key.all.size)]
+  for letters in 16..=22 {
+    tab.type("Your phrase", "")
+    tab.paste("Your phrase", "Hi " + "l".repeat(letters) + key.typed)
+    written = if key == :new_word { letters } else { letters + key.length }
+    expect warnings(tab).contains(cut_warning) == (written > 20)
+    expect warnings(tab).contains("🥔") == (key == :emoji)
+  }
 }
 
 test "a new phrase stops the race, but a new name doesn't" {

@@ -53,7 +53,7 @@ fn shape(cells: [Cell]) -> Set<Cell> {
 
 data Piece { row: Int, text: Text }
 
-// Lines break at spaces, or once inside a word of over 16 letters. A " looks just like two 's.
+// Lines break at spaces, or once inside a word of over 20 characters. A " looks just like two 's.
 fn expect_legible(setup: Setup) {
   var found = List<Piece>()
   for row, line in lines_written_in(setup) {
@@ -63,7 +63,7 @@ fn expect_legible(setup: Setup) {
   for word in setup.phrase.words() {
     expect not found.is_empty()
     var written = found.remove(0)
-    if word.char_count() > 16 {
+    if word.char_count() > 20 {
       expect found.first()?.row == written.row + 1
       written.text.add(found.remove(0).text)
     }
@@ -87,6 +87,13 @@ test "so they do for the oddest phrases" {
   expect_legible(heap(odd_phrases[each(0..4)], 5, Spot { x: 999, y: 999 }))
 }
 
+test "and for a word of any length, alone or among others" {
+  set_time_limit(120s)
+  word = "IT'S-A-GREAT-GREAT-GRANDMOTHER!!"[..each(1..=32)]
+  sentence = "MY {word} IS 90"
+  expect_legible(heap(each(word, sentence.first_bytes(32)), 2, Spot { x: 0, y: 0 }))
+}
+
 test "every character can be read back, however it's typed" {
   (typed, expected) = each(
     ("abcdefg hijklm nopqrst uvwxyz", "ABCDEFG HIJKLM NOPQRST UVWXYZ"),
@@ -98,7 +105,7 @@ test "every character can be read back, however it's typed" {
 
 test "a long word of narrow marks gets no space that wasn't typed" {
   typed = each("YES!!!!!!!!!!!!!!!!", "WAIT............. WHAT", ".".repeat(17) + " .........")
-  expect_legible(heap(typed, 2, Spot { x: 0, y: 0 }))
+  expect_legible(heap(each("", "....") + typed, 2, Spot { x: 0, y: 0 }))
 }
 
 test "long words are read back from the lines that they belong on" {

@@ -125,6 +125,10 @@ fn is_dropped_quietly(character: Char) -> Bool {
 pub fn Phrase.new(typed: Str) -> Phrase {
   claim result.text == spell(typed).text
 
+  // Lines break only between words, or between the halves of a long one.
+  spec words = result.text.words().list()
+  claim result.lines.join(" ") == words.flat_map(word => break_word(word)).join(" ")
+
   text = spell(typed).text
   lines = best_lines(text)
   width = widest(lines)
@@ -195,6 +199,7 @@ fn carve(letters: [Letter]) -> List<Groove> {
 // adds 12. Ties go to the narrowest wrapping, which has the most even lines.
 fn best_lines(text: Str) -> List<Text> {
   claim result.flat_map(line => without_spaces(line)) == without_spaces(text)
+  claim result.join(" ") == text.words().list().flat_map(word => break_word(word)).join(" ")
 
   words = text.words().list().flat_map(word => break_word(word))
   wrappings = List.filled_by(20, step => wrap(words, step * 6)).filter(it => reads_as(it, text))
@@ -222,6 +227,8 @@ fn reads_as(lines: [Text], text: Str) -> Bool {
 }
 
 fn break_word(word: Str) -> List<Text> {
+  claim if word.char_count() <= 20 { result == [word] } else { result.size == 2 }
+
   characters = word.chars.list()
   if characters.size <= longest_word { return [word] }
   half = characters.size / 2
@@ -229,8 +236,12 @@ fn break_word(word: Str) -> List<Text> {
 }
 
 fn wrap(words: [Text], width: Int) -> List<Text> {
+  claim result.join(" ") == words.join(" ")
+
   var lines = List<Text>()
-  for word in words {
+  for i, word in words {
+    invariant lines.join(" ") == words[..i].join(" ") and lines.is_empty() == (i == 0)
+
     if lines.last() is some(line) and line_width("{line} {word}") <= width {
       lines[lines.size - 1].add(" {word}")
     } else {

@@ -4,7 +4,7 @@ import ./art/tints
 import ./game
 import ./history { History }
 import ./rules/arranging
-import ./rules/phrase { first_characters, max_characters }
+import ./rules/phrase { first_characters, longest_word, max_characters }
 import ./rules/setup { Potato, Seed, fewest_potatoes, max_name_length, max_seed, most_potatoes }
 import ./rules/variety { Variety, knack }
 import ./scores { Census, Score }
@@ -67,6 +67,11 @@ fn problems_with(kept: Str, is_overfull: Bool) -> List<Text> {
     problems.push("Potatoes can't write {characters}. They know A to Z, digits and simple marks.")
   } else if spelling.text.is_empty() {
     problems.push("Type something for the potatoes to write.")
+  }
+
+  if spelling.has_broken_word() {
+    problems.push("A word of over {longest_word} characters is cut in half.")
+    problems.push("Add a space where you'd like it to break.")
   }
 
   if is_overfull or spelling.is_cut_short {

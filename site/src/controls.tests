@@ -29,7 +29,8 @@ test "a phrase with nothing to write is explained, and can't be raced" {
   expect tab.has_text(css("#phrase-problem"), "can't write % 🥔.")
     and tab.is_disabled("Start the race")
   tab.type("Your phrase", "ß".repeat(17))
-  expect tab.is_visible("Only the first 32 characters fit.") and tab.is_enabled("Start the race")
+  expect warnings(tab) == "{cut_warning} Only the first 32 characters fit."
+  expect tab.is_enabled("Start the race")
 }
 
 test "a phrase never loses its end without a word" {
@@ -93,7 +94,7 @@ test "an ordinary greeting isn't cut in half" {
   set_time_limit(120s)
   tab = open_tab("/")
   expect race_phrase(tab, "Congratulations!!") == (1, 236, 486) and warnings(tab) == ""
-  expect race_phrase(tab, "Happy 90th great-grandmother") == (2, 404, 654) and warnings(tab) == ""
+  expect race_phrase(tab, "Happy 90th great-grandmother") == (3, 404, 654) and warnings(tab) == ""
 }
 
 test "a word is cut only from its 21st character, and then the page says so" {

@@ -105,7 +105,7 @@ test "any race's poster is in step with it at any moment" (sample: Sample, perce
 
 test "the oddest phrases' posters are in step from start to finish" {
   set_time_limit(120s)
-  showing = Showing(heap(odd_phrases[each(0..4)], 2, Spot { x: 0, y: 0 }))
+  showing = Showing(heap(odd_phrases[each(0..odd_phrases.size)], 2, Spot { x: 0, y: 0 }))
   for sixth in 0..=6 { showing.expect_in_step_at(showing.over_at * sixth / 6) }
 }
 

@@ -84,7 +84,7 @@ test "the finished tiles read as the words that were typed" (
 }
 
 test "so they do for the oddest phrases" {
-  expect_legible(heap(odd_phrases[each(0..4)], 5, Spot { x: 999, y: 999 }))
+  expect_legible(heap(odd_phrases[each(0..odd_phrases.size)], 5, Spot { x: 999, y: 999 }))
 }
 
 test "and for a word of any length, alone or among others" {
@@ -111,7 +111,7 @@ test "a long word of narrow marks gets no space that wasn't typed" {
 test "long words are read back from the lines that they belong on" {
   (typed, expected) = each(
     ("Congratulations!!", "CONGRATULATIONS!!"),
-    ("Happy 90th great-grandmother", "HAPPY 90TH | GREAT-GRANDMOTHER"),
+    ("Happy 90th great-grandmother", "HAPPY | 90TH | GREAT-GRANDMOTHER"),
     ("Supercalifragilistic", "SUPERCALIFRAGILISTIC"),
     ("Supercalifragilistic!", "SUPERCALIF | RAGILISTIC!"),
   )

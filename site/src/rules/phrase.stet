@@ -4,8 +4,8 @@ import ./alphabet { Glyph, letter_height }
 import ./grid { Cell }
 
 pub const max_characters = 32
+pub const longest_word = 20
 
-const longest_word = 16
 const letter_gap = 1
 const line_gap = 2
 
@@ -74,6 +74,12 @@ pub type Phrase {
 // What can be carved of some typed text, and what had to be left out.
 pub data Spelling { text: Text, unknown: List<Char>, is_cut_short: Bool }
 
+pub fn Spelling.has_broken_word(self) -> Bool {
+  claim result == any word in @text.words().list() { word.char_count() > 20 }
+
+  @text.words().list().any(word => break_word(word).size > 1)
+}
+
 pub fn spell(typed: Str) -> Spelling {
   var known = "", unknown = List<Char>()
   for character in unicode.nfc(typed).chars {
@@ -128,6 +134,7 @@ pub fn Phrase.new(typed: Str) -> Phrase {
   // Lines break only between words, or between the halves of a long one.
   spec words = result.text.words().list()
   claim result.lines.join(" ") == words.flat_map(word => break_word(word)).join(" ")
+  claim spell(typed).has_broken_word() or result.lines.join(" ") == words.join(" ")
 
   text = spell(typed).text
   lines = best_lines(text)

@@ -67,7 +67,8 @@ test "lines break between words, and only a very long word is split" {
   expect Phrase("hot spud").lines == ["HOT SPUD"]
   expect Phrase("best spuds forever").lines == ["BEST SPUDS", "FOREVER"]
   expect Phrase("congratulations").lines == ["CONGRATULATIONS"]
-  expect Phrase("abcdefghijklmnopqr").lines == ["ABCDEFGHI", "JKLMNOPQR"]
+  expect Phrase("abcdefghijklmnopqr").lines == ["ABCDEFGHIJKLMNOPQR"]
+  expect Phrase("abcdefghijklmnopqrstuv").lines == ["ABCDEFGHIJK", "LMNOPQRSTUV"]
   expect Phrase(" ").grooves.is_empty()
 }
 

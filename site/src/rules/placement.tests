@@ -28,7 +28,10 @@ test "potatoes settle clear of the phrase, the light and each other" (sample: Sa
 }
 
 test "there's room for a heap of potatoes beside the oddest phrases" {
-  expect_room_for(heap(odd_phrases[each(0..4)], each(2..=5), Spot { x: 500, y: 999 }))
+  expect_room_for(heap(odd_phrases[each(0..odd_phrases.size)], each(2..=5), Spot {
+    x: 500,
+    y: 999,
+  }))
 }
 
 test "a potato that's put in a free place stays exactly there" {

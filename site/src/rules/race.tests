@@ -36,7 +36,7 @@ test "tiles are laid in order, one to a cell, and the panel shows just the phras
 }
 
 test "so they are for the oddest phrases, with the potatoes in a heap" {
-  expect_fair(heap(odd_phrases[each(0..4)], each(2..=5), Spot { x: 0, y: 0 }))
+  expect_fair(heap(odd_phrases[each(0..odd_phrases.size)], each(2..=5), Spot { x: 0, y: 0 }))
 }
 
 // The claims say where the lettering ends up, and would let a sprout start from a rival's tile.

@@ -41,8 +41,15 @@ pub fn any_phrase(seed: u32) -> Text {
   phrase
 }
 
-// The phrases with the fewest grooves, the most, the widest line and the most words.
-pub const odd_phrases: List<Text> = [".", "@".repeat(32), "♥".repeat(32), "B ".repeat(16)]
+// The phrases with the fewest grooves, the most, the widest halves, the most words and the widest
+// line.
+pub const odd_phrases: List<Text> = [
+  ".",
+  "@".repeat(32),
+  "♥".repeat(32),
+  "B ".repeat(16),
+  "♥".repeat(20) + " " + "@".repeat(11),
+]
 
 // A setup in which every potato asks for the same spot.
 pub fn heap(phrase: Str, rivals: Rivals, spot: Spot) -> Setup {

@@ -117,6 +117,30 @@ test "the page warns of just those words that are written with over 20 character
   }
 }
 
+test "friends' names keep all their letters, and their tags keep their spelling" {
+  set_time_limit(120s)
+  tab = open_tab("/")
+  tab.type("Name of potato 1", "Søren")
+  expect race_phrase(tab, "Søren & Łukasz") is (_, 187, 438) and warnings(tab) == ""
+  expect race_phrase(tab, "Đorđe, Þór, cœur, Ǽ") is (_, 272, 522) and warnings(tab) == ""
+  expect tab.texts(css(".name-tag"))[0] == "Søren"
+  tab.type("Your phrase", "Søren Ж")
+  expect warnings(tab) == "Potatoes can't write Ж. They know A to Z, digits and simple marks."
+}
+
+test "a letter that's written as two counts as two" {
+  tab = open_tab("/")
+  for (count, expected) in [
+    (10, ""),
+    (11, cut_warning),
+    (17, "{cut_warning} Only the first 32 characters fit."),
+  ] {
+    tab.type("Your phrase", "")
+    tab.paste("Your phrase", "æ".repeat(count))
+    expect warnings(tab) == expected
+  }
+}
+
 test "a new phrase stops the race, but a new name doesn't" {
   tab = open_tab("/")
   tab.set_frame_rate(4)

@@ -117,3 +117,22 @@ test "long words are read back from the lines that they belong on" {
   )
   expect lines_written_in(Setup { ..Setup.opening(), phrase: typed }).join(" | ") == expected
 }
+
+test "friends' names are read back with no letter missing" {
+  (typed, expected) = each(
+    ("Søren & Łukasz", "SOREN & LUKASZ"),
+    ("Đorđe, Þór, cœur, Ǽ", "DORDE, THOR, COEUR, AE"),
+    ("Søren Ж", "SOREN"),
+  )
+  expect lines_written_in(Setup { ..Setup.opening(), phrase: typed }).join(" ") == expected
+}
+
+test "a word of æ is measured by its As and Es" {
+  (count, expected) = each(
+    (10, "AEAEAEAEAEAEAEAEAEAE"),
+    (11, "AEAEAEAEAEA | EAEAEAEAEAE"),
+    (17, "AEAEAEAEAEAEAEAE | AEAEAEAEAEAEAEAE"),
+  )
+  setup = Setup { ..Setup.opening(), phrase: "æ".repeat(count) }
+  expect lines_written_in(setup).join(" | ") == expected
+}

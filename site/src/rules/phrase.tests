@@ -41,11 +41,26 @@ test "≠ isn't written as its opposite" {
 // Each pair is a mark that isn't in the alphabet, and one that's read the same way.
 const stand_ins: List<Text> = ["‘'", "’'", "“\"", "”\"", "–-", "—-", "…...", "❤♥", "♡♥"]
 
+// Returns what a letter has to be written as, whatever its case and accents.
+fn required_spelling(character: Char) -> Text? {
+  base = try unicode.nfd(unicode.lower("{character}")).chars.list().first()
+  if base is 'a'..='z' { return "{base}".upper_ascii() }
+  for pair in "øO łL đD ðD ħH æAE œOE þTH ßSS".words() {
+    if pair.strip_prefix("{base}") is some(written) { return written }
+  }
+
+  none
+}
+
 // Types the character between two letters, and judges what the page would write and say.
 fn is_spelled_honestly(character: Char) -> Bool {
   spelling = spell("Q{character}Q")
   written = spelling.text[1..spelling.text.size - 1]
   if character.is_space() { return written == " " and spelling.unknown.is_empty() }
+  if required_spelling(character) is some(required) {
+    return written == required and spelling.unknown.is_empty()
+  }
+
   is_accent_or_unseen = unicode.is_default_ignorable(character)
     or unicode.category(character) is :nonspacing_mark | :enclosing_mark | :control
   if written.is_empty() { return spelling.unknown.is_empty() == is_accent_or_unseen }
@@ -61,6 +76,16 @@ test "each character in Unicode is written as it reads, or named if a reader wou
   assigned = characters.filter(it => unicode.category(it) != :unassigned)
   wrong = assigned.filter(it => not is_spelled_honestly(it))
   expect wrong.map(it => Int(it).hex(4)).join(" ") == ""
+}
+
+test "no accent that's typed after a letter changes how it's written" {
+  for letter in "AaZzØøŁłĐđÐðĦħÆæŒœÞþẞß".chars {
+    text = required_spelling(letter) else panic("it has no spelling")
+    for code in 0x300..=0x36f {
+      accent = Char.of(code) else panic("it isn't a character")
+      expect spell("{letter}{accent}") == Spelling { text, unknown: [], is_cut_short: false }
+    }
+  }
 }
 
 test "lines break between words, and only a very long word is split" {

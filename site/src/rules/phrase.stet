@@ -116,9 +116,23 @@ fn plain_form(character: Char) -> Text {
     _ if character.is_space() => " "
     else => {
       parts = unicode.nfd("{character}").chars.list()
-      unicode.upper(text_of(parts.filter(part => not is_dropped_quietly(part))))
+      capital = unicode.upper(text_of(parts.filter(part => not is_dropped_quietly(part))))
+      respelling(capital) else capital
     }
   }
+}
+
+// To Unicode these are letters of their own, with no plainer parts.
+table respelling(capital: Str) -> Text? {
+  "Ø"        => "O"
+  "Ł"        => "L"
+  "Đ" or "Ð" => "D"
+  "Ħ"        => "H"
+  "Æ"        => "AE"
+  "Œ"        => "OE"
+  "Þ"        => "TH"
+  "ẞ"        => "SS"
+  else       => none
 }
 
 // Nobody needs to be told of an accent, or of a character that can't be seen.

@@ -134,3 +134,33 @@ test "whatever has been changed, going back to a winner and returning undoes non
     if not is_finished { expect tab.texts(css(".history button"))[..8] == winners }
   }
 }
+
+fn entries(tab: BrowserTab) -> List<Text> { tab.texts(css(".history button")) }
+
+test "after a reload the list is in the same order, and the same race is next to go" {
+  set_time_limit(120s)
+  tab = open_tab("/")
+  for seed in 1..=8 { finish(tab, seed) }
+  tab.click(css(".history button", showing: "#1 "))
+  before = entries(tab)
+  tab.reload()
+  expect entries(tab) == before and before.size == 8
+  finish(tab, 9)
+  expect tab.texts(css(".history small"))
+    == [9, 8, 7, 6, 5, 4, 3, 1].map(it => "#{it} Best spuds forever")
+}
+
+test "after a reload a winner comes back at its finish, and an unfinished race at its start" {
+  set_time_limit(120s)
+  tab = open_tab("/")
+  skip_to_end(tab)
+  tab.type("Your phrase", "Pizza?")
+  tab.click("Priya #311 Best spuds forever")
+  tab.reload()
+  expect entries(tab) == ["Priya #311 Best spuds forever", "Not finished #311 Pizza?"]
+  tab.click("Priya #311 Best spuds forever")
+  expect tab.is_visible("Priya wins, and bursts into leaf!")
+  expect tab.texts(css(".rose .score strong")) == ["stalled 1 tile short"]
+  tab.click("Not finished #311 Pizza?")
+  expect tab.value("Your phrase") == "Pizza?" and tab.is_visible("Start the race")
+}

@@ -2,6 +2,8 @@ import random
 import test_tabs { BrowserTab, css, open_tab }
 import ./choosing { Change, change, choices }
 import ./reading { running_time, scrub_to, skip_to_end }
+import ./rules/link
+import ./rules/setup { Setup }
 
 with test_tabs
 
@@ -163,4 +165,64 @@ test "after a reload a winner comes back at its finish, and an unfinished race a
   expect tab.texts(css(".rose .score strong")) == ["stalled 1 tile short"]
   tab.click("Not finished #311 Pizza?")
   expect tab.value("Your phrase") == "Pizza?" and tab.is_visible("Start the race")
+}
+
+// The list as README.md describes it, with a seed for each race. `finished` and `unfinished` begin
+// with the one that was seen last, and `listed` with the one that was added last.
+data Model { finished: List<Int> = [], unfinished: List<Int> = [], listed: List<Int> = [] }
+
+fn Model.see(edit self, seed: Int, is_finished: Bool) {
+  if not @listed.has(seed) { @listed.insert(0, seed) }
+  if is_finished or @finished.has(seed) {
+    @unfinished.retain(it => it != seed)
+    see(edit @finished, seed)
+  } else {
+    see(edit @unfinished, seed)
+  }
+
+  @listed = @listed.filter(it => @finished.has(it) or @unfinished.has(it))
+}
+
+fn Model.expect_shown_in(self, tab: BrowserTab) {
+  seeds = @listed.sorted_by(it => @unfinished.has(it))
+  expect tab.texts(css(".history small")) == seeds.map(it => "#{it} I")
+  expect tab.count(css(".history button", showing: "Not finished")) == @unfinished.size
+}
+
+fn link_to(seed: Int) -> Text {
+  "/?race={link.encode(Setup { ..Setup.opening(), phrase: "I", seed })}"
+}
+
+test "two tabs show one list, through any order of racing, going back, reloads and links" {
+  set_time_limit(240s)
+  tabs = [open_tab(link_to(101)), open_tab(link_to(102))]
+  var rng = random.new(each(1, 2)), model = Model {}
+  for fresh in 1..=80 {
+    tab = tabs[rng.below(2)]
+    match rng.below(4) {
+      0 => tab.reload()
+      1 => tab.visit(link_to(fresh))
+      2 => use_seed(tab, fresh)
+      else => {}
+    }
+
+    model.expect_shown_in(tab)
+    on_show = tab.value("Seed").to_int() else panic("there's no seed")
+    is_at_finish = tab.is_visible("Replay")
+    if not is_at_finish and (model.listed.is_empty() or rng.below(2) == 0) {
+      skip_to_end(tab)
+      model.see(on_show, true)
+    } else {
+      chosen = model.listed[rng.below(model.listed.size)]
+      tab.click(css(".history button", showing: "#{chosen} I"))
+      expect tab.value("Seed") == "{chosen}"
+      expect tab.is_visible("Replay") == model.finished.has(chosen)
+      if not is_at_finish or model.listed.has(on_show) { model.see(on_show, is_at_finish) }
+      if model.finished.has(chosen) { model.see(chosen, true) }
+    }
+
+    for either in tabs { model.expect_shown_in(either) }
+  }
+
+  expect model.finished.size == 8 and model.unfinished.size == 8
 }

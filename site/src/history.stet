@@ -1,58 +1,42 @@
-// The races of this visit, so that a favorite can be brought back.
+// The list of recent races, from which a favorite can be brought back.
 import ./art/tints
 import ./game
+import ./past
 import ./playback
-import ./rules/setup { Setup }
-
-// This many finished races are kept, and as many that were set aside before they finished.
-const most_kept = 8
-
-// The buttons go by `number`, so that they keep their order while someone goes from one to another.
-// `winner` is a position in the lineup, and is none until the win has been seen.
-data PastRace { key number: Int, setup: Setup, winner: Int? }
-
-// In each kind, the race that was seen last comes first.
-var past: List<PastRace> = []
+import ./rules/recent { PastRace }
 
 task record_race {
   run while game.is_won
   restart on game.setup
 
-  _ = remember()
+  remember()
 }
 
 // Lists the race that's on show, or brings its entry up to date.
-fn remember() -> PastRace {
-  earlier = copy @past.first_where(it => it.setup.is_same_race(game.setup))
-  highest = @past.map(it => it.number).max() else 0
-  race = PastRace {
-    number: earlier?.number else (highest + 1),
-    setup: game.setup,
-    winner: if game.is_won { game.race.winner } else { earlier?.winner },
-  }
-
-  races = [race] + @past.filter(it => it.number != race.number)
-  @past = latest(races.filter(it => it.winner is not none))
-    + latest(races.filter(it => it.winner is none))
-  race
+fn remember() {
+  past.see(game.setup, if game.is_won { game.race.winner } else { none })
 }
 
-fn latest(races: [PastRace]) -> List<PastRace> { races[..min(races.size, most_kept)] }
-
 fn go_back_to(chosen: PastRace) {
+  // A finish was listed when it was reached, so if it has left the list, it stays off.
+  if not game.is_won or past.entry_for(game.setup) is not none { remember() }
+
   // If it's the race on show, that has the newer names.
-  if remember().number != chosen.number { game.restore(chosen.setup) }
-  playback.pause_at(if chosen.winner is none { 0 } else { game.running_time })
+  if not chosen.setup.is_same_race(game.setup) { game.restore(chosen.setup) }
+  playback.pause_at(if chosen.is_finished() { game.running_time } else { 0 })
 }
 
 pub view History() {
+  // The buttons keep their order while someone goes from one to another.
+  live in_order = past.races.sorted_by(it => (not it.is_finished(), -Int(it.first_seen)))
+
   <section class="history">
     <h2>"Recent winners"</h2>
-    if @past.is_empty() {
+    if past.races.is_empty() {
       <p>"Finished races wait here, so you can go back to your favorite."</p>
     }
     <div>
-      for race in @past.sorted_by(it => (it.winner is none, -it.number)) {
+      for race in @in_order key race.setup.without_names() {
         winner = race.winner.map(position => race.setup.potatoes[position])
         <button
           class="plain"

@@ -35,11 +35,10 @@ pub fn Setup.position_of(self, variety: Variety) -> Int? {
 }
 
 // Names make no difference to a race.
-pub fn Setup.is_same_race(self, other: Setup) -> Bool {
-  @phrase == other.phrase
-    and @seed == other.seed
-    and @potatoes.map(it => (it.variety, it.spot))
-      == other.potatoes.map(it => (it.variety, it.spot))
+pub fn Setup.is_same_race(self, other: Setup) -> Bool { @without_names() == other.without_names() }
+
+pub fn Setup.without_names(self) -> Setup {
+  Setup { ..self, potatoes: @potatoes.map(it => Potato { ..it, name: "" }) }
 }
 
 // The seed is chosen so that in someone's first race, Mabel leads and then stalls one tile short.

@@ -1,0 +1,51 @@
+// Keeps the recent races on the device, where every tab shares them.
+//
+// A browser has no lock on its storage. So each race has a key of its own, and two tabs that save
+// at the same moment don't write over each other's.
+import json
+import storage
+import ./rules/link
+import ./rules/recent { PastRace }
+import ./rules/setup { Setup }
+
+const prefix = "race/"
+
+var stored = read(stored_keys())
+live other_tabs = storage.watch(prefix, on.outside_change: catch_up())
+
+pub live races = recent.latest(@stored)
+
+pub fn entry_for(setup: Setup) -> PastRace? {
+  catch_up()
+  recent.entry_for(@races, setup)
+}
+
+pub fn see(setup: Setup, winner: Int?) {
+  old_keys = stored_keys()
+  catch_up()
+  wanted = recent.after_seeing(@races, setup, winner)
+  for race in wanted { _ = store(race) }
+  erase(old_keys.filter(key => not wanted.any(it => key_of(it) == key)))
+  @stored = read(stored_keys())
+}
+
+// This also comes before each change, since a tab that was frozen hasn't heard from the others.
+fn catch_up() { @stored = read(stored_keys()) }
+
+fn key_of(race: PastRace) -> Text { prefix + link.encode(race.setup.without_names()) }
+
+fn stored_keys() -> List<Text> { Storage.keys(:local).filter(key => key.starts_with(prefix)) }
+
+fn read(keys: [Text]) -> List<PastRace> {
+  keys.filter_map(key => json.try_decode<PastRace>(try Storage.get(:local, key)))
+}
+
+// Returns false if the device wouldn't take it.
+fn store(race: PastRace) -> Bool {
+  (key, text) = (key_of(race), json.encode(race))
+  Storage.get(:local, key) == text or Storage.set(:local, key, text)
+}
+
+fn erase(keys: [Text]) {
+  for key in keys { _ = Storage.set(:local, key, none) }
+}

@@ -1,6 +1,8 @@
 // Helpers that change a setup through the page's controls, and read it back.
 import test_tabs { BrowserTab, css }
-import ./reading { attribute, cell_of }
+import ./reading { attribute, cell_of, skip_to_end }
+import ./rules/link
+import ./rules/setup { Setup }
 
 pub type Change = phrase | name | variety | place | lineup | seed
 
@@ -28,4 +30,19 @@ pub fn choices(tab: BrowserTab) -> List<Text> {
   }
 
   found
+}
+
+pub fn use_seed(tab: BrowserTab, seed: Int) {
+  tab.type("Seed", "{seed}")
+  tab.press("enter")
+}
+
+pub fn finish(tab: BrowserTab, seed: Int) {
+  use_seed(tab, seed)
+  skip_to_end(tab)
+}
+
+// The address of a race that's quick to draw.
+pub fn link_to(seed: Int) -> Text {
+  "/?race={link.encode(Setup { ..Setup.opening(), phrase: "I", seed })}"
 }

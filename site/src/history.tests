@@ -1,9 +1,7 @@
 import random
 import test_tabs { BrowserTab, css, open_tab }
-import ./choosing { Change, change, choices }
-import ./reading { running_time, scrub_to, skip_to_end }
-import ./rules/link
-import ./rules/setup { Setup }
+import ./choosing { Change, change, choices, finish, link_to, use_seed }
+import ./reading { entries, running_time, scrub_to, skip_to_end }
 
 with test_tabs
 
@@ -58,16 +56,6 @@ test "nor is a name that was changed during a replay" {
   tab.click(css(".history button"))
   expect tab.is_visible("Ada wins, and bursts into leaf!")
   expect tab.texts(css(".history strong")) == ["Ada"]
-}
-
-fn use_seed(tab: BrowserTab, seed: Int) {
-  tab.type("Seed", "{seed}")
-  tab.press("enter")
-}
-
-fn finish(tab: BrowserTab, seed: Int) {
-  use_seed(tab, seed)
-  skip_to_end(tab)
 }
 
 test "the eight latest races are kept, newest first" {
@@ -137,8 +125,6 @@ test "whatever has been changed, going back to a winner and returning undoes non
   }
 }
 
-fn entries(tab: BrowserTab) -> List<Text> { tab.texts(css(".history button")) }
-
 test "after a reload the list is in the same order, and the same race is next to go" {
   set_time_limit(120s)
   tab = open_tab("/")
@@ -187,10 +173,6 @@ fn Model.expect_shown_in(self, tab: BrowserTab) {
   seeds = @listed.sorted_by(it => @unfinished.has(it))
   expect tab.texts(css(".history small")) == seeds.map(it => "#{it} I")
   expect tab.count(css(".history button", showing: "Not finished")) == @unfinished.size
-}
-
-fn link_to(seed: Int) -> Text {
-  "/?race={link.encode(Setup { ..Setup.opening(), phrase: "I", seed })}"
 }
 
 test "two tabs show one list, through any order of racing, going back, reloads and links" {

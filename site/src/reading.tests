@@ -36,3 +36,5 @@ pub fn running_time(tab: BrowserTab) -> Int {
 }
 
 pub fn skip_to_end(tab: BrowserTab) { scrub_to(tab, running_time(tab)) }
+
+pub fn entries(tab: BrowserTab) -> List<Text> { tab.texts(css(".history button")) }

@@ -1,0 +1,149 @@
+import test_tabs { BrowserTab, css, open_tab, wait }
+import ./choosing { finish, link_to }
+import ./reading { entries, running_time, scrub_to, skip_to_end }
+
+with test_tabs
+
+fn seeds(tab: BrowserTab) -> Text {
+  tab.texts(css(".history small")).map(it => it.cut(' ').0).join(" ")
+}
+
+fn on_device(tab: BrowserTab) -> Map<Text, Text> {
+  Map.of(tab.stored_keys(:local), key => (key, tab.stored(:local, key) else panic("it has gone")))
+}
+
+test "opening the page or a link changes nothing that's stored, and shows the address's race" {
+  set_time_limit(120s)
+  tab = open_tab(link_to(1))
+  for seed in 1..=8 { finish(tab, seed) }
+  (listed, before) = (entries(tab), on_device(tab))
+  for (address, seed) in [
+    ("/", "311"),
+    (link_to(1)[..], "1"),
+    (link_to(9)[..], "9"),
+    ("/?race=x", "311"),
+  ] {
+    tab.visit(address)
+    wait(5s)
+    expect tab.value("Seed") == seed and tab.is_visible("Start the race")
+    expect entries(tab) == listed and on_device(tab) == before
+  }
+}
+
+test "a link and a poster are the same whatever is listed" {
+  set_time_limit(120s)
+  tab = open_tab(link_to(3))
+  for button in ["Copy a link to this race", "Save a poster"] { tab.click(button) }
+  copied = tab.copied()
+  for seed in 1..=3 { finish(tab, seed) }
+  tab.set_clipboard("")
+  for button in ["Copy a link to this race", "Save a poster"] { tab.click(button) }
+  expect tab.copied() == copied and tab.downloads()[1] == tab.downloads()[0]
+}
+
+test "a race that's dropped from the list is dropped from the device" {
+  set_time_limit(120s)
+  tab = open_tab(link_to(1))
+  for seed in 1..=10 { finish(tab, seed) }
+  expect on_device(tab).size == 8
+}
+
+test "two tabs that race side by side both list both" {
+  set_time_limit(120s)
+  tabs = [open_tab(link_to(1)), open_tab(link_to(2))]
+  for tab in tabs {
+    tab.set_frame_rate(4)
+    scrub_to(tab, running_time(tab) - 2000)
+    tab.click("Carry on")
+  }
+
+  wait(3s)
+  expect seeds(tabs[0]) == seeds(tabs[1]) and seeds(tabs[0]).words().list().sorted() == ["#1", "#2"]
+}
+
+// Makes in a tab's browser the writes that turned `before` into `after` in another.
+fn deliver(
+  tab: BrowserTab,
+  before: Map<Text, Text>,
+  after: Map<Text, Text>,
+  is_heard: Bool = true,
+) {
+  for key in after.keys() + before.keys() {
+    if after.get(key) != before.get(key) {
+      tab.store(:local, key, after.get(key), is_heard: is_heard)
+    }
+  }
+}
+
+// Two browsers stand for two tabs that each save before the other's write has reached them.
+test "finishes whose saves cross are both kept" {
+  set_time_limit(120s)
+  (first, second) = (open_tab(link_to(1)), open_tab(link_to(1), browser: "other"))
+  for seed in 1..=8 { finish(first, seed) }
+  before = on_device(first)
+  deliver(second, Map(), before)
+  finish(first, 9)
+  finish(second, 10)
+  (from_first, from_second) = (on_device(first), on_device(second))
+  deliver(first, before, from_second)
+  deliver(second, before, from_first)
+  expect seeds(first) == seeds(second)
+  expect Set.of(seeds(first).words().list()) == Set.of("#10 #9 #8 #7 #6 #5 #4 #3".words().list())
+}
+
+test "a tab that slept through another's finish doesn't erase it" {
+  (tab, other) = (open_tab(link_to(2)), open_tab(link_to(1), browser: "other"))
+  skip_to_end(other)
+  deliver(tab, Map(), on_device(other), is_heard: false)
+  skip_to_end(tab)
+  tab.reload()
+  expect seeds(tab) == "#2 #1"
+}
+
+test "nonsense opens as an empty list, and the next finish outlasts a reload" {
+  set_time_limit(120s)
+  tab = open_tab(link_to(1))
+  for seed in 1..=2 { finish(tab, seed) }
+  nonsense = each("mashed", "", "null", "[]", `{"setup":7}`)
+  for key in tab.stored_keys(:local) { tab.store(:local, key, nonsense) }
+  tab.reload()
+  expect entries(tab).is_empty()
+  skip_to_end(tab)
+  tab.reload()
+  expect seeds(tab) == "#2" and on_device(tab).size == 1
+}
+
+test "a stored race that's outside a link's limits isn't listed, and the others still are" {
+  set_time_limit(120s)
+  tab = open_tab(link_to(1))
+  skip_to_end(tab)
+  (key, honest) = (on_device(tab).keys()[0], on_device(tab).values()[0])
+  finish(tab, 2)
+  for (from, to) in [
+    ("rose", "russet"),
+    ("rose", "yam"),
+    (`"seed":1`, `"seed":0`),
+    ("160", "1000"),
+    ("Otis", "Otis the 13th"),
+    (`"I"`, `"I am thirty-three characters long"`),
+    (`"potatoes":`, `"potatoes":[],"were":`),
+    (`"winner":`, `"winner":3,"was":`),
+    (`"winner":`, `"winner":-1,"was":`),
+  ] {
+    tab.store(:local, key, honest)
+    expect seeds(tab) == "#2 #1"
+    tab.store(:local, key, honest.replace(from, to))
+    expect seeds(tab) == "#2"
+    tab.reload()
+    expect seeds(tab) == "#2"
+  }
+}
+
+test "a race that's stored twice, with the highest number, is listed once and blocks no other" {
+  tab = open_tab(link_to(1))
+  skip_to_end(tab)
+  honest = on_device(tab).values()[0]
+  tab.store(:local, "race/twin", honest.replace(`"last_seen":`, `"last_seen":4294967295,"was":`))
+  finish(tab, 2)
+  expect seeds(tab) == "#2 #1"
+}

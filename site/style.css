@@ -170,9 +170,10 @@ svg { stroke-linecap: round; stroke-linejoin: round }
 .census dd { margin: 0; font-size: 1.2rem; font-weight: 700; font-variant-numeric: tabular-nums }
 .census dt { color: var(--faint); font-size: 0.8rem; font-weight: 400 }
 
-.history h2 { margin: 0 0 0.4rem; font-size: 1.15rem }
-.history p { margin: 0; color: var(--faint) }
-.history div { display: grid; grid-template-columns: repeat(2, minmax(0, 1fr)); gap: 0.4rem }
+.recent h2 { margin: 0 0 0.4rem; font-size: 1.15rem }
+.recent p { margin: 0; color: var(--faint) }
+.recent footer { margin-top: 0.4rem; color: var(--faint) }
+.history { display: grid; grid-template-columns: repeat(2, minmax(0, 1fr)); gap: 0.4rem }
 .history button {
   display: block;
   padding: 0.35rem 0.6rem;

@@ -30,12 +30,12 @@ pub view History() {
   // The buttons keep their order while someone goes from one to another.
   live in_order = past.races.sorted_by(it => (not it.is_finished(), -Int(it.first_seen)))
 
-  <section class="history">
+  <section class="recent">
     <h2>"Recent winners"</h2>
     if past.races.is_empty() {
       <p>"Finished races wait here, so you can go back to your favorite."</p>
     }
-    <div>
+    <div class="history">
       for race in @in_order key race.setup.without_names() {
         winner = race.winner.map(position => race.setup.potatoes[position])
         <button
@@ -50,5 +50,9 @@ pub view History() {
         </button>
       }
     </div>
+    <footer><small>"This list is kept on this device."</small></footer>
+    if not past.is_all_stored {
+      <small class="problem">"Its latest changes couldn't be stored, so a reload will lose them."</small>
+    }
   </section>
 }

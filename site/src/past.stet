@@ -11,9 +11,14 @@ import ./rules/setup { Setup }
 const prefix = "race/"
 
 var stored = read(stored_keys())
+
+// These are what the device wouldn't take, and last until a reload.
+var unstored: List<PastRace> = []
+
 live other_tabs = storage.watch(prefix, on.outside_change: catch_up())
 
-pub live races = recent.latest(@stored)
+pub live races = recent.latest(@unstored + @stored)
+pub live is_all_stored = @unstored.is_empty()
 
 pub fn entry_for(setup: Setup) -> PastRace? {
   catch_up()
@@ -24,8 +29,13 @@ pub fn see(setup: Setup, winner: Int?) {
   old_keys = stored_keys()
   catch_up()
   wanted = recent.after_seeing(@races, setup, winner)
-  for race in wanted { _ = store(race) }
-  erase(old_keys.filter(key => not wanted.any(it => key_of(it) == key)))
+  @unstored = wanted.filter(it => not store(it))
+
+  // A dropped race stays on the device until the one that takes its place is there.
+  if @is_all_stored {
+    erase(old_keys.filter(key => not wanted.any(it => key_of(it) == key)))
+  }
+
   @stored = read(stored_keys())
 }
 

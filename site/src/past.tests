@@ -147,3 +147,33 @@ test "a race that's stored twice, with the highest number, is listed once and bl
   finish(tab, 2)
   expect seeds(tab) == "#2 #1"
 }
+
+const not_stored = "Its latest changes couldn't be stored, so a reload will lose them."
+
+test "with the storage full, a finish is listed and comes back, until a reload" {
+  set_time_limit(120s)
+  tab = open_tab("/")
+  expect tab.is_visible("This list is kept on this device.")
+  tab.set_storage_full(true)
+  skip_to_end(tab)
+  tab.type("Your phrase", "Yam")
+  tab.hide()
+  tab.show()
+  tab.click("Priya #311 Best spuds forever")
+  expect tab.is_visible("Priya wins, and bursts into leaf!") and tab.is_visible(not_stored)
+  expect entries(tab) == ["Priya #311 Best spuds forever", "Not finished #311 Yam"]
+  tab.reload()
+  expect entries(tab).is_empty()
+}
+
+test "races that can't be stored cost none that were, and are stored once there's room" {
+  set_time_limit(120s)
+  (tab, other) = (open_tab(link_to(1)), open_tab(link_to(1)))
+  for seed in 1..=8 { finish(tab, seed) }
+  tab.set_storage_full(true)
+  for seed in 9..=10 { finish(tab, seed) }
+  expect seeds(tab) == "#10 #9 #8 #7 #6 #5 #4 #3" and seeds(other) == "#8 #7 #6 #5 #4 #3 #2 #1"
+  tab.set_storage_full(false)
+  finish(tab, 11)
+  expect seeds(other) == "#11 #10 #9 #8 #7 #6 #5 #4" and not tab.is_visible(not_stored)
+}

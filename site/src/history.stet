@@ -5,6 +5,9 @@ import ./past
 import ./playback
 import ./rules/recent { PastRace }
 
+// The names that this tab opened with, or that it last gave to the list or took from it.
+var known_names = game.names
+
 task record_race {
   run while game.is_won
   restart on game.setup
@@ -15,15 +18,25 @@ task record_race {
 // Lists the race that's on show, or brings its entry up to date.
 fn remember() {
   past.see(game.setup, if game.is_won { game.race.winner } else { none })
+  @known_names = game.names
 }
 
 fn go_back_to(chosen: PastRace) {
-  // A finish was listed when it was reached, so if it has left the list, it stays off.
-  if not game.is_won or past.entry_for(game.setup) is not none { remember() }
+  is_set_aside = may_set_aside()
+  if is_set_aside { remember() }
 
-  // If it's the race on show, that has the newer names.
-  if not chosen.setup.is_same_race(game.setup) { game.restore(chosen.setup) }
+  // If it's the race that was just set aside, that has the newer names.
+  if not (is_set_aside and chosen.setup.is_same_race(game.setup)) { game.restore(chosen.setup) }
+  @known_names = game.names
   playback.pause_at(if chosen.is_finished() { game.running_time } else { 0 })
+}
+
+fn may_set_aside() -> Bool {
+  // A finish was listed when it was reached, so if it has left the list, it stays off.
+  listed = past.entry_for(game.setup) else return not game.is_won
+
+  // Names that another visit or tab gave the race mustn't be lost to those that are on show here.
+  [@known_names, game.names].has(listed.setup.names())
 }
 
 pub view History() {
@@ -52,7 +65,9 @@ pub view History() {
     </div>
     <footer><small>"This list is kept on this device."</small></footer>
     if not past.is_all_stored {
-      <small class="problem">"Its latest changes couldn't be stored, so a reload will lose them."</small>
+      <small class="problem">
+        "Its latest changes couldn't be stored, so a reload will lose them."
+      </small>
     }
   </section>
 }

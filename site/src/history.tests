@@ -208,3 +208,40 @@ test "two tabs show one list, through any order of racing, going back, reloads a
 
   expect model.finished.size == 8 and model.unfinished.size == 8
 }
+
+test "on a later visit, the opening race's names don't replace those that it was won with" {
+  set_time_limit(120s)
+  tab = open_tab("/")
+  tab.type("Name of potato 3", "Ada")
+  skip_to_end(tab)
+  tab.type("Your phrase", "I")
+  skip_to_end(tab)
+  listed = entries(tab)
+  tab.visit("/")
+  tab.click(listed[each(0, 1)])
+  expect entries(tab) == listed
+  tab.click("Ada #311 Best spuds forever")
+  expect tab.is_visible("Ada wins, and bursts into leaf!")
+}
+
+test "nor does a tab's old name replace one that was changed in another tab" {
+  (tab, other) = (open_tab(link_to(1)), open_tab(link_to(1)))
+  for either in [tab, other] { skip_to_end(either) }
+  other.type("Name of potato 1", "Ada")
+  tab.click(css(".history button"))
+  expect tab.value("Name of potato 1") == "Ada"
+}
+
+test "a race that was brought back can still be renamed during its replay" {
+  tab = open_tab(link_to(1))
+  tab.type("Name of potato 1", "Ada")
+  skip_to_end(tab)
+  tab.visit(link_to(2))
+  tab.click(css(".history button"))
+  tab.click("Replay")
+  tab.type("Name of potato 1", "Bo")
+  for (seed, name) in [(2, "Otis"), (1, "Bo")] {
+    tab.click(css(".history button", showing: "#{seed} I"))
+    expect tab.value("Name of potato 1") == name
+  }
+}

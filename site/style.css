@@ -172,7 +172,15 @@ svg { stroke-linecap: round; stroke-linejoin: round }
 
 .recent h2 { margin: 0 0 0.4rem; font-size: 1.15rem }
 .recent p { margin: 0; color: var(--faint) }
-.recent footer { margin-top: 0.4rem; color: var(--faint) }
+.recent footer {
+  display: flex;
+  flex-wrap: wrap;
+  align-items: center;
+  justify-content: space-between;
+  gap: 0.4rem;
+  margin-top: 0.6rem;
+  color: var(--faint);
+}
 .history { display: grid; grid-template-columns: repeat(2, minmax(0, 1fr)); gap: 0.4rem }
 .history button {
   display: block;

@@ -10,9 +10,16 @@ var known_names = game.names
 
 task record_race {
   run while game.is_won
-  restart on game.setup
 
   remember()
+}
+
+// This follows a new name, or a move from one finish to another. A forgotten race stays forgotten.
+task update_entry {
+  run while game.is_won
+  restart on game.setup
+
+  if past.entry_for(game.setup) is not none { remember() }
 }
 
 // Lists the race that's on show, or brings its entry up to date.
@@ -43,7 +50,7 @@ pub view History() {
   // The buttons keep their order while someone goes from one to another.
   live in_order = past.races.sorted_by(it => (not it.is_finished(), -Int(it.first_seen)))
 
-  <section class="recent">
+  <section class="recent" tabindex="-1">
     <h2>"Recent winners"</h2>
     if past.races.is_empty() {
       <p>"Finished races wait here, so you can go back to your favorite."</p>
@@ -63,7 +70,12 @@ pub view History() {
         </button>
       }
     </div>
-    <footer><small>"This list is kept on this device."</small></footer>
+    <footer>
+      <small>"This list is kept on this device."</small>
+      if not past.races.is_empty() {
+        <button class="small" on.click={past.forget()}>"Forget these races"</button>
+      }
+    </footer>
     if not past.is_all_stored {
       <small class="problem">
         "Its latest changes couldn't be stored, so a reload will lose them."

@@ -36,7 +36,13 @@ pub fn see(setup: Setup, winner: Int?) {
     erase(old_keys.filter(key => not wanted.any(it => key_of(it) == key)))
   }
 
-  @stored = read(stored_keys())
+  catch_up()
+}
+
+pub fn forget() {
+  erase(stored_keys())
+  @unstored = []
+  catch_up()
 }
 
 // This also comes before each change, since a tab that was frozen hasn't heard from the others.

@@ -1,4 +1,4 @@
-import test_tabs { BrowserTab, css, open_tab, wait }
+import test_tabs { BrowserTab, TabStorageArea, css, open_tab, wait }
 import ./choosing { finish, link_to }
 import ./reading { entries, running_time, scrub_to, skip_to_end }
 
@@ -176,4 +176,66 @@ test "races that can't be stored cost none that were, and are stored once there'
   tab.set_storage_full(false)
   finish(tab, 11)
   expect seeds(other) == "#11 #10 #9 #8 #7 #6 #5 #4" and not tab.is_visible(not_stored)
+}
+
+fn expect_nothing_stored(tab: BrowserTab) {
+  for area in TabStorageArea.all { expect tab.stored_keys(area).is_empty() }
+}
+
+test "forgetting empties the list in every tab, and leaves each on its finish" {
+  set_time_limit(120s)
+  tabs = [open_tab("/"), open_tab("/")]
+  expect not tabs[0].is_visible("Forget these races")
+  for i, tab in tabs { finish(tab, i + 1) }
+  for tab in tabs { expect seeds(tab) == "#2 #1" }
+  finishes = tabs.map(tab => (tab.address(), tab.texts(css(".commentary, .score"))))
+  tabs[0].click("Forget these races")
+  wait(10s)
+  expect tabs.map(tab => (tab.address(), tab.texts(css(".commentary, .score")))) == finishes
+  for tab in tabs {
+    tab.hide()
+    tab.show()
+    expect entries(tab).is_empty() and tab.is_visible("Replay")
+    expect not tab.is_visible("Forget these races")
+    expect_nothing_stored(tab)
+    tab.reload()
+    expect entries(tab).is_empty()
+  }
+}
+
+test "forgetting also erases what can't be read, wasn't heard of or couldn't be stored" {
+  tab = open_tab(link_to(1))
+  skip_to_end(tab)
+  tab.store(:local, "race/torn", `{"setup":{"potatoes":[{"name":"Priya"`, is_heard: false)
+  tab.set_storage_full(true)
+  finish(tab, 2)
+  tab.click("Forget these races")
+  expect entries(tab).is_empty()
+  expect_nothing_stored(tab)
+}
+
+test "a forgotten race is listed again only when it's raced again" {
+  set_time_limit(120s)
+  (tab, other) = (open_tab(link_to(1)), open_tab(link_to(2)))
+  skip_to_end(tab)
+  tab.click("Forget these races")
+  tab.type("Name of potato 1", "Ada")
+  scrub_to(tab, running_time(tab) - 500)
+  skip_to_end(other)
+  tab.click(css(".history button"))
+  expect seeds(tab) == "#2"
+
+  other.click("Forget these races")
+  tab.click("Replay")
+  skip_to_end(tab)
+  expect seeds(other) == "#2"
+}
+
+test "a tab that slept through the forgetting doesn't put the races back" {
+  tab = open_tab(link_to(1))
+  for seed in 1..=2 { finish(tab, seed) }
+  deliver(tab, on_device(tab), Map(), is_heard: false)
+  if each(false, true) { tab.type("Name of potato 1", "Ada") }
+  finish(tab, 3)
+  expect seeds(tab) == "#3" and on_device(tab).size == 1
 }

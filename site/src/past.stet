@@ -2,6 +2,7 @@
 //
 // A browser has no lock on its storage. So each race has a key of its own, and two tabs that save
 // at the same moment don't write over each other's.
+import browser
 import json
 import storage
 import ./rules/link
@@ -43,6 +44,24 @@ pub fn forget() {
   erase(stored_keys())
   @unstored = []
   catch_up()
+
+  // Storage can't tell other tabs to drop races that were never in it.
+  channel = forgetting_channel() else return
+  channel.post_message(none)
+  channel.close()
+}
+
+task forget_with_other_tabs {
+  run while not @is_all_stored
+
+  channel = forgetting_channel() else return
+  _ = await channel.next_message()
+  @unstored = []
+}
+
+// A browser that allows a page no storage may refuse it this too.
+fn forgetting_channel() -> BroadcastChannel? {
+  BroadcastChannel("forget races") catch _ { none }
 }
 
 // This also comes before each change, since a tab that was frozen hasn't heard from the others.

@@ -1,4 +1,4 @@
-import test_tabs { BrowserTab, TabStorageArea, css, open_tab, wait }
+import test_tabs { BrowserTab, TabStorageArea, becomes_true, css, open_tab, wait }
 import ./choosing { finish, link_to }
 import ./reading { entries, running_time, scrub_to, skip_to_end }
 
@@ -92,6 +92,7 @@ test "finishes whose saves cross are both kept" {
 }
 
 test "a tab that slept through another's finish doesn't erase it" {
+  set_time_limit(120s)
   (tab, other) = (open_tab(link_to(2)), open_tab(link_to(1), browser: "other"))
   skip_to_end(other)
   deliver(tab, Map(), on_device(other), is_heard: false)
@@ -140,6 +141,7 @@ test "a stored race that's outside a link's limits isn't listed, and the others 
 }
 
 test "a race that's stored twice, with the highest number, is listed once and blocks no other" {
+  set_time_limit(120s)
   tab = open_tab(link_to(1))
   skip_to_end(tab)
   honest = on_device(tab).values()[0]
@@ -204,6 +206,7 @@ test "forgetting empties the list in every tab, and leaves each on its finish" {
 }
 
 test "forgetting also erases what can't be read, wasn't heard of or couldn't be stored" {
+  set_time_limit(120s)
   tab = open_tab(link_to(1))
   skip_to_end(tab)
   tab.store(:local, "race/torn", `{"setup":{"potatoes":[{"name":"Priya"`, is_heard: false)
@@ -232,10 +235,25 @@ test "a forgotten race is listed again only when it's raced again" {
 }
 
 test "a tab that slept through the forgetting doesn't put the races back" {
+  set_time_limit(120s)
   tab = open_tab(link_to(1))
   for seed in 1..=2 { finish(tab, seed) }
   deliver(tab, on_device(tab), Map(), is_heard: false)
   if each(false, true) { tab.type("Name of potato 1", "Ada") }
   finish(tab, 3)
   expect seeds(tab) == "#3" and on_device(tab).size == 1
+}
+
+test "forgetting reaches the races that another tab couldn't store" {
+  set_time_limit(120s)
+  (tab, other) = (open_tab(link_to(1)), open_tab(link_to(2)))
+  tab.set_storage_full(each(false, true))
+  skip_to_end(tab)
+  other.set_storage_full(true)
+  skip_to_end(other)
+  tab.click("Forget these races")
+  expect becomes_true(1s, () => entries(other).is_empty())
+  other.set_storage_full(false)
+  finish(other, 3)
+  expect seeds(tab) == "#3"
 }

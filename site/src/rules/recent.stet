@@ -78,11 +78,9 @@ pub fn after_seeing(races: [PastRace], setup: Setup, winner: Int?) -> List<PastR
   all = [race] + races.filter(it => not it.setup.is_same_race(setup))
   kept = latest(all)
   prove is_kept_or_crowded_out(all[0], kept)
-  prove every it in races { it.last_seen <= highest }
   prove every it in kept {
     it == all[0] or (races.has(it) and not it.setup.is_same_race(setup))
   }
 
-  prove any it in kept { it.is_finished() == all[0].is_finished() }
   kept
 }

@@ -47,16 +47,13 @@ fn may_set_aside() -> Bool {
 }
 
 pub view History() {
-  // The buttons keep their order while someone goes from one to another.
-  live in_order = past.races.sorted_by(it => (not it.is_finished(), -Int(it.first_seen)))
-
   <section class="recent" tabindex="-1">
     <h2>"Recent winners"</h2>
     if past.races.is_empty() {
       <p>"Finished races wait here, so you can go back to your favorite."</p>
     }
     <div class="history">
-      for race in @in_order key race.setup.without_names() {
+      for race in past.races key race.setup.without_names() {
         winner = race.winner.map(position => race.setup.potatoes[position])
         <button
           class="plain"

@@ -18,7 +18,10 @@ var unstored: List<PastRace> = []
 
 live other_tabs = storage.watch(prefix, on.outside_change: catch_up())
 
+// They keep their order while someone goes from one to another, even two that were listed at once.
 pub live races = recent.latest(@unstored + @stored)
+  .sorted_by(it => (not it.is_finished(), -Int(it.first_seen), key_of(it)))
+
 pub live is_all_stored = @unstored.is_empty()
 
 pub fn entry_for(setup: Setup) -> PastRace? {

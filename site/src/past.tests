@@ -89,6 +89,12 @@ test "finishes whose saves cross are both kept" {
   deliver(second, before, from_first)
   expect seeds(first) == seeds(second)
   expect Set.of(seeds(first).words().list()) == Set.of("#10 #9 #8 #7 #6 #5 #4 #3".words().list())
+
+  // The two are tied, and still mustn't change places under someone's finger.
+  for seed in [9, 10] {
+    first.click(css(".history button", showing: "#{seed} I"))
+    expect seeds(first) == seeds(second)
+  }
 }
 
 test "a tab that slept through another's finish doesn't erase it" {

@@ -24,35 +24,39 @@ Each potato starts with enough tiles for a root, an even share of the phrase and
 ### The list of races
 
 - It's kept on the device, and the page says so. After a reload or on a later visit it has the same entries in the same order, and the same one is next to be dropped. A listed winner brings back the very race that it won.
+- A race is listed once, whatever its potatoes are called. Its entry takes new names if it's finished again, or if they're changed while it's on show. Names that just came with the address don't replace the entry's.
 - The address decides which race is on show. Opening the page or a link adds nothing to the list and drops nothing. No link or poster carries the list.
 - Tabs share one list, and a race finished in one doesn't erase a race finished in another.
-- *Forget these races* empties it in every tab, and leaves no name or phrase in what the page has stored. The race on show stays as it is, and isn't listed again just for standing at its finish.
-- If what was stored can't be read, the list starts empty. A stored race that would be refused as a link is never listed or run. If the device won't store anything, races still run, and the list lasts until a reload.
+- *Forget these races* empties it in every tab, and leaves no name or phrase in what the page has stored. The race on show stays as it is, and isn't listed again just for standing at its finish, even with a new name. Racing it to the finish again lists it.
+- If what was stored can't be read, the list starts empty. A stored race that would be refused as a link is never listed or run. If the device won't store anything, races still run, and the list lasts until a reload. The page says so, and other tabs don't see what wasn't stored.
 
 ## The rules that it keeps
 
-The proofs cover the four steps in site/src/rules/ that work out a race: `Phrase.new`, `Cellar.new`, `settle` and `run`. They hold for every phrase, placement and seed. They show that settling and racing always end, but don't rule out a panic, such as an overflow. That's only tested, and so are the page's calls to those steps and all that it draws.
+The proofs cover the four steps in site/src/rules/ that work out a race: `Phrase.new`, `Cellar.new`, `settle` and `run`. They hold for every phrase, placement and seed. They also cover which races the list keeps. They show that settling and racing always end, but don't rule out a panic, such as an overflow. That's only tested, and so are the page's calls to those steps and all that it draws.
 
 | Rule | Proved | Only tested |
 |-|-|-|
 | The number of tiles never changes, leaves included. | After every move, what's left of a potato plus its root, lettering, climb and leaves is what it started with. Its body has that many tiles. | The page draws each tile once, in every frame. Apart from leaves, no two end up in one cell. |
-| The phrase ends complete and easy to read. | Each character of the tidied text, other than a space, is carved whole and in reading order. No two letters touch, and the panel gives them a margin. At the finish, the roots, lettering and climbs cover just those cells of the panel that are in a letter's strokes. | Tidying what was typed, reading the alphabet's chart, the gaps between words, where lines break, and that the leaves stay above the words. Every character in Unicode is tidied and judged, and generated phrases are read back from their finished tiles. The letters' shapes and colors were judged by eye. |
+| The phrase ends complete and easy to read. | Each character of the tidied text, other than a space, is carved whole and in reading order. No two letters touch, and the panel gives them a margin. At the finish, the roots, lettering and climbs cover just those cells of the panel that are in a letter's strokes. | Tidying what was typed, reading the alphabet's chart, the gaps between words, which spaces become line breaks, and that the leaves stay above the words. Every character in Unicode is tidied and judged, and generated phrases are read back from their finished tiles. The letters' shapes and colors were judged by eye. |
+| A word of up to 20 characters is never broken, and a longer one never without a warning. | The phrase's lines break only between words, or once inside a word of over 20 characters. The check behind the warning is true just when there's such a word. | That each line is carved on a row of its own, that the cut is in the middle, and that the page shows the warning. |
 | At least one potato can reach the light. | Exactly one potato lays all 14 tiles of the climb and grows leaves. Each touches the one before, from just above the panel to the keyhole. No rival's climb touches the keyhole, and no two climbs share a cell. | The keyhole is painted where the climb ends. |
 | The race is fair. | Nobody climbs until the last letter is tiled, and then all get the same signal. The winner is the first to arrive of those who can afford the climb, and a dead heat goes to the earlier in the lineup. A loser stops only when it has no tile left to race with, or the race is over. | How fast each variety moves, that a sprout grows only from cells that its own potato has reached, and that each of the opening race's three wins its share. |
 | No potato lies on the phrase, in the light or on a rival. | Every potato gets a place. None of its tiles, and no part of the room for its name tag, is on the border, the panel, the shaft or a rival. The shaft is the rectangle that holds the climbs, and the painted beam's faint edge can spill past it. | A potato that's put in a free place stays there. A dragged one settles where its outline was, and moves no rival. |
-| The same placement and seed replay the same race. | There's no claim, but the compiler checks that working out a race uses no clock or outside randomness. | Four saved links, with all five varieties, give their recorded races move for move, and open on the same results and tiles in the page. Sixty more setups give their recorded races too. |
+| The same placement and seed replay the same race. | There's no claim, but the compiler checks that working out a race uses no clock or outside randomness. | Four saved links, with all five varieties, give their recorded races move for move, and open on the same results and tiles in the page. Sixty more setups give their recorded races too. The line breaks of many phrases and the spelling of all of Unicode are recorded as well, less the exception below. |
+| The list keeps the races that were seen last. | It has at most eight winners and eight unfinished races, and none twice. A race is left off only for eight of its own kind that were seen no earlier. The race that was just seen is listed with its setup and any winner, unless a stored count has reached its limit of about four billion. No other entry is altered. | Storing, reading back and forgetting, the buttons' order, and that an entry brings back its race. Two tabs are compared with a model, through reloads and links. |
 | The poster shows the page's race. | Nothing. | At six moments of a race, a downloaded poster has the page's tiles, stems and faces, and other posters are compared with their races at many more. It gives the page's result as the winner touches the keyhole, loops with no jump, and shows the finish if it can't be animated. The tests play the file by SVG's rules, and not in a browser. The poster leaves out the page's sparks and glowing tips. |
 
-Three things are checked as the code runs. The build checks that each glyph stays in its box. Each way of wrapping a phrase is checked against its text, and is passed over if it doesn't read the same. A link is refused if it repeats a variety, or if its phrase, names, seed, places or number of potatoes are outside the controls' limits.
+Three things are checked as the code runs. The build checks that each glyph stays in its box. Each way of wrapping a phrase is checked against its text, and is passed over if it doesn't read the same. A link or a stored race is refused if it repeats a variety, or if its phrase, names, seed, places or number of potatoes are outside the controls' limits.
 
-The commentary, the scores, the controls and the list of races are tested, and not proved. The address follows each change at once, but can trail a long burst of them by a moment.
+The commentary, the scores and the controls are tested, and not proved. The address follows each change at once, but can trail a long burst of them by a moment.
 
 A link has no version, because it keeps its race for good. The one exception is a link whose words were written wrongly, as those with a word of 17 to 20 characters or a letter such as Ø once were. Retuning the race, the alphabet or the layout would change what links replay. site/src/rules/replay.tests has the recorded races, and is there to fail if that happens.
 
 ## The code
 
-- site/src/rules/ has the alphabet, the cellar and the race, with no vars or views.
+- site/src/rules/ has the alphabet, the cellar, the race and the list's rules, with no vars or views.
 - site/src/art/ turns a race into shapes, which the page and the poster share.
-- The rest of site/src/ is the page. Its state is in game.stet and playback.stet.
+- The rest of site/src/ is the page. Its state is in game.stet and playback.stet, and past.stet keeps the list on the device.
+- saved/ records the layout of a stored race. `stet accept` writes it.
 
-The page uses Stet's look, icons, toasts and tooltips. It leaves out the dialog, which would have previewed the poster, since showing an SVG file in a page takes an opt-out from Stet's safety checks.
+The page uses Stet's look, icons, toasts and tooltips. It leaves out the dialog, which would have previewed the poster, since showing an SVG file in a page takes an opt-out from Stet's safety checks. The list uses `storage.watch`, with a key for each race. It leaves out `storage.slot`, which can lose one of two tabs' saves and keeps spare copies that would have names in them, and `storage.records`, which saves a moment late, so that a prompt reload would be questioned or lose a race.

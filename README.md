@@ -24,7 +24,7 @@ Each potato starts with enough tiles for a root, an even share of the phrase and
 ### The list of races
 
 - It's kept on the device, and the page says so. After a reload or on a later visit it has the same entries in the same order, and the same one is next to be dropped. A listed winner brings back the very race that it won.
-- A race is listed once, whatever its potatoes are called. Its entry takes new names if it's finished again, or if they're changed while it's on show. Names that just came with the address don't replace the entry's.
+- A race is listed once, whatever its potatoes are called. Its entry takes the names on show when it's finished again, and follows a change that's made at its finish or before an entry is pressed. Otherwise, names that came with the address don't replace the entry's.
 - The address decides which race is on show. Opening the page or a link adds nothing to the list and drops nothing. No link or poster carries the list.
 - Tabs share one list, and a race finished in one doesn't erase a race finished in another.
 - *Forget these races* empties it in every tab, and leaves no name or phrase in what the page has stored. The race on show stays as it is, and isn't listed again just for standing at its finish, even with a new name. Racing it to the finish again lists it.
@@ -43,7 +43,7 @@ The proofs cover the four steps in site/src/rules/ that work out a race: `Phrase
 | The race is fair. | Nobody climbs until the last letter is tiled, and then all get the same signal. The winner is the first to arrive of those who can afford the climb, and a dead heat goes to the earlier in the lineup. A loser stops only when it has no tile left to race with, or the race is over. | How fast each variety moves, that a sprout grows only from cells that its own potato has reached, and that each of the opening race's three wins its share. |
 | No potato lies on the phrase, in the light or on a rival. | Every potato gets a place. None of its tiles, and no part of the room for its name tag, is on the border, the panel, the shaft or a rival. The shaft is the rectangle that holds the climbs, and the painted beam's faint edge can spill past it. | A potato that's put in a free place stays there. A dragged one settles where its outline was, and moves no rival. |
 | The same placement and seed replay the same race. | There's no claim, but the compiler checks that working out a race uses no clock or outside randomness. | Four saved links, with all five varieties, give their recorded races move for move, and open on the same results and tiles in the page. Sixty more setups give their recorded races too. The line breaks of many phrases and the spelling of all of Unicode are recorded as well, less the exception below. |
-| The list keeps the races that were seen last. | It has at most eight winners and eight unfinished races, and none twice. A race is left off only for eight of its own kind that were seen no earlier. The race that was just seen is listed with its setup and any winner, unless a stored count has reached its limit of about four billion. No other entry is altered. | Storing, reading back and forgetting, the buttons' order, and that an entry brings back its race. Two tabs are compared with a model, through reloads and links. |
+| The list keeps the races that were seen last. | It has at most eight winners and eight unfinished races, and none twice. A race is left off only for eight of its own kind that were seen no earlier. The race that was just seen is listed with its setup and any winner, unless a stored count has reached its limit of about four billion. No other entry is altered. | Storing, reading back and forgetting, the buttons' order, what counts as the same race, and that an entry brings back its race. Two tabs are compared with a model, through reloads and links. |
 | The poster shows the page's race. | Nothing. | At six moments of a race, a downloaded poster has the page's tiles, stems and faces, and other posters are compared with their races at many more. It gives the page's result as the winner touches the keyhole, loops with no jump, and shows the finish if it can't be animated. The tests play the file by SVG's rules, and not in a browser. The poster leaves out the page's sparks and glowing tips. |
 
 Three things are checked as the code runs. The build checks that each glyph stays in its box. Each way of wrapping a phrase is checked against its text, and is passed over if it doesn't read the same. A link or a stored race is refused if it repeats a variety, or if its phrase, names, seed, places or number of potatoes are outside the controls' limits.

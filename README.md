@@ -21,6 +21,18 @@ It's a web page of HTML and SVG, written in Stet. Stet's pages are experimental,
 
 Each potato starts with enough tiles for a root, an even share of the phrase and the 14-tile climb. Writing more makes it lighter, so it climbs faster, but a hog has spent its climb on letters and stalls. It also has 60 tiles that it can't race with: a husk for its face, and a bud that opens only in the light. Between letters a sprout slips along the grout as a thin thread, which costs time but no tiles. A potato may win without writing, if the phrase is full before it gets there.
 
+### A match
+
+One race isn't fair, so a match gives every friend a turn on every potato.
+
+- ***Play a match*** makes the race on show heat 1, rewound. It needs a phrase that can race, and names that aren't blank and that differ by more than case and outer spaces.
+- **There's a heat for each potato,** but two potatoes race four. Each later heat takes the next seed, with 1 after 9999, and moves every name one potato down the lineup, the last to the first. Nothing else changes, and the phrase, potatoes, names and seed are locked until the match is left.
+- **A heat counts** when its winner first touches the keyhole, by playing or scrubbing. Rewinding doesn't undo that, and nothing on the page gives a result sooner. *Next heat* then plays the following one, and any counted heat can be watched again.
+- **A friend scores** a point for every rival who ends a heat with fewer tiles of the climb, and the winner scores one more. Most points leads, then most heats won, then most tiles written. Friends still level share a place (1, 1, 3), in heat 1's order. Once the last heat has counted, those in first place are announced, whichever heat is on show.
+- ***Leave the match*** returns to heat 1 as an ordinary race, at its start.
+- **The address** holds the match, the heat on show and how many have counted, so a reload returns to that heat's start with the same standings. The copied link opens at heat 1 with nothing counted. A link to a match or heat that the controls couldn't reach is refused.
+- **A heat's poster** says which heat it is. With its result it gives the standings after that heat, and the last heat's announces the champion. Saving one counts nothing.
+
 ### The list of races
 
 - It's kept on the device, and the page says so. After a reload or on a later visit it has the same entries in the same order, and the same one is next to be dropped. A listed winner brings back the very race that it won.
@@ -29,6 +41,14 @@ Each potato starts with enough tiles for a root, an even share of the phrase and
 - Tabs share one list, and a race finished in one doesn't erase a race finished in another.
 - *Forget these races* empties it in every tab, and leaves no name or phrase in what the page has stored. The race on show stays as it is, and isn't listed again just for standing at its finish, even with a new name. Racing it to the finish again lists it.
 - If what was stored can't be read, the list starts empty. A stored race that would be refused as a link is never listed or run. If the device won't store anything, races still run, and the list lasts until a reload. The page says so, and other tabs don't see what wasn't stored.
+
+Those rules cover matches too, with these added:
+
+- Heats aren't listed. A match is marked "Match", has its first seed, and is separate from its heat 1 as an ordinary race.
+- A match's finish is that of its last heat. It's then one of the eight winners, under its champions' names, and brings back that finish and the final standings.
+- An unfinished match that's left, by the button or by pressing an entry, is listed as "Not finished", and comes back as after a reload.
+- A match is listed once, even if it's started again. A finished entry keeps its finish and its names until the match is finished again. An unfinished entry gives way to the match that was left last, though names that came with the address replace its own only if a heat has counted.
+- Pressing the entry of the match on show goes to whichever of the two has more heats counted.
 
 ## The rules that it keeps
 

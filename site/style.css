@@ -16,14 +16,17 @@ html, body, main.dark { background: var(--night) }
 
 /* The cellar is as large as the window's height allows, with the controls beside it. */
 main {
+  --below-cellar: 8rem;
   display: grid;
   grid-template:
     "arena masthead" auto
-    "arena controls" 1fr / minmax(0, max(32rem, (100dvh - 8rem) * 4 / 3)) 21.5rem;
+    "arena controls" 1fr / minmax(0, max(32rem, (100dvh - var(--below-cellar)) * 4 / 3)) 21.5rem;
   justify-content: center;
   gap: 0.9rem 1.5rem;
   padding: 1rem;
 }
+
+main:has(.heat) { --below-cellar: 10.4rem }
 
 .masthead { grid-area: masthead }
 .masthead h1 { margin: 0; color: var(--gold); font-size: 2rem; line-height: 1.1 }
@@ -65,6 +68,20 @@ svg { stroke-linecap: round; stroke-linejoin: round }
 }
 
 @keyframes drop-in { from { opacity: 0; transform: translateY(-90px) } }
+
+.heat {
+  display: flex;
+  flex-wrap: wrap;
+  align-items: center;
+  justify-content: center;
+  gap: 0 0.9rem;
+  min-height: 2.1rem;
+  margin: 0.3rem 0 0;
+  font-family: var(--font-heading);
+  font-size: 1.4rem;
+  line-height: 1.2;
+  text-align: center;
+}
 
 .commentary {
   display: grid;
@@ -121,6 +138,14 @@ svg { stroke-linecap: round; stroke-linejoin: round }
   border-radius: var(--radius);
   background: var(--slate);
 }
+
+.match { display: flex; align-items: center; gap: 0.7rem }
+.match button { flex: none }
+.match small { margin: 0; line-height: 1.25 }
+.match small:not(.problem) { color: var(--faint) }
+
+/* In a match the fields are locked, but they still say who is racing what. */
+.controls :is(input, select):disabled { border-color: var(--edge); opacity: 1 }
 
 .score {
   display: flex;

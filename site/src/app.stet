@@ -1,6 +1,8 @@
 import widgets/toasts
 import widgets/tooltips
 import ./controls { Controls }
+import ./game
+import ./match_controls { HeatBanner }
 import ./rules/ration { climb_length }
 import ./scores { Commentary }
 import ./stage { Stage }
@@ -15,7 +17,12 @@ view Page() {
         "{climb_length} more, so hogs beware."
       </p>
     </header>
-    <section class="arena" aria-label="The race"><Stage/><Commentary/><Transport/></section>
+    <section id="arena" class="arena" aria-label="The race">
+      <Stage/>
+      if game.is_match { <HeatBanner/> }
+      <Commentary/>
+      <Transport/>
+    </section>
     <Controls/>
     <toasts.ToastList/>
     <tooltips.Tooltips/>

@@ -1,4 +1,6 @@
 // What's said about a race while it runs, and afterward.
+import ./rules/contest { Contest }
+import ./rules/heats
 import ./rules/plant { Plant }
 import ./rules/race { Race }
 import ./rules/ration { climb_length }
@@ -67,5 +69,7 @@ pub fn outcome(race: Race, potato: Int, now: Int) -> Text? {
   if now < race.won_at { return none }
   if potato == race.winner { "reached the light" } else { "beaten by {gap}" }
 }
+
+pub fn heat(contest: Contest) -> Text { "Heat {contest.heat()} of {heats.count(contest.setup)}" }
 
 pub fn tiles(count: Int) -> Text { count.with_noun("tile", "tiles") }

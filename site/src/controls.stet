@@ -3,6 +3,7 @@ import icons { Icon }
 import ./art/tints
 import ./game
 import ./history { History }
+import ./match_controls { MatchButton }
 import ./rules/arranging
 import ./rules/phrase { first_characters, longest_word, max_characters }
 import ./rules/setup { Potato, Seed, fewest_potatoes, max_name_length, max_seed, most_potatoes }
@@ -21,13 +22,15 @@ pub view Controls() {
     </ul>
     <div class="extras">
       <button
-        disabled={game.setup.potatoes.size == most_potatoes}
+        disabled={game.is_match or game.setup.potatoes.size == most_potatoes}
         on.click={game.add_potato(arranging.roomiest_spot(game.setup))}
       >
         <Icon name={icons.plus}/>"Add a potato"
       </button>
-      <SeedField/>
+      // A seed that was half typed mustn't stay in the field through a match.
+      <SeedField key={game.is_match}/>
     </div>
+    <MatchButton/>
     <Census/>
     <History/>
   </div>
@@ -45,6 +48,7 @@ view PhraseField() {
       <input
         autocomplete="off"
         aria-describedby="phrase-problem"
+        disabled={game.is_match}
         value={if @is_overfull { @draft } else { game.setup.phrase }}
         on.input={
           @draft = value
@@ -88,11 +92,13 @@ view PotatoRow(position: Int, potato: Potato) {
       placeholder="Name a friend"
       autocomplete="off"
       maxlength={max_name_length}
+      disabled={game.is_match}
       value={potato.name}
       on.input={game.rename(position, value)}
     />
     <select
       aria-label="Variety of potato {position + 1}"
+      disabled={game.is_match}
       value={potato.variety}
       on.change={game.set_variety(position, value)}
     >
@@ -104,7 +110,7 @@ view PotatoRow(position: Int, potato: Potato) {
       class="ghost icon"
       aria-label="Remove {potato.label()}"
       data-tip="Remove this potato"
-      disabled={game.setup.potatoes.size == fewest_potatoes}
+      disabled={game.is_match or game.setup.potatoes.size == fewest_potatoes}
       on.click={game.remove_potato(position)}
     >
       <Icon name={icons.x}/>
@@ -128,6 +134,7 @@ view SeedField() {
       inputmode="numeric"
       autocomplete="off"
       aria-invalid={@is_wrong}
+      disabled={game.is_match}
       value={@draft else "{game.setup.seed}"}
       on.input={@draft = value}
       on.change={if setup.read_seed(value) is some(seed) { game.set_seed(seed) }}
@@ -138,6 +145,7 @@ view SeedField() {
     class="icon"
     aria-label="Pick a new seed"
     data-tip="Pick a new seed"
+    disabled={game.is_match}
     on.click={game.reseed()}
   >
     <Icon name={icons.dices}/>

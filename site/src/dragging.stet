@@ -17,6 +17,13 @@ var grip: Grip? = none
 // Where the potato that's being dragged would settle if it were let go.
 pub live landing = landing_of(@grip, game.entrants)
 
+// A match has no handles, so a potato that was being held as it began would never be let go.
+task drop_for_match {
+  run while game.is_match
+
+  @grip = none
+}
+
 pub fn offset_of(variety: Variety) -> Point? {
   if @grip is some(grip) and grip.variety == variety { grip.offset } else { none }
 }

@@ -1,9 +1,11 @@
-// The page's state. Only the setup is stored, and the race follows from it.
+// The page's state. Only the contest is stored, and the race on show follows from it.
 import router
 import ./art/actor
 import ./playback
 import ./rules/race as race_rules
 import ./rules/cellar { Cellar }
+import ./rules/contest as contests { Contest }
+import ./rules/heats
 import ./rules/link
 import ./rules/phrase { Phrase, first_characters, max_characters }
 import ./rules/placement { Entrant }
@@ -11,7 +13,10 @@ import ./rules/arranging
 import ./rules/setup { Seed, Setup, Spot, max_name_length, max_seed }
 import ./rules/variety { Variety }
 
-pub var setup = link.decode(router.query("race") else "") else Setup.opening()
+pub var contest = Contest { setup: link.decode(router.query("race") else "") else Setup.opening() }
+
+pub live is_match = @contest.is_match()
+pub live setup = @contest.on_show()
 
 live typed = @setup.phrase
 live seed = @setup.seed
@@ -29,6 +34,12 @@ pub live can_race = not @cellar.grooves.is_empty()
 pub live is_won = playback.now >= @race.won_at
 pub live is_over = playback.now >= @running_time
 
+task count_heat {
+  run while @is_won
+
+  @contest.count_heat()
+}
+
 pub fn play_or_pause() {
   if playback.is_playing { return playback.pause_at(playback.now) }
   if @is_over { playback.pause_at(0) }
@@ -40,7 +51,22 @@ pub fn race_again() {
   play_or_pause()
 }
 
-pub fn restore(past: Setup) { change(it => it = past) }
+pub fn play_match() {
+  if heats.can_start(@setup) { restore(Contest.new_match(@setup)) }
+}
+
+pub fn leave_match() { restore(Contest { setup: @contest.setup }) }
+
+pub fn play_heat(heat: Int) {
+  playback.pause_at(0)
+  @contest.show(heat)
+  play_or_pause()
+}
+
+pub fn restore(other: Contest) {
+  playback.pause_at(0)
+  @contest = other
+}
 
 // Picks any seed but the present one.
 pub fn reseed() {
@@ -49,7 +75,8 @@ pub fn reseed() {
 
 // A name has no effect on the race, so this is the one change that doesn't rewind it.
 pub fn rename(position: Int, name: Str) {
-  @setup.potatoes[position].name = first_characters(name, max_name_length)
+  if @is_match { return }
+  @contest.setup.potatoes[position].name = first_characters(name, max_name_length)
 }
 
 // A link with a longer phrase would be refused.
@@ -70,9 +97,8 @@ pub fn move_potato(moved: Entrant) {
 }
 
 fn change(edit_setup: fn(edit Setup)) {
+  if @is_match { return }
   var changed = @setup
   edit_setup(edit changed)
-  if changed == @setup { return }
-  playback.pause_at(0)
-  @setup = changed
+  if changed != @setup { restore(Contest { setup: changed }) }
 }

@@ -3,20 +3,23 @@ import ./art/tints
 import ./game
 import ./past
 import ./playback
+import ./rules/contest { Contest }
 import ./rules/recent { PastRace }
 
 // The names that this tab opened with, or that it last gave to the list or took from it.
 var known_names = game.names
 
+live shows_finish = game.is_won and not game.is_match
+
 task record_race {
-  run while game.is_won
+  run while @shows_finish
 
   remember()
 }
 
 // This follows a new name, or a move from one finish to another. A forgotten race stays forgotten.
 task update_entry {
-  run while game.is_won
+  run while @shows_finish
   restart on game.setup
 
   if past.entry_for(game.setup) is not none { remember() }
@@ -33,12 +36,17 @@ fn go_back_to(chosen: PastRace) {
   if is_set_aside { remember() }
 
   // If it's the race that was just set aside, that has the newer names.
-  if not (is_set_aside and chosen.setup.is_same_race(game.setup)) { game.restore(chosen.setup) }
+  if not (is_set_aside and chosen.setup.is_same_race(game.setup)) {
+    game.restore(Contest { setup: chosen.setup })
+  }
+
   @known_names = game.names
   playback.pause_at(if chosen.is_finished() { game.running_time } else { 0 })
 }
 
 fn may_set_aside() -> Bool {
+  if game.is_match { return false }
+
   // A finish was listed when it was reached, so if it has left the list, it stays off.
   listed = past.entry_for(game.setup) else return not game.is_won
 

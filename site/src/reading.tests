@@ -38,3 +38,5 @@ pub fn running_time(tab: BrowserTab) -> Int {
 pub fn skip_to_end(tab: BrowserTab) { scrub_to(tab, running_time(tab)) }
 
 pub fn entries(tab: BrowserTab) -> List<Text> { tab.texts(css(".history button")) }
+
+pub fn heat(tab: BrowserTab) -> Text { tab.texts(css(".heat span")).join("") }

@@ -13,6 +13,8 @@ pub view Commentary() {
   <p class="commentary" class.racing={playback.has_begun} role="status">
     if playback.has_begun and @latest is some(remark) {
       {remark.event.sentence(game.names)}
+    } else if game.is_match {
+      "After each heat, everyone moves on to the next potato."
     } else if game.names.size < most_potatoes {
       "Drag the potatoes about, or tap the wall to drop in another."
     } else {

@@ -28,8 +28,10 @@ pub view Stage() {
       }
       <Sparks cuts={game.race.cuts} now={playback.now}/>
     </svg>
-    for i, entrant in game.entrants key entrant.variety {
-      <Handle entrant={entrant} name={game.names[i]}/>
+    if not game.is_match {
+      for i, entrant in game.entrants key entrant.variety {
+        <Handle entrant={entrant} name={game.names[i]}/>
+      }
     }
   </div>
 }

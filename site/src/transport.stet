@@ -28,13 +28,20 @@ pub view Transport() {
       value={playback.now}
       on.input={playback.pause_at(value)}
     />
-    <button
-      data-tip="The same potatoes, with a new seed"
-      disabled={not playback.has_begun}
-      on.click={game.race_again()}
-    >
-      <Icon name={icons.dices}/>"Race again"
-    </button>
+    if game.is_match {
+      next = game.contest.heat() + 1
+      <button disabled={not game.contest.can_show(next)} on.click={game.play_heat(next)}>
+        <Icon name={icons.skip_forward}/>"Next heat"
+      </button>
+    } else {
+      <button
+        data-tip="The same potatoes, with a new seed"
+        disabled={not playback.has_begun}
+        on.click={game.race_again()}
+      >
+        <Icon name={icons.dices}/>"Race again"
+      </button>
+    }
     <PosterButton/>
     <LinkButton/>
   </div>

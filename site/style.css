@@ -82,6 +82,14 @@ svg { stroke-linecap: round; stroke-linejoin: round }
   line-height: 1.2;
   text-align: center;
 }
+.heat strong { color: var(--gold); overflow-wrap: anywhere }
+.heat svg { margin-inline-end: 0.4rem }
+
+@media (prefers-reduced-motion: no-preference) {
+  .heat strong { animation: pop 0.7s cubic-bezier(0.3, 1.8, 0.6, 1) }
+}
+
+@keyframes pop { from { opacity: 0; transform: scale(0.6) } }
 
 .commentary {
   display: grid;
@@ -106,6 +114,7 @@ svg { stroke-linecap: round; stroke-linejoin: round }
 .transport input { flex: 1 1 8rem; width: auto; margin-inline: 0.4rem }
 
 .controls { grid-area: controls; display: grid; align-content: start; gap: 0.8rem; min-width: 0 }
+.controls:focus { outline: none }
 .phrase input { height: 2.75rem; font-size: 1.15rem; font-weight: 600 }
 .problem { display: block; flex-basis: 100%; color: var(--gold) }
 .problem:not(:empty) { margin-top: 0.3rem }
@@ -138,6 +147,23 @@ svg { stroke-linecap: round; stroke-linejoin: round }
   border-radius: var(--radius);
   background: var(--slate);
 }
+
+.standings { display: grid; grid-template-columns: minmax(0, 1fr); gap: 0.45rem }
+.standings header { display: flex; align-items: center; justify-content: space-between }
+.standings h2 { margin: 0; font-size: 1.15rem }
+.standings :is(th, td) {
+  height: auto;
+  padding: 0.35rem;
+  border-color: var(--edge);
+  background: var(--slate);
+  font-variant-numeric: tabular-nums;
+}
+.standings td { color: var(--sprout) }
+.standings td:is(:nth-child(2), :nth-child(4)) { font-weight: 700 }
+.standings .wrap { min-width: 0; overflow-wrap: anywhere }
+.standings small { color: var(--faint) }
+.counted { display: flex; flex-wrap: wrap; align-items: center; gap: 0.3rem }
+.counted [aria-current="true"] { box-shadow: inset 0 0 0 1px var(--gold) }
 
 .match { display: flex; align-items: center; gap: 0.7rem }
 .match button { flex: none }
@@ -231,4 +257,5 @@ svg { stroke-linecap: round; stroke-linejoin: round }
   .arena { position: static }
   .transport button:not(.icon, .primary) { flex: 1 0 auto }
   .commentary.racing { font-size: 1rem }
+  .heat { font-size: 1.15rem }
 }

@@ -46,3 +46,11 @@ pub fn finish(tab: BrowserTab, seed: Int) {
 pub fn link_to(seed: Int) -> Text {
   "/?race={link.encode(Setup { ..Setup.opening(), phrase: "I", seed })}"
 }
+
+// Finishes the heat on show, and the next ones, until it has finished this many.
+pub fn finish_heats(tab: BrowserTab, count: Int) {
+  for number in 1..=count {
+    if number > 1 { tab.click("Next heat") }
+    skip_to_end(tab)
+  }
+}

@@ -4,6 +4,8 @@ import ./rules/heats
 import ./rules/plant { Plant }
 import ./rules/race { Race }
 import ./rules/ration { climb_length }
+import ./rules/setup { Setup }
+import ./rules/standings { Tally }
 
 // The least time between a remark about a cut and any other remark, in milliseconds.
 const reading_time = 1800
@@ -71,5 +73,20 @@ pub fn outcome(race: Race, potato: Int, now: Int) -> Text? {
 }
 
 pub fn heat(contest: Contest) -> Text { "Heat {contest.heat()} of {heats.count(contest.setup)}" }
+
+pub fn points_by_heat(tally: Tally) -> Text {
+  if tally.points.is_empty() { "–" } else { tally.points.map(it => "{it}").join("+") }
+}
+
+pub fn celebration(first: Setup, champions: [Int]) -> Text {
+  "{listed(first, champions)} {if champions.size == 1 { "wins" } else { "share" }} the match!"
+}
+
+// Gives "A", "A and B" or "A, B and C".
+fn listed(first: Setup, friends: [Int]) -> Text {
+  names = friends.map(it => first.potatoes[it].label())
+  last = names.size - 1
+  if last == 0 { names[0] } else { "{names[..last].join(", ")} and {names[last]}" }
+}
 
 pub fn tiles(count: Int) -> Text { count.with_noun("tile", "tiles") }

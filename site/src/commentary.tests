@@ -53,3 +53,10 @@ test "no outcome is given away early, and winning on the last tile isn't a stall
   expect [0, 1, 2, 3].map(it => outcome(race, it, 33_000) else "")
     == ["ran dry", "stalled 1 tile short", "reached the light", "beaten by 3 tiles"]
 }
+
+test "a match's champions are announced by name" {
+  first = Setup.opening()
+  expect celebration(first, [2]) == "Priya wins the match!"
+  expect celebration(first, [0, 1]) == "Otis and Mabel share the match!"
+  expect celebration(first, [0, 1, 2]) == "Otis, Mabel and Priya share the match!"
+}

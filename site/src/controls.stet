@@ -8,11 +8,13 @@ import ./rules/arranging
 import ./rules/phrase { first_characters, longest_word, max_characters }
 import ./rules/setup { Potato, Seed, fewest_potatoes, max_name_length, max_seed, most_potatoes }
 import ./rules/variety { Variety, knack }
+import ./scoreboard { Scoreboard }
 import ./scores { Census, Score }
 import ./playback
 
 pub view Controls() {
-  <div class="controls">
+  <div class="controls" tabindex="-1">
+    if game.is_match { <Scoreboard/> }
     <PhraseField/>
     <ul class="lineup" aria-label="Potatoes" tabindex="-1">
       // Rows go by position, so that a select keeps the focus when its variety is swapped.
@@ -30,7 +32,7 @@ pub view Controls() {
       // A seed that was half typed mustn't stay in the field through a match.
       <SeedField key={game.is_match}/>
     </div>
-    <MatchButton/>
+    if not game.is_match { <MatchButton/> }
     <Census/>
     <History/>
   </div>

@@ -11,6 +11,7 @@ import ./rules/phrase { Phrase, first_characters, max_characters }
 import ./rules/placement { Entrant }
 import ./rules/arranging
 import ./rules/setup { Seed, Setup, Spot, max_name_length, max_seed }
+import ./rules/standings as scoring
 import ./rules/variety { Variety }
 
 pub var contest = Contest { setup: link.decode(router.query("race") else "") else Setup.opening() }
@@ -29,6 +30,13 @@ pub live race = race_rules.run(@cellar, @entrants, @seed)
 pub live actors = actor.cast(@cellar, @entrants, @race)
 pub live running_time = actor.running_time(@race)
 pub live can_race = not @cellar.grooves.is_empty()
+
+// A match's heats are all worked out as it begins, so that counting one doesn't hold up a frame.
+live first_heat = if @is_match { some(@contest.setup) } else { none }
+live heat_races = @first_heat.map(it => scoring.run_heats(it, @cellar, @entrants)) else []
+
+pub live standings = scoring.after(@contest.setup, @heat_races[..@contest.counted()])
+pub live champions = if @contest.is_decided() { scoring.leaders(@standings) } else { [] }
 
 // The race is won when a sprout touches the keyhole, and over once its leaves have opened.
 pub live is_won = playback.now >= @race.won_at
@@ -51,8 +59,11 @@ pub fn race_again() {
   play_or_pause()
 }
 
-pub fn play_match() {
-  if heats.can_start(@setup) { restore(Contest.new_match(@setup)) }
+// Returns false if the race on show can't begin one.
+pub fn play_match() -> Bool {
+  if not heats.can_start(@setup) { return false }
+  restore(Contest.new_match(@setup))
+  true
 }
 
 pub fn leave_match() { restore(Contest { setup: @contest.setup }) }

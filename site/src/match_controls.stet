@@ -1,4 +1,4 @@
-// Starts and leaves a match, and says which heat is on show.
+// Starts a match, and says which heat is on show and who has won.
 import icons { Icon }
 import ./commentary
 import ./game
@@ -7,32 +7,28 @@ import ./rules/heats
 pub view MatchButton() {
   var was_refused = false
 
-  fn press() {
-    @was_refused = not heats.has_own_names(game.setup)
-    if game.is_match { game.leave_match() } else { game.play_match() }
-
-    // On a phone, this button is a long way below the cellar.
-    if not @was_refused { Window.scroll_into_view("arena") }
-  }
-
   <div class="match">
-    <button disabled={not game.can_race} on.click={press()}>
-      if game.is_match {
-        <Icon name={icons.log_out}/>"Leave the match"
-      } else {
-        <Icon name={icons.trophy}/>"Play a match"
-      }
+    <button disabled={not game.can_race} on.click={@was_refused = not game.play_match()}>
+      <Icon name={icons.trophy}/>"Play a match"
     </button>
     if @was_refused and not heats.has_own_names(game.setup) {
       <small class="problem" role="alert">"Give every potato its own name first."</small>
-    } else if game.is_match {
-      <small>"Until then, nothing can be changed."</small>
     } else {
-      <small>"Everyone gets a turn on every potato."</small>
+      <small>"Everyone races every potato."</small>
     }
   </div>
 }
 
 pub view HeatBanner() {
-  <p class="heat" role="status"><span>{commentary.heat(game.contest)}</span></p>
+  // On a phone, the button that led here may be a long way below the cellar.
+  task show_cellar { Window.scroll_into_view("arena") }
+
+  <p class="heat" role="status">
+    <span>{commentary.heat(game.contest)}</span>
+    if game.contest.is_decided() {
+      <strong>
+        <Icon name={icons.trophy}/>{commentary.celebration(game.contest.setup, game.champions)}
+      </strong>
+    }
+  </p>
 }

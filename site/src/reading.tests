@@ -40,3 +40,10 @@ pub fn skip_to_end(tab: BrowserTab) { scrub_to(tab, running_time(tab)) }
 pub fn entries(tab: BrowserTab) -> List<Text> { tab.texts(css(".history button")) }
 
 pub fn heat(tab: BrowserTab) -> Text { tab.texts(css(".heat span")).join("") }
+
+pub fn celebration(tab: BrowserTab) -> Text { tab.texts(css(".heat strong")).join("") }
+
+// Each line has a place, a name, points by heat, a total and the tiles written.
+pub fn standings(tab: BrowserTab) -> List<Text> {
+  tab.texts(css(".standings td")).chunks(5).map(cells => cells.join(" "))
+}

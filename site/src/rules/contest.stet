@@ -1,7 +1,7 @@
 // An ordinary race, or a match and how far it has got.
 import json { Json }
 import ./heats { Heat }
-import ./setup { Setup }
+import ./setup { Potato, Setup }
 
 // `heat` is the one on show. Heats count in order, so the first `counted` of them have.
 pub data Progress { heat: Heat, counted: Int }
@@ -24,6 +24,13 @@ pub fn Contest.is_match(self) -> Bool { @progress is not none }
 pub fn Contest.heat(self) -> Heat { @progress?.heat else 1 }
 pub fn Contest.counted(self) -> Int { @progress?.counted else 0 }
 pub fn Contest.on_show(self) -> Setup { heats.setup_of(@setup, @heat()) }
+
+pub fn Contest.is_decided(self) -> Bool { @counted() == heats.count(@setup) }
+
+// Returns the potato that a friend has in the heat on show.
+pub fn Contest.potato_of(self, friend: Int) -> Potato {
+  @on_show().potatoes[heats.potato_of(@setup, friend, @heat())]
+}
 
 // Notes that the winner of the heat on show has touched the keyhole.
 pub fn Contest.count_heat(edit self) {

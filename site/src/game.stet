@@ -14,7 +14,7 @@ import ./rules/setup { Seed, Setup, Spot, max_name_length, max_seed }
 import ./rules/standings as scoring
 import ./rules/variety { Variety }
 
-pub var contest = Contest { setup: link.decode(router.query("race") else "") else Setup.opening() }
+pub var contest = contest_in_address() else Contest { setup: Setup.opening() }
 
 pub live is_match = @contest.is_match()
 pub live setup = @contest.on_show()
@@ -46,6 +46,11 @@ task count_heat {
   run while @is_won
 
   @contest.count_heat()
+}
+
+pub fn contest_in_address() -> Contest? {
+  if router.query("match") is some(code) { return link.decode_match(code) }
+  Contest { setup: try link.decode(try router.query("race")) }
 }
 
 pub fn play_or_pause() {

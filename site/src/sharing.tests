@@ -1,6 +1,8 @@
+import codec
+import json
 import test_tabs { css, open_tab, wait }
-import ./choosing { Change, change, choices }
-import ./reading { cells_of, skip_to_end }
+import ./choosing { Change, change, choices, finish_heats, link_to, use_seed }
+import ./reading { cells_of, celebration, heat, scrub_to, skip_to_end, standings }
 import ./rules/link
 import ./rules/replay { sent_links }
 import ./rules/samples { stage }
@@ -85,4 +87,56 @@ test "a broken link says so, and opens a race that works" {
   tab = open_tab("/?race=eyJwaHJhc2Ui")
   expect tab.is_visible("That link's race couldn't be read, so here's a fresh one.")
   expect tab.is_enabled("Start the race")
+}
+
+test "a match outlasts replays and a reload, and its copied link spoils nothing" {
+  set_time_limit(240s)
+  tab = open_tab("/")
+  use_seed(tab, 1)
+  tab.click("Play a match")
+  finish_heats(tab, 2)
+  counted = standings(tab)
+  expect tab.texts(css(".standings td:is(:nth-child(2), :nth-child(3))"))
+    == ["Mabel", "3+1", "Otis", "0+3", "Priya", "1+0"]
+  tab.click("Copy a link to this match")
+  friend = open_tab("/?{tab.copied()?.cut('?').1 else ""}", browser: "phone")
+  expect heat(friend) == "Heat 1 of 3" and friend.value("Seed") == "1"
+  expect standings(friend) == ["1 Otis – 0 0", "1 Mabel – 0 0", "1 Priya – 0 0"]
+
+  scrub_to(tab, 0)
+  skip_to_end(tab)
+  tab.click("Watch heat 1 again")
+  skip_to_end(tab)
+  tab.reload()
+  expect heat(tab) == "Heat 1 of 3" and tab.is_visible("Start the race")
+  expect standings(tab) == counted
+
+  finish_heats(tab, 3)
+  for _ in 0..2 {
+    expect standings(tab) == ["1 Priya 1+0+3 4 263", "2 Mabel 3+1+0 4 239", "3 Otis 0+3+0 3 269"]
+    expect heat(tab) == "Heat 3 of 3" and celebration(tab) == "Priya wins the match!"
+    tab.reload()
+  }
+}
+
+test "a reload keeps a match that has only just begun, or has just been left" {
+  tab = open_tab("/")
+  tab.click("Play a match")
+  tab.reload()
+  expect heat(tab) == "Heat 1 of 3"
+  tab.click("Leave the match")
+  tab.reload()
+  expect heat(tab) == "" and tab.is_enabled("Play a match")
+}
+
+test "a link to a match with two Otises, or to a heat that's too far on, is refused" {
+  tab = open_tab(link_to(1))
+  tab.click("Play a match")
+  skip_to_end(tab)
+  tab.click("Next heat")
+  honest = json.encode(link.decode_match(tab.address().cut('=').1 else "") else panic("no match"))
+  (from, to) = each(("Mabel", "Otis"), (`"heat":2`, `"heat":3`))
+  tab.visit("/?match={codec.base64_url(honest.replace(from, to).bytes)}")
+  expect tab.is_visible("That link's race couldn't be read, so here's a fresh one.")
+  expect heat(tab) == "" and tab.value("Seed") == "311" and tab.is_enabled("Play a match")
 }

@@ -5,7 +5,6 @@ import ./setup { Potato, Setup }
 
 // `heat` is the one on show. Heats count in order, so the first `counted` of them have.
 pub data Progress { heat: Heat, counted: Int }
-Progress is Json
 
 // The controls can't get past a heat that hasn't counted.
 pub fn Progress.is_within(self, first: Setup) -> Bool {
@@ -15,6 +14,8 @@ pub fn Progress.is_within(self, first: Setup) -> Bool {
 // A match has a `progress`, and its `setup` is that of its first heat.
 pub data Contest { setup: Setup, progress: Progress? = none }
   where if progress is some(it) { it.is_within(setup) } else { true }
+
+Contest is Json
 
 pub fn Contest.new_match(first: Setup) -> Contest {
   Contest { setup: first, progress: Progress { heat: 1, counted: 0 } }

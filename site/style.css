@@ -154,7 +154,6 @@ svg { stroke-linecap: round; stroke-linejoin: round }
 .standings :is(th, td) {
   height: auto;
   padding: 0.35rem;
-  border-color: var(--edge);
   background: var(--slate);
   font-variant-numeric: tabular-nums;
 }

@@ -5,7 +5,7 @@ import ./rules/plant { Plant }
 import ./rules/race { Race }
 import ./rules/ration { climb_length }
 import ./rules/setup { Setup }
-import ./rules/standings { Tally }
+import ./rules/standings { Standing, Tally }
 
 // The least time between a remark about a cut and any other remark, in milliseconds.
 const reading_time = 1800
@@ -76,6 +76,12 @@ pub fn heat(contest: Contest) -> Text { "Heat {contest.heat()} of {heats.count(c
 
 pub fn points_by_heat(tally: Tally) -> Text {
   if tally.points.is_empty() { "–" } else { tally.points.map(it => "{it}").join("+") }
+}
+
+pub fn standing(name: Str, it: Standing) -> Text {
+  total = it.tally.total().with_noun("point", "points")
+  points = if it.tally.points.size > 1 { "{total} ({points_by_heat(it.tally)})" } else { total }
+  "{it.place}. {name} · {points} · wrote {tiles(it.tally.written)}"
 }
 
 pub fn celebration(first: Setup, champions: [Int]) -> Text {

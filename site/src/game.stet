@@ -11,7 +11,7 @@ import ./rules/phrase { Phrase, first_characters, max_characters }
 import ./rules/placement { Entrant }
 import ./rules/arranging
 import ./rules/setup { Seed, Setup, Spot, max_name_length, max_seed }
-import ./rules/standings as scoring
+import ./rules/standings as scoring { Standing }
 import ./rules/variety { Variety }
 
 pub var contest = contest_in_address() else Contest { setup: Setup.opening() }
@@ -35,7 +35,7 @@ pub live can_race = not @cellar.grooves.is_empty()
 live first_heat = if @is_match { some(@contest.setup) } else { none }
 live heat_races = @first_heat.map(it => scoring.run_heats(it, @cellar, @entrants)) else []
 
-pub live standings = scoring.after(@contest.setup, @heat_races[..@contest.counted()])
+pub live standings = standings_after(@contest.counted())
 pub live champions = if @contest.is_decided() { scoring.leaders(@standings) } else { [] }
 
 // The race is won when a sprout touches the keyhole, and over once its leaves have opened.
@@ -51,6 +51,10 @@ task count_heat {
 pub fn contest_in_address() -> Contest? {
   if router.query("match") is some(code) { return link.decode_match(code) }
   Contest { setup: try link.decode(try router.query("race")) }
+}
+
+pub fn standings_after(heat: Int) -> List<Standing> {
+  scoring.after(@contest.setup, @heat_races[..heat])
 }
 
 pub fn play_or_pause() {

@@ -1,9 +1,12 @@
 // Downloads the race that's on show as a poster.
 import icons { Icon }
 import widgets/toasts
-import ./art/poster { Captions }
+import ./art/poster { Captions, HeatCaptions }
+import ./art/tints
 import ./commentary
 import ./game
+import ./rules/heats
+import ./rules/standings
 
 pub view PosterButton() {
   <button disabled={not game.can_race} on.click={save_poster()}>
@@ -23,10 +26,31 @@ fn poster_file() -> File {
     names: game.names,
     results: List.filled_by(game.names.size, i => result_line(i)),
     footnote: "Potato Letter Race · seed {game.setup.seed}",
+    heat: if game.is_match { heat_captions() } else { none },
   }
 
   svg = poster.svg(game.cellar, game.actors, game.race, captions)
   Files.from_bytes("potato-race-{game.setup.seed}.svg", "image/svg+xml", svg.bytes)
+}
+
+// The standings are those after the heat on show, however many have counted on the page.
+fn heat_captions() -> HeatCaptions {
+  (first, heat) = (game.contest.setup, game.contest.heat())
+  after_heat = game.standings_after(heat)
+  lines = after_heat.map(it => {
+    potato = game.contest.potato_of(it.tally.friend)
+    (commentary.standing(potato.label(), it), tints.sprout(potato.variety))
+  })
+
+  HeatCaptions {
+    title: commentary.heat(game.contest),
+    standings: lines,
+    celebration: if heat == heats.count(first) {
+      commentary.celebration(first, standings.leaders(after_heat))
+    } else {
+      none
+    },
+  }
 }
 
 fn result_line(position: Int) -> Text {

@@ -1,7 +1,8 @@
 import test_tabs { BrowserTab, css, open_tab }
 import ./art/frames { Frame, difference }
 import ./art/projector { Film }
-import ./reading { attribute, cell_of, cells_of, running_time, scrub_to, skip_to_end }
+import ./choosing { finish_heats, link_to, use_seed }
+import ./reading { attribute, cell_of, cells_of, running_time, scrub_to, skip_to_end, standings }
 
 with test_tabs
 
@@ -144,4 +145,47 @@ test "everything that names the winner does so from the moment that it touches t
     ]
     expect tellers.filter(it => it.1 != is_won).map(it => "{it.0} at {now} ms").join(", ") == ""
   }
+}
+
+test "a heat's poster gives the standings after that heat, and only the last has a champion" {
+  set_time_limit(240s)
+  tab = open_tab("/")
+  use_seed(tab, 157)
+  tab.click("Play a match")
+  finish_heats(tab, 3)
+  expect standings(tab) == ["1 Mabel 0+3+3 6 250", "2 Priya 3+0+0 3 253", "3 Otis 1+1+1 3 268"]
+  (last, end) = (Film(download(tab)), running_time(tab))
+  expect last.words_at(end - 1600)[3..]
+    == ["Heat 3 of 3", "Who will reach the light?", "Potato Letter Race · seed 159"]
+  expect last.words_at(end - 1500)[8..] == [
+    "Standings",
+    "1. Mabel · 6 points (0+3+3) · wrote 250 tiles",
+    "2. Priya · 3 points (3+0+0) · wrote 253 tiles",
+    "3. Otis · 3 points (1+1+1) · wrote 268 tiles",
+    "Mabel wins the match!",
+    "Potato Letter Race · seed 159",
+  ]
+
+  tab.click("Watch heat 2 again")
+  second = Film(download(tab))
+  expect second.words_at(0)[..5]
+    == ["Priya", "Otis", "Mabel", "Heat 2 of 3", "Who will reach the light?"]
+  words = second.words_at(running_time(tab))
+  expect words[3..5] == ["Heat 2 of 3", "Mabel wins!"]
+  expect words[9..].map(it => it.cut_text(" · wrote").0) == [
+    "1. Mabel · 3 points (0+3)",
+    "2. Priya · 3 points (3+0)",
+    "3. Otis · 2 points (1+1)",
+    "Potato Letter Race · seed 158",
+  ]
+}
+
+test "saving a heat's poster counts nothing, and it's the same once the heat has counted" {
+  tab = open_tab(link_to(1))
+  tab.click("Play a match")
+  before = (standings(tab), tab.address())
+  early = download(tab)
+  expect (standings(tab), tab.address()) == before and tab.is_disabled("Next heat")
+  skip_to_end(tab)
+  expect download(tab) == early and early.contains(" · 3 points · ")
 }

@@ -19,6 +19,8 @@ const hold_time = 3500
 const return_time = 700
 const rest_time = 500
 
+const gold = Tint(44, 90, 64)
+
 // `names` and `results` have an item for each actor.
 pub data Captions {
   title: Text,
@@ -26,7 +28,11 @@ pub data Captions {
   names: List<Text>,
   results: List<Text>,
   footnote: Text,
+  heat: HeatCaptions? = none,
 }
+
+// Only a match's last heat has a `celebration`.
+pub data HeatCaptions { title: Text, standings: List<(Text, Tint)>, celebration: Text? }
 
 // The times at which the finish stops being shown, the tiles are home, and the loop starts again.
 data Loop { held_until: Int, home_at: Int, length: Int }
@@ -48,34 +54,52 @@ pub fn svg(cellar: Cellar, actors: [Actor], race: Race, captions: Captions) -> T
   layers.push(timing.legend(cellar, actors, race.won_at, captions))
 
   side = cellar.width * unit
+  height = if captions.heat is none { side } else { 2 * side - cellar.height * unit }
   title: Html = "<title>{captions.title}</title>"
   """
-    <svg xmlns="http://www.w3.org/2000/svg" viewBox="0 0 {side} {side}"
+    <svg xmlns="http://www.w3.org/2000/svg" viewBox="0 0 {side} {height}"
       style="background: {grout.color()}" stroke-linecap="round" stroke-linejoin="round"
       text-anchor="middle" font-weight="bold" font-family="{name_tag.font}">
     {title.xml()}
-    <rect width="{side}" height="{side}" fill="{grout.color()}"/>
+    <rect width="{side}" height="{height}" fill="{grout.color()}"/>
     {layers.join("")}
     </svg>
     """
 }
 
-// The words fill the strip that makes the 4 by 3 cellar up to a square. They keep the result back
-// until the race is won.
+// The words fill the strip that makes the 4 by 3 cellar up to a square, and a heat has a second
+// strip for its standings. They keep the result back until the race is won.
 fn Loop.legend(self, cellar: Cellar, actors: [Actor], won_at: Int, captions: Captions) -> Text {
-  gold = Tint(44, 90, 64)
-  question = legend_line(cellar, "Who will reach the light?", 52, 14, gold)
-  var answer = legend_line(cellar, captions.headline, 38 - 3 * actors.size, 16, gold)
+  (top, middle, bottom) = if captions.heat is none { (0, 52, 94) } else { (14, 102, 194) }
+  title = captions.heat.map(it => legend_line(cellar, it.title, 15, 10, tints.faint)) else ""
+  question = legend_line(cellar, "Who will reach the light?", middle, 14, gold)
+  var answer = legend_line(cellar, captions.headline, top + 38 - 3 * actors.size, 16, gold)
   for i, actor in actors {
-    depth = 66 + (2 * i - actors.size) * 5
+    depth = top + 66 + (2 * i - actors.size) * 5
     answer.add(
       legend_line(cellar, captions.results[i], depth, 8, tints.sprout(actor.entrant.variety))
     )
   }
 
-  @hidden_between(won_at, @home_at, question)
+  if captions.heat is some(heat) { answer.add(standings(cellar, heat)) }
+  title
+    + @hidden_between(won_at, @home_at, question)
     + @shown_between(won_at, @home_at, answer)
-    + legend_line(cellar, captions.footnote, 94, 6, tints.faint)
+    + legend_line(cellar, captions.footnote, bottom, 6, tints.faint)
+}
+
+fn standings(cellar: Cellar, heat: HeatCaptions) -> Text {
+  top = 138 - 5 * heat.standings.size
+  var lines = legend_line(cellar, "Standings", top, 10, tints.faint)
+  for i, (words, tint) in heat.standings {
+    lines.add(legend_line(cellar, words, top + 11 + 10 * i, 8, tint))
+  }
+
+  if heat.celebration is some(words) {
+    lines.add(legend_line(cellar, words, top + 20 + 10 * heat.standings.size, 14, gold))
+  }
+
+  lines
 }
 
 // `depth` and `size` are percentages of the strip's height.

@@ -248,6 +248,8 @@ svg { stroke-linecap: round; stroke-linejoin: round }
   white-space: nowrap;
 }
 .history strong { color: var(--sprout) }
+.history .shared { overflow-wrap: anywhere; white-space: normal }
+.history b { color: var(--gold) }
 .history small { color: var(--faint) }
 
 @media (max-width: 54rem) {

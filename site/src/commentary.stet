@@ -89,7 +89,7 @@ pub fn celebration(first: Setup, champions: [Int]) -> Text {
 }
 
 // Gives "A", "A and B" or "A, B and C".
-fn listed(first: Setup, friends: [Int]) -> Text {
+pub fn listed(first: Setup, friends: [Int]) -> Text {
   names = friends.map(it => first.potatoes[it].label())
   last = names.size - 1
   if last == 0 { names[0] } else { "{names[..last].join(", ")} and {names[last]}" }

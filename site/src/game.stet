@@ -75,8 +75,6 @@ pub fn play_match() -> Bool {
   true
 }
 
-pub fn leave_match() { restore(Contest { setup: @contest.setup }) }
-
 pub fn play_heat(heat: Int) {
   playback.pause_at(0)
   @contest.show(heat)

@@ -1,15 +1,20 @@
-// The list of recent races, from which a favorite can be brought back.
+// The list of recent races and matches, from which a favorite can be brought back.
 import ./art/tints
+import ./commentary
 import ./game
 import ./past
 import ./playback
 import ./rules/contest { Contest }
 import ./rules/recent { PastRace }
 
-// The names that this tab opened with, or that it last gave to the list or took from it.
-var known_names = game.names
+live names = game.contest.setup.names()
 
-live shows_finish = game.is_won and not game.is_match
+// The names that this tab opened with, or that it last gave to the list or took from it.
+var known_names = @names
+
+// A match's finish is that of its last heat.
+live shows_finish = game.is_won
+  and (not game.is_match or (game.contest.is_decided() and game.contest.is_at_last_heat()))
 
 task record_race {
   run while @shows_finish
@@ -20,38 +25,55 @@ task record_race {
 // This follows a new name, or a move from one finish to another. A forgotten race stays forgotten.
 task update_entry {
   run while @shows_finish
-  restart on game.setup
+  restart on game.contest
 
-  if past.entry_for(game.setup) is not none { remember() }
+  if past.entry_for(game.contest) is not none { remember() }
 }
 
-// Lists the race that's on show, or brings its entry up to date.
+// Lists the race or match that's on show, or brings its entry up to date.
 fn remember() {
-  past.see(game.setup, if game.is_won { game.race.winner } else { none })
-  @known_names = game.names
+  past.see(game.contest, winners())
+  @known_names = @names
+}
+
+fn winners() -> List<Int> {
+  if game.is_match { return game.champions }
+  if game.is_won { [game.race.winner] } else { [] }
+}
+
+pub fn leave_match() {
+  if may_set_aside() { remember() }
+  game.restore(Contest { setup: game.contest.setup })
 }
 
 fn go_back_to(chosen: PastRace) {
-  is_set_aside = may_set_aside()
+  is_on_show = chosen.is_entry_for(game.contest)
+  is_further_on = is_on_show and chosen.contest().counted() > game.contest.counted()
+  is_set_aside = may_set_aside() and not is_further_on
   if is_set_aside { remember() }
 
-  // If it's the race that was just set aside, that has the newer names.
-  if not (is_set_aside and chosen.setup.is_same_race(game.setup)) {
-    game.restore(Contest { setup: chosen.setup })
+  // If it's the one that was just set aside, its entry now has newer names, or more heats.
+  entry = if is_set_aside and is_on_show {
+    past.entry_for(game.contest) else chosen
+  } else {
+    chosen
   }
 
-  @known_names = game.names
-  playback.pause_at(if chosen.is_finished() { game.running_time } else { 0 })
+  game.restore(entry.contest())
+  @known_names = @names
+  if entry.is_finished() { playback.pause_at(game.running_time) }
 }
 
 fn may_set_aside() -> Bool {
-  if game.is_match { return false }
-
   // A finish was listed when it was reached, so if it has left the list, it stays off.
-  listed = past.entry_for(game.setup) else return not game.is_won
+  listed = past.entry_for(game.contest) else return winners().is_empty()
 
-  // Names that another visit or tab gave the race mustn't be lost to those that are on show here.
-  [@known_names, game.names].has(listed.setup.names())
+  // New names on a finished match would crown someone who hasn't won it yet.
+  if game.is_match and listed.is_finished() { return listed.setup.names() == @names }
+
+  // Names that another visit or tab gave the race mustn't be lost to those that are on show here,
+  // unless these have a heat to lose.
+  [@known_names, @names].has(listed.setup.names()) or game.contest.counted() > 0
 }
 
 pub view History() {
@@ -61,19 +83,7 @@ pub view History() {
       <p>"Finished races wait here, so you can go back to your favorite."</p>
     }
     <div class="history">
-      for race in past.races key race.setup.without_names() {
-        winner = race.winner.map(position => race.setup.potatoes[position])
-        <button
-          class="plain"
-          aria-current={race.setup.is_same_race(game.setup)}
-          style.--sprout="{(winner.map(it => tints.sprout(it.variety)) else tints.faint).color()}"
-          on.click={go_back_to(race)}
-        >
-          <strong>{winner?.label() else "Not finished"}</strong>
-          " "
-          <small>"#{race.setup.seed} {race.setup.phrase}"</small>
-        </button>
-      }
+      for race in past.races key past.key_of(race) { <Entry race={race}/> }
     </div>
     <footer>
       <small>"This list is kept on this device."</small>
@@ -87,4 +97,29 @@ pub view History() {
       </small>
     }
   </section>
+}
+
+view Entry(race: PastRace) {
+  live contest = race.contest()
+  live tint = race.winner.map(it => tints.sprout(@contest.potato_of(it).variety)) else tints.faint
+
+  <button
+    class="plain"
+    aria-current={race.is_entry_for(game.contest)}
+    style.--sprout="{@tint.color()}"
+    on.click={go_back_to(race)}
+  >
+    <strong class.shared={not race.tied_with.is_empty()}>
+      if race.is_finished() {
+        {commentary.listed(race.setup, race.winners())}
+      } else {
+        "Not finished"
+      }
+    </strong>
+    " "
+    <small>
+      if @contest.is_match() { <b>"Match"</b>" " }
+      "#{race.setup.seed} {race.setup.phrase}"
+    </small>
+  </button>
 }

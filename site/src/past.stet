@@ -5,18 +5,22 @@
 import browser
 import json
 import storage
+import ./rules/contest { Contest }
 import ./rules/link
 import ./rules/recent { PastRace }
-import ./rules/setup { Setup }
 
-const prefix = "race/"
+const race_prefix = "race/"
+
+// A tab that's been open since before there were matches would take one for an ordinary race.
+const match_prefix = "match/"
 
 var stored = read(stored_keys())
 
 // These are what the device wouldn't take, and last until a reload.
 var unstored: List<PastRace> = []
 
-live other_tabs = storage.watch(prefix, on.outside_change: catch_up())
+live others_races = storage.watch(race_prefix, on.outside_change: catch_up())
+live others_matches = storage.watch(match_prefix, on.outside_change: catch_up())
 
 // They keep their order while someone goes from one to another, even two that were listed at once.
 pub live races = recent.latest(@unstored + @stored)
@@ -24,15 +28,15 @@ pub live races = recent.latest(@unstored + @stored)
 
 pub live is_all_stored = @unstored.is_empty()
 
-pub fn entry_for(setup: Setup) -> PastRace? {
+pub fn entry_for(contest: Contest) -> PastRace? {
   catch_up()
-  recent.entry_for(@races, setup)
+  recent.entry_for(@races, contest)
 }
 
-pub fn see(setup: Setup, winner: Int?) {
+pub fn see(contest: Contest, winners: [Int]) {
   old_keys = stored_keys()
   catch_up()
-  wanted = recent.after_seeing(@races, setup, winner)
+  wanted = recent.after_seeing(@races, contest, winners)
   @unstored = wanted.filter(it => not store(it))
 
   // A dropped race stays on the device until the one that takes its place is there.
@@ -70,12 +74,19 @@ fn forgetting_channel() -> BroadcastChannel? {
 // This also comes before each change, since a tab that was frozen hasn't heard from the others.
 fn catch_up() { @stored = read(stored_keys()) }
 
-fn key_of(race: PastRace) -> Text { prefix + link.encode(race.setup.without_names()) }
+pub fn key_of(race: PastRace) -> Text {
+  prefix = if race.progress is none { race_prefix } else { match_prefix }
+  prefix + link.encode(race.setup.without_names())
+}
 
-fn stored_keys() -> List<Text> { Storage.keys(:local).filter(key => key.starts_with(prefix)) }
+fn stored_keys() -> List<Text> {
+  Storage.keys(:local).filter(key => key.starts_with(race_prefix) or key.starts_with(match_prefix))
+}
 
 fn read(keys: [Text]) -> List<PastRace> {
-  keys.filter_map(key => json.try_decode<PastRace>(try Storage.get(:local, key)))
+  keys
+    .filter_map(key => json.try_decode<PastRace>(try Storage.get(:local, key)))
+    .filter(race => link.can_reach(race.contest()))
 }
 
 // Returns false if the device wouldn't take it.

@@ -1,6 +1,7 @@
+import codec
 import test_tabs { BrowserTab, TabStorageArea, becomes_true, css, open_tab, wait }
-import ./choosing { finish, link_to }
-import ./reading { entries, running_time, scrub_to, skip_to_end }
+import ./choosing { finish, finish_heats, link_to }
+import ./reading { celebration, entries, running_time, scrub_to, skip_to_end }
 
 with test_tabs
 
@@ -262,4 +263,67 @@ test "forgetting reaches the races that another tab couldn't store" {
   other.set_storage_full(false)
   finish(other, 3)
   expect seeds(tab) == "#3"
+}
+
+test "races that were stored before there were matches stay listed, and come back" {
+  set_time_limit(120s)
+  tab = open_tab(link_to(1))
+  potatoes = `"potatoes":[{"name":"Otis","variety":"russet","spot":{"x":160,"y":220}},`
+    + `{"name":"Mabel","variety":"rose","spot":{"x":480,"y":850}},`
+    + `{"name":"Ada","variety":"vitelotte","spot":{"x":840,"y":220}}]}`
+  for (phrase, rest) in [
+    ("Best spuds forever", `,"winner":2,"first_seen":1,"last_seen":1}`),
+    ("Yam", `,"first_seen":2,"last_seen":2}`),
+  ] {
+    setup = `{"phrase":"` + phrase + `","seed":311,` + potatoes
+    nameless = setup.replace("Otis", "").replace("Mabel", "").replace("Ada", "")
+    tab.store(:local, "race/{codec.base64_url(nameless.bytes)}", `{"setup":` + setup + rest)
+  }
+
+  old_keys = tab.stored_keys(:local)
+  tab.click("Play a match")
+  finish_heats(tab, 3)
+  tab.reload()
+  expect entries(tab)[1..] == ["Ada #311 Best spuds forever", "Not finished #311 Yam"]
+  expect old_keys.all(key => on_device(tab).has(key))
+  tab.click("Ada #311 Best spuds forever")
+  expect tab.is_visible("Ada wins, and bursts into leaf!")
+}
+
+test "a stored match that the controls couldn't reach isn't listed" {
+  set_time_limit(120s)
+  tab = open_tab(link_to(1))
+  tab.click("Play a match")
+  finish_heats(tab, 3)
+  (key, honest) = (on_device(tab).keys()[0], on_device(tab).values()[0])
+  for (from, to) in [
+    ("Mabel", "OTIS"),
+    ("Mabel", " "),
+    (`"I"`, `"%"`),
+    (`"heat":3`, `"heat":4`),
+    (`"counted":3`, `"counted":1`),
+    (`"counted":3`, `"counted":2`),
+    (`"counted":3`, `"counted":4`),
+    (`"winner":`, `"was":`),
+    (`"tied_with":`, `"tied_with":[3],"was":`),
+  ] {
+    tab.store(:local, key, honest)
+    expect entries(tab).size == 1
+    tab.store(:local, key, honest.replace(from, to))
+    expect entries(tab).is_empty()
+  }
+}
+
+test "with the storage full, a match is listed and comes back, until a reload" {
+  set_time_limit(120s)
+  tab = open_tab(link_to(1))
+  tab.set_storage_full(true)
+  tab.click("Play a match")
+  finish_heats(tab, 3)
+  announced = celebration(tab)
+  tab.click("Leave the match")
+  tab.click(css(".history button"))
+  expect celebration(tab) == announced and announced != "" and tab.is_visible(not_stored)
+  tab.reload()
+  expect entries(tab).is_empty() and celebration(tab) == announced
 }

@@ -5,7 +5,6 @@ import ./art/poster { Captions, HeatCaptions }
 import ./art/tints
 import ./commentary
 import ./game
-import ./rules/heats
 import ./rules/standings
 
 pub view PosterButton() {
@@ -35,8 +34,7 @@ fn poster_file() -> File {
 
 // The standings are those after the heat on show, however many have counted on the page.
 fn heat_captions() -> HeatCaptions {
-  (first, heat) = (game.contest.setup, game.contest.heat())
-  after_heat = game.standings_after(heat)
+  after_heat = game.standings_after(game.contest.heat())
   lines = after_heat.map(it => {
     potato = game.contest.potato_of(it.tally.friend)
     (commentary.standing(potato.label(), it), tints.sprout(potato.variety))
@@ -45,8 +43,8 @@ fn heat_captions() -> HeatCaptions {
   HeatCaptions {
     title: commentary.heat(game.contest),
     standings: lines,
-    celebration: if heat == heats.count(first) {
-      commentary.celebration(first, standings.leaders(after_heat))
+    celebration: if game.contest.is_at_last_heat() {
+      commentary.celebration(game.contest.setup, standings.leaders(after_heat))
     } else {
       none
     },

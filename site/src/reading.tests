@@ -47,3 +47,8 @@ pub fn celebration(tab: BrowserTab) -> Text { tab.texts(css(".heat strong")).joi
 pub fn standings(tab: BrowserTab) -> List<Text> {
   tab.texts(css(".standings td")).chunks(5).map(cells => cells.join(" "))
 }
+
+// Gives each friend's name and total, in the standings' order.
+pub fn totals(tab: BrowserTab) -> Text {
+  tab.texts(css(".standings td:is(:nth-child(2), :nth-child(4))")).join(" ")
+}

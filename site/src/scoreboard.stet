@@ -5,6 +5,7 @@ import extra/data_table
 import ./art/tints
 import ./commentary
 import ./game
+import ./history
 import ./rules/standings { Standing }
 import ./rules/variety { Variety }
 
@@ -36,7 +37,7 @@ pub view Scoreboard() {
   <section class="standings">
     <header>
       <h2>"Standings"</h2>
-      <button class="small" on.click={game.leave_match()}>
+      <button class="small" on.click={history.leave_match()}>
         <Icon name={icons.log_out}/>"Leave the match"
       </button>
     </header>

@@ -26,6 +26,7 @@ pub fn Contest.heat(self) -> Heat { @progress?.heat else 1 }
 pub fn Contest.counted(self) -> Int { @progress?.counted else 0 }
 pub fn Contest.on_show(self) -> Setup { heats.setup_of(@setup, @heat()) }
 
+pub fn Contest.is_at_last_heat(self) -> Bool { @heat() == heats.count(@setup) }
 pub fn Contest.is_decided(self) -> Bool { @counted() == heats.count(@setup) }
 
 // Returns the potato that a friend has in the heat on show.

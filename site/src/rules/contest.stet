@@ -36,6 +36,13 @@ pub fn Contest.potato_of(self, friend: Int) -> Potato {
 
 // Notes that the winner of the heat on show has touched the keyhole.
 pub fn Contest.count_heat(edit self) {
+  claim @setup == old @setup and @heat() == old @heat() and @is_match() == old @is_match()
+
+  // The heat on show has now counted, none has been undone, and no other has been given away.
+  claim every heat in 1..=5 {
+    (heat <= @counted()) == (heat <= old @counted() or (@is_match() and heat == @heat()))
+  }
+
   if @is_match() {
     @progress = Progress { heat: @heat(), counted: max(@counted(), @heat()) }
   }
@@ -47,6 +54,7 @@ pub fn Contest.can_show(self, heat: Int) -> Bool {
 
 pub fn Contest.show(edit self, heat: Int) {
   require @can_show(heat)
+  claim @setup == old @setup and @heat() == heat and @counted() == old @counted()
 
   @progress = Progress { heat, counted: @counted() }
 }

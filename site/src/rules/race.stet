@@ -96,7 +96,7 @@ pub fn run(cellar: Cellar, entrants: [Entrant], seed: Seed) -> Race {
   Race { plants, ascents, winner, cuts, phrase_full_at, bolted_at, won_at }
 }
 
-spec fn is_sole_winner(plants: [Plant], winner: Int) -> Bool {
+pub spec fn is_sole_winner(plants: [Plant], winner: Int) -> Bool {
   0 <= winner < plants.size and every i, plant in plants {
     if i == winner {
       plant.climb.size == climb_length and plant.leaves >= bud_tiles

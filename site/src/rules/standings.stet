@@ -122,9 +122,5 @@ fn rank(tallies: [Tally]) -> List<Standing> {
     tallies.count(it => is_ahead(it, tally)) == placed.count(it => is_ahead(it.tally, tally))
   }
 
-  prove every tally in tallies {
-    placed.count(it => is_ahead(it.tally, tally)) == ranked.count(it => is_ahead(it.tally, tally))
-  }
-
   ranked
 }

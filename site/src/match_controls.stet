@@ -21,7 +21,11 @@ pub view MatchButton() {
 
 pub view HeatBanner() {
   // On a phone, the button that led here may be a long way below the cellar.
-  task show_cellar { Window.scroll_into_view("arena") }
+  task show_cellar {
+    restart on game.contest.setup
+
+    Window.scroll_into_view("arena")
+  }
 
   <p class="heat" role="status">
     <span>{commentary.heat(game.contest)}</span>

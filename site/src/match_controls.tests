@@ -141,3 +141,15 @@ test "leaving returns to the first heat as an ordinary race, which can be change
   tab.press_in("Move Otis", "up")
   expect choices(tab)[1] == "5" and choices(tab)[4] != before[4]
 }
+
+test "on a phone, going from one match to another brings the cellar into view" {
+  set_time_limit(120s)
+  tab = open_tab(link_to(1))
+  tab.resize(390, 664)
+  for button in ["Play a match", "Leave the match", "Pick a new seed", "Play a match"] {
+    tab.click(button)
+  }
+
+  tab.click("Not finished Match #1 I")
+  expect tab.value("Seed") == "1" and tab.bounding_box(css(".stage")).y > -1.0
+}

@@ -32,7 +32,8 @@ pub view Scoreboard() {
     data_table.column("total", "Total", sortable: false),
     data_table.column("written", "Tiles", sortable: false),
   ]
-  live table = data_table.table(game.standings.map(it => line_for(it)), it => it.name, @columns)
+  live table =
+    data_table.table(game.standings.map(it => line_for(it)), it => it.variety.name, @columns)
 
   <section class="standings">
     <header>

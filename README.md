@@ -31,7 +31,7 @@ One race isn't fair, so a match gives every friend a turn on every potato.
 - **A friend scores** a point for every rival who ends a heat with fewer tiles of the climb, and the winner scores one more. Most points leads, then most heats won, then most tiles written. Friends still level share a place (1, 1, 3), in heat 1's order. Once the last heat has counted, those in first place are announced, whichever heat is on show.
 - ***Leave the match*** returns to heat 1 as an ordinary race, at its start.
 - **The address** holds the match, the heat on show and how many have counted, so a reload returns to that heat's start with the same standings. The copied link opens at heat 1 with nothing counted. A link to a match or heat that the controls couldn't reach is refused.
-- **A heat's poster** says which heat it is. With its result it gives the standings after that heat, and the last heat's announces the champion. Saving one counts nothing.
+- **A heat's poster** is taller than a race's, and says which heat it is. With its result it gives the standings after that heat, and the last heat's announces the champion. Saving one counts nothing.
 
 ### The list of races
 
@@ -48,11 +48,11 @@ Those rules cover matches too, with these added:
 - A match's finish is that of its last heat. It's then one of the eight winners, under its champions' names, and brings back that finish and the final standings.
 - An unfinished match that's left, by the button or by pressing an entry, is listed as "Not finished", and comes back as after a reload.
 - A match is listed once, even if it's started again. A finished entry keeps its finish and its names until the match is finished again. An unfinished entry gives way to the match that was left last, though names that came with the address replace its own only if a heat has counted.
-- Pressing the entry of the match on show goes to whichever of the two has more heats counted.
+- Pressing the entry of the match on show takes no counted heat away from that entry.
 
 ## The rules that it keeps
 
-The proofs cover the four steps in site/src/rules/ that work out a race: `Phrase.new`, `Cellar.new`, `settle` and `run`. They hold for every phrase, placement and seed. They also cover which races the list keeps. They show that settling and racing always end, but don't rule out a panic, such as an overflow. That's only tested, and so are the page's calls to those steps and all that it draws.
+The proofs cover the four steps in site/src/rules/ that work out a race: `Phrase.new`, `Cellar.new`, `settle` and `run`. They hold for every phrase, placement and seed. They also cover a match's heats and standings, and which races the list keeps. They show that settling and racing always end, but don't rule out a panic, such as an overflow. That's only tested, and so are the page's calls to those steps and all that it draws.
 
 | Rule | Proved | Only tested |
 |-|-|-|
@@ -63,10 +63,13 @@ The proofs cover the four steps in site/src/rules/ that work out a race: `Phrase
 | The race is fair. | Nobody climbs until the last letter is tiled, and then all get the same signal. The winner is the first to arrive of those who can afford the climb, and a dead heat goes to the earlier in the lineup. A loser stops only when it has no tile left to race with, or the race is over. | How fast each variety moves, that a sprout grows only from cells that its own potato has reached, and that each of the opening race's three wins its share. |
 | No potato lies on the phrase, in the light or on a rival. | Every potato gets a place. None of its tiles, and no part of the room for its name tag, is on the border, the panel, the shaft or a rival. The shaft is the rectangle that holds the climbs, and the painted beam's faint edge can spill past it. | A potato that's put in a free place stays there. A dragged one settles where its outline was, and moves no rival. |
 | The same placement and seed replay the same race. | There's no claim, but the compiler checks that working out a race uses no clock or outside randomness. | Four saved links, with all five varieties, give their recorded races move for move, and open on the same results and tiles in the page. Sixty more setups give their recorded races too. The line breaks of many phrases and the spelling of all of Unicode are recorded as well, less the exception below. |
-| The list keeps the races that were seen last. | It has at most eight winners and eight unfinished races, and none twice. A race is left off only for eight of its own kind that were seen no earlier. The race that was just seen is listed with its setup and any winner, unless a stored count has reached its limit of about four billion. No other entry is altered. | Storing, reading back and forgetting, the buttons' order, what counts as the same race, and that an entry brings back its race. Two tabs are compared with a model, through reloads and links. |
+| In a whole match, every friend races every potato equally often. | Each friend's name is on each potato in just one heat, or in two if there are two potatoes. | That the page plays those heats, and which names are refused. |
+| A heat is, move for move, the ordinary race with its placement and seed. | Heat 1 is the race that the match began with. Each later one has the same phrase, varieties and places, the next seed, and every name one potato further down. | That the page draws and scores that very race, and that nothing can be changed during a match. |
+| The standings are just those of the heats counted, each once. | Given some heats, every friend has one line, with the points, wins and tiles of the potato that had their name in each. Places and their order follow the scoring, nobody is first with fewer points than a rival, and a heat's winner takes more from it than any rival. Counting a heat adds that heat alone, and showing another changes no count. | That the page counts a heat as the keyhole is touched, and passes just the counted heats to the standings. Two tabs are compared with a model, through replays, scrubbing, reloads and the list. The champions' announcement, and a poster's standings. |
+| The list keeps the races that were seen last. | A match counts as one race here. The list has at most eight winners and eight unfinished races, and none twice. A race is left off only for eight of its own kind that were seen no earlier. The race that was just seen is listed with its setup and any winners, and an unfinished match with its heat and count, unless a stored count has reached its limit of about four billion. No other entry is altered. | Storing, reading back and forgetting, the buttons' order, what counts as the same race, and that an entry brings back its race. Two tabs are compared with a model, through reloads and links. |
 | The poster shows the page's race. | Nothing. | At six moments of a race, a downloaded poster has the page's tiles, stems and faces, and other posters are compared with their races at many more. It gives the page's result as the winner touches the keyhole, loops with no jump, and shows the finish if it can't be animated. The tests play the file by SVG's rules, and not in a browser. The poster leaves out the page's sparks and glowing tips. |
 
-Three things are checked as the code runs. The build checks that each glyph stays in its box. Each way of wrapping a phrase is checked against its text, and is passed over if it doesn't read the same. A link or a stored race is refused if it repeats a variety, or if its phrase, names, seed, places or number of potatoes are outside the controls' limits.
+Three things are checked as the code runs. The build checks that each glyph stays in its box. Each way of wrapping a phrase is checked against its text, and is passed over if it doesn't read the same. A link or a stored race is refused if it repeats a variety, or if its phrase, names, seed, places or number of potatoes are outside the controls' limits. A match is also refused if it couldn't have been started, or if its heat or count couldn't have been reached.
 
 The commentary, the scores and the controls are tested, and not proved. The address follows each change at once, but can trail a long burst of them by a moment.
 
@@ -74,9 +77,9 @@ A link has no version, because it keeps its race for good. The one exception is 
 
 ## The code
 
-- site/src/rules/ has the alphabet, the cellar, the race and the list's rules, with no vars or views.
+- site/src/rules/ has the alphabet, the cellar, the race, the match and the list's rules, with no vars or views.
 - site/src/art/ turns a race into shapes, which the page and the poster share.
-- The rest of site/src/ is the page. Its state is in game.stet and playback.stet, and past.stet keeps the list on the device.
+- The rest of site/src/ is the page. Its state is in game.stet and playback.stet, and past.stet keeps the list on the device. A match is held as its first heat, the heat on show and a count, and its standings are worked out from those.
 - saved/ records the layout of a stored race. `stet accept` writes it.
 
-The page uses Stet's look, icons, toasts and tooltips. It leaves out the dialog, which would have previewed the poster, since showing an SVG file in a page takes an opt-out from Stet's safety checks. The list uses `storage.watch`, with a key for each race. It leaves out `storage.slot`, which can lose one of two tabs' saves and keeps spare copies that would have names in them, and `storage.records`, which saves a moment late, so that a prompt reload would be questioned or lose a race.
+The page uses Stet's look, icons, toasts and tooltips, and extra/data_table for the standings. That table takes an opt-out to put text in attributes, which no script here runs or loads. It leaves out the dialog, which would have previewed the poster, since showing an SVG file in a page takes an opt-out from Stet's safety checks. The list uses `storage.watch`, with a key for each race or match. It leaves out `storage.slot`, which can lose one of two tabs' saves and keeps spare copies that would have names in them, and `storage.records`, which saves a moment late, so that a prompt reload would be questioned or lose a race.

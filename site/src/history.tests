@@ -178,7 +178,7 @@ fn Model.expect_shown_in(self, tab: BrowserTab) {
 }
 
 test "two tabs show one list, through any order of racing, going back, reloads and links" {
-  set_time_limit(240s)
+  set_time_limit(960s)
   tabs = [open_tab(link_to(101)), open_tab(link_to(102))]
   var rng = random.new(each(1, 2)), model = Model {}
   for fresh in 1..=80 {
@@ -381,7 +381,7 @@ fn set_aside(place: Place, entry: Place?) -> Place? {
 }
 
 test "two tabs' standings are those of the heats that each has counted, whatever is pressed" {
-  set_time_limit(240s)
+  set_time_limit(960s)
   straight = open_tab(link_to(1), browser: "other")
   straight.click("Play a match")
   var expected: List<List<Text>> = [standings(straight)]

@@ -21,6 +21,13 @@ It's a web page of HTML and SVG, written in Stet. Stet's pages are experimental,
 
 Each potato starts with enough tiles for a root, an even share of the phrase and the 14-tile climb. Writing more makes it lighter, so it climbs faster, but a hog has spent its climb on letters and stalls. It also has 60 tiles that it can't race with: a husk for its face, and a bud that opens only in the light. Between letters a sprout slips along the grout as a thin thread, which costs time but no tiles. A potato may win without writing, if the phrase is full before it gets there.
 
+### Name tags
+
+- **A name is drawn at 12 pixels or more,** in a window that's 360 or more wide. Its tag grows to fit, and follows the window at once. One that's already large enough stays as it is, and so do a poster's.
+- **A tag that grows** may lie over the edge of its own potato. It never covers a face, another tag, a rival, the phrase, the shaft of light or the border, and it never moves a potato.
+- **If there's no room below its potato,** it takes the nearest free place, and is tied to its potato by a dotted string of the same color. If the cellar has no free place at all, those rules come before the 12 pixels, and the name is as large as will fit.
+- A tag keeps still while a race plays, and goes with its potato in a drag. Outside a match, pressing anywhere on it takes hold of its potato.
+
 ### A match
 
 One race isn't fair, so a match gives every friend a turn on every potato.

@@ -89,4 +89,4 @@ A link has no version, because it keeps its race for good. The one exception is 
 - The rest of site/src/ is the page. Its state is in game.stet and playback.stet, and past.stet keeps the list on the device. A match is held as its first heat, the heat on show and a count, and its standings are worked out from those.
 - saved/ records the layout of a stored race. `stet accept` writes it.
 
-The page uses Stet's look, icons, toasts and tooltips, and extra/data_table for the standings. That table takes an opt-out to put text in attributes, which no script here runs or loads. It leaves out the dialog, which would have previewed the poster, since showing an SVG file in a page takes an opt-out from Stet's safety checks. The list uses `storage.watch`, with a key for each race or match. It leaves out `storage.slot`, which can lose one of two tabs' saves and keeps spare copies that would have names in them, and `storage.records`, which saves a moment late, so that a prompt reload would be questioned or lose a race.
+The page uses Stet's look, icons, toasts and tooltips. It takes no opt-out from Stet's safety checks, and package.stet forbids them. So it leaves out extra/data_table, which brings one even if its rows are drawn by hand, and the standings are a plain table. It also leaves out the dialog, which would have previewed the poster, since showing an SVG file in a page takes one too. The list uses `storage.watch`, with a key for each race or match. It leaves out `storage.slot`, which can lose one of two tabs' saves and keeps spare copies that would have names in them, and `storage.records`, which saves a moment late, so that a prompt reload would be questioned or lose a race.

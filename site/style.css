@@ -151,15 +151,19 @@ svg { stroke-linecap: round; stroke-linejoin: round }
 .standings { display: grid; grid-template-columns: minmax(0, 1fr); gap: 0.45rem }
 .standings header { display: flex; align-items: center; justify-content: space-between }
 .standings h2 { margin: 0; font-size: 1.15rem }
+.standings .scroller { margin-inline: -10px; padding-inline: 10px; overflow: auto }
 .standings :is(th, td) {
   height: auto;
   padding: 0.35rem;
   background: var(--slate);
   font-variant-numeric: tabular-nums;
+  white-space: nowrap;
 }
+.standings th { position: relative; border-bottom: 0; box-shadow: 0 1px #7e7870 }
+.standings .numeric { text-align: end }
 .standings td { color: var(--sprout) }
 .standings td:is(:nth-child(2), :nth-child(4)) { font-weight: 700 }
-.standings .wrap { min-width: 0; overflow-wrap: anywhere }
+.standings .wrap { line-height: 1.3; overflow-wrap: anywhere; white-space: normal }
 .standings small { color: var(--faint) }
 .counted { display: flex; flex-wrap: wrap; align-items: center; gap: 0.3rem }
 .counted [aria-current="true"] { box-shadow: inset 0 0 0 1px var(--gold) }

@@ -1,40 +1,12 @@
 // A match's standings, and the heats that can be watched again.
-import fields
 import icons { Icon }
-import extra/data_table
 import ./art/tints
 import ./commentary
 import ./game
 import ./history
 import ./rules/standings { Standing }
-import ./rules/variety { Variety }
-
-data Line { place: Int, name: Text, points: Text, total: Int, written: Int, variety: Variety }
-Line is fields.Fields
-
-fn line_for(standing: Standing) -> Line {
-  potato = game.contest.potato_of(standing.tally.friend)
-  Line {
-    place: standing.place,
-    name: potato.label(),
-    points: commentary.points_by_heat(standing.tally),
-    total: standing.tally.total(),
-    written: standing.tally.written,
-    variety: potato.variety,
-  }
-}
 
 pub view Scoreboard() {
-  live columns = [
-    data_table.column("place", "#", sortable: false),
-    data_table.column("name", "Name", sortable: false, cell_class: "wrap"),
-    data_table.column("points", "By heat", sortable: false),
-    data_table.column("total", "Total", sortable: false),
-    data_table.column("written", "Tiles", sortable: false),
-  ]
-  live table =
-    data_table.table(game.standings.map(it => line_for(it)), it => it.variety.name, @columns)
-
   <section class="standings">
     <header>
       <h2>"Standings"</h2>
@@ -42,22 +14,47 @@ pub view Scoreboard() {
         <Icon name={icons.log_out}/>"Leave the match"
       </button>
     </header>
-    <data_table.Table table={@table} label="Standings" cards={false}>
-      view row(index, row) {
-        <data_table.TableRow
-          table={@table}
-          index={index}
-          row={row}
-          style.--sprout="{tints.sprout(row.record.variety).color()}"
-        />
-      }
-    </data_table.Table>
+    <Table/>
     if game.contest.counted() > 0 { <CountedHeats/> }
     <small>
       "In each heat, you score a point for every rival who ends with fewer tiles of the climb, and "
       "one more for winning. Most points leads, then most heats won, then most tiles written."
     </small>
   </section>
+}
+
+// This is plain markup, since importing extra/data_table takes an opt-out from the safety checks.
+view Table() {
+  <div class="scroller" role="region" aria-label="Standings" tabindex="0">
+    <table aria-label="Standings">
+      <thead>
+        <tr>
+          <th scope="col" class="numeric">"#"</th>
+          <th scope="col">"Name"</th>
+          <th scope="col">"By heat"</th>
+          <th scope="col" class="numeric">"Total"</th>
+          <th scope="col" class="numeric">"Tiles"</th>
+        </tr>
+      </thead>
+      <tbody>
+        for standing in game.standings key standing.tally.friend {
+          <Line standing={standing}/>
+        }
+      </tbody>
+    </table>
+  </div>
+}
+
+view Line(standing: Standing) {
+  live potato = game.contest.potato_of(standing.tally.friend)
+
+  <tr style.--sprout="{tints.sprout(@potato.variety).color()}">
+    <td class="numeric">"{standing.place}"</td>
+    <td class="wrap">{@potato.label()}</td>
+    <td>{commentary.points_by_heat(standing.tally)}</td>
+    <td class="numeric">"{standing.tally.total()}"</td>
+    <td class="numeric">"{standing.tally.written}"</td>
+  </tr>
 }
 
 view CountedHeats() {

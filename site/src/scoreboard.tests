@@ -1,4 +1,4 @@
-import test_tabs { BrowserTab, css, open_tab }
+import test_tabs { BrowserTab, css, open_tab, role }
 import ./choosing { finish_heats, link_to, use_seed }
 import ./reading { attribute, celebration, heat, running_time, scrub_to, skip_to_end, standings }
 
@@ -34,6 +34,21 @@ test "a heat counts as its winner touches the keyhole, and the last one crowns a
 
   expect standings(tab) == ["1 Priya 3+3+3 9 228", "2 Mabel 1+1+0 2 259", "3 Otis 0+0+0 0 284"]
   expect celebration(tab) == "Priya wins the match!"
+}
+
+test "a name that looks like markup is shown as it was typed, in a table that's labeled" {
+  set_time_limit(120s)
+  tab = open_tab("/")
+  tab.resize(390, 800)
+  tab.type("Name of potato 1", `"><b>&'`)
+  tab.click("Play a match")
+  finish_heats(tab, 3)
+  expect standings(tab)[2] == `3 "><b>&' 0+0+0 0 284` and tab.count(css(".standings b")) == 0
+  expect tab.texts(role(:columnheader)) == ["#", "Name", "By heat", "Total", "Tiles"]
+  expect tab.count(css(".standings th[scope=col]")) == 5
+  expect tab.is_visible(role(:table, "Standings"))
+  tab.press_in("Leave the match", "tab")
+  expect tab.is_focused(role(:region, "Standings"))
 }
 
 test "a counted heat can be watched again, and isn't counted again" {

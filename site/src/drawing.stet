@@ -79,10 +79,10 @@ pub view Tag(entrant: Entrant, name: Str) {
   live tag = NameTag(entrant, name)
 
   <g class="name-tag">
-    <Shapes shapes={[@tag.board]}/>
+    <Shapes shapes={[@tag.board()]}/>
     <text
-      x={@tag.baseline.x}
-      y={@tag.baseline.y}
+      x={@tag.baseline().x}
+      y={@tag.baseline().y}
       font-size={@tag.font_size}
       fill="{@tag.tint.color()}"
     >

@@ -1,3 +1,5 @@
+import codec
+import sha256
 import test_tabs { BrowserTab, css, open_tab }
 import ./art/frames { Frame, difference }
 import ./art/projector { Film }
@@ -40,6 +42,17 @@ test "the poster is of the whole race, whenever it's saved" {
   expect download(tab) == early
   tab.click("Pick a new seed")
   expect download(tab) != early
+}
+
+// The checksum is that of the file that the page gave before its tags could grow.
+test "the opening race's poster is the same file, whatever screen it's saved from" {
+  set_time_limit(120s)
+  tab = open_tab("/")
+  for (width, height) in [(390, 800), (1360, 850)] {
+    tab.resize(width, height)
+    expect codec.hex(sha256.sha256(download(tab)))
+      == "1bebde5a7d2288eab5506beaf8d48f48dbd28ca639e4907ebb303b4730239786"
+  }
 }
 
 fn look_of(tab: BrowserTab, selector: Str, names: [Str]) -> Text {

@@ -1,29 +1,46 @@
-// The label below a potato. It fills the bottom of the potato's bed, and its text shrinks to fit.
+// The label below a potato. It usually fills the bottom of the potato's bed, and its text shrinks
+// to fit. On a small screen, tag_layout gives it a larger size and finds room for it.
 import unicode
+import ../rules/grid { Area }
 import ../rules/placement { Entrant }
-import ./shape { Point, Shape, Tint, grout, unit }
+import ./shape { Point, Shape, Tint, grout, in_units }
 import ./tints
 
 // The font is monospaced, so a name's width is known without measuring it. style.css gives the
 // page's tags the same one.
 pub const font = "ui-monospace, Menlo, Consolas, monospace"
 
-pub data NameTag { board: Shape, baseline: Point, font_size: Int, tint: Tint }
+// `area` is in the drawing's units. It holds the board, with a border's width to spare all round.
+pub data NameTag { area: Area, font_size: Int, tint: Tint }
 
 pub fn NameTag.new(entrant: Entrant, name: Str) -> NameTag {
-  area = entrant.tag_area()
-  (x, y) = ((area.left + area.right + 1) * unit / 2, area.top * unit + 8)
-  font_size = size_to_fit(name, area.width() * unit - 36, 34)
-  width = text_width(name, font_size) + 32
-  tint = tints.sprout(entrant.variety)
-  board = Shape {
-    path: "M{x - width / 2} {y}h{width}v48h{-width}z",
-    fill: grout,
-    stroke: tint,
-    width: 2,
-  }
+  of_size(entrant, name, size_to_fit(name, in_units(entrant.tag_area()).width() - 36, 34))
+}
 
-  NameTag { board, baseline: Point(F64(x), F64(y + 24 + font_size / 3)), font_size, tint }
+// A larger tag grows up and outward from the bottom of the bed.
+pub fn of_size(entrant: Entrant, name: Str, font_size: Int) -> NameTag {
+  room = in_units(entrant.tag_area())
+  width = text_width(name, font_size) + max(32, font_size * 2 / 3) + 2 * border(font_size)
+  height = max(48, font_size * 4 / 3) + 2 * border(font_size)
+  (left, bottom) = (room.left + room.width() / 2 - width / 2, room.bottom - 2)
+  area = Area { left, top: bottom + 1 - height, right: left + width - 1, bottom }
+  NameTag { area, font_size, tint: tints.sprout(entrant.variety) }
+}
+
+fn border(font_size: Int) -> Int { max(2, font_size / 17) }
+
+pub fn NameTag.board(self) -> Shape {
+  board = @area.grown(-border(@font_size))
+  Shape {
+    path: "M{board.left} {board.top}h{board.width()}v{board.height()}h{-board.width()}z",
+    fill: grout,
+    stroke: @tint,
+    width: border(@font_size),
+  }
+}
+
+pub fn NameTag.baseline(self) -> Point {
+  Point(F64(@area.middle().x), F64(@area.middle().y + @font_size / 3))
 }
 
 pub fn size_to_fit(text: Str, room: Int, largest: Int) -> Int {

@@ -117,7 +117,7 @@ fn legend_line(cellar: Cellar, words: Str, depth: Int, size: Int, tint: Tint) ->
 fn Loop.potato(self, actor: Actor, name: Str) -> Text {
   tag = NameTag(actor.entrant, name)
   faces = List.filled_by(actor.expressions.size, i => @face(actor, i))
-  label = path(tag.board) + text(name, tag.baseline, tag.font_size, tag.tint)
+  label = path(tag.board()) + text(name, tag.baseline(), tag.font_size, tag.tint)
   label + actor.tiles.map(it => @tile(it)).join("") + faces.join("")
 }
 

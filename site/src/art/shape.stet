@@ -1,6 +1,6 @@
 // The pictures are plain data, so that the page and the poster draw exactly the same things.
 import colors { Color }
-import ../rules/grid { Cell }
+import ../rules/grid { Area, Cell }
 
 // The side of a cell, in the drawing's units.
 pub const unit = 20
@@ -11,6 +11,16 @@ pub fn Point.new(x: F64, y: F64) -> Point { Point { x, y } }
 
 pub fn center_of(cell: Cell) -> Point {
   Point(F64(cell.x * unit + unit / 2), F64(cell.y * unit + unit / 2))
+}
+
+// The same rectangle, counted in the drawing's units and not in cells.
+pub fn in_units(cells: Area) -> Area {
+  Area {
+    left: cells.left * unit,
+    top: cells.top * unit,
+    right: (cells.right + 1) * unit - 1,
+    bottom: (cells.bottom + 1) * unit - 1,
+  }
 }
 
 pub fn Point.cell(self) -> Cell { Cell(cells_in(@x), cells_in(@y)) }

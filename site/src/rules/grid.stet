@@ -21,6 +21,8 @@ pub data Area { left: Int, top: Int, right: Int, bottom: Int }
 pub fn Area.width(self) -> Int { @right - @left + 1 }
 pub fn Area.height(self) -> Int { @bottom - @top + 1 }
 
+pub fn Area.middle(self) -> Cell { Cell(@left + @width() / 2, @top + @height() / 2) }
+
 pub fn Area.cells(self) -> List<Cell> {
   List.filled_by(@width() * @height(), i => Cell(@left + i % @width(), @top + i / @width()))
 }

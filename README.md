@@ -24,8 +24,9 @@ Each potato starts with enough tiles for a root, an even share of the phrase and
 ### Name tags
 
 - **A name is drawn at 12 pixels or more,** in a window that's 360 or more wide. Its tag grows to fit, and follows the window at once. One that's already large enough stays as it is, and so do a poster's.
-- **A tag that grows** may lie over the edge of its own potato. It never covers a face, another tag, a rival, the phrase, the shaft of light or the border, and it never moves a potato.
-- **If there's no room below its potato,** it takes the nearest free place, and is tied to its potato by a dotted string of the same color. If the cellar has no free place at all, those rules come before the 12 pixels, and the name is as large as will fit.
+- **A tag that grows** may lie over the edge of its own potato. It never covers that potato's face, another tag, a rival, the phrase, the shaft of light or the border, and it never moves a potato. Tiles and roots pass behind it.
+- **In a tight spot,** a name's letters are narrowed, to as little as 40% of their width, or its tag moves beside or above its potato. One that has moved is tied on by a dotted string of the same color, which crosses nothing.
+- **If a potato is so hemmed in that none of that fits,** those rules come before the 12 pixels, and its name is as large as there's room for. That takes a potato that's packed against its rivals, the wall or the phrase, or a long name in wide characters. Dragging it clear mends that.
 - A tag keeps still while a race plays, and goes with its potato in a drag. Outside a match, pressing anywhere on it takes hold of its potato.
 
 ### A match

@@ -47,6 +47,7 @@ svg { stroke-linecap: round; stroke-linejoin: round }
   cursor: grab;
   touch-action: none;
 }
+.handle span { position: absolute }
 .handle:active { cursor: grabbing }
 .landing { fill: #f5c45114; stroke: var(--gold); stroke-width: 4; stroke-dasharray: 10 14 }
 .name-tag {
@@ -54,6 +55,7 @@ svg { stroke-linecap: round; stroke-linejoin: round }
   font-weight: bold;
   text-anchor: middle;
 }
+.string { stroke-width: 2px; stroke-dasharray: 0 3px; vector-effect: non-scaling-stroke }
 .tips { fill: white; stroke-width: 16; stroke-opacity: 0.4; paint-order: stroke }
 .spark {
   fill: none;
@@ -64,7 +66,7 @@ svg { stroke-linecap: round; stroke-linejoin: round }
 }
 
 @media (prefers-reduced-motion: no-preference) {
-  .potato { animation: drop-in 0.45s cubic-bezier(0.3, 1.6, 0.6, 1) }
+  .carried { animation: drop-in 0.45s cubic-bezier(0.3, 1.6, 0.6, 1) }
 }
 
 @keyframes drop-in { from { opacity: 0; transform: translateY(-90px) } }

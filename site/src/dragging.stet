@@ -1,8 +1,8 @@
 // Moving a potato, by pointer or by keyboard.
-import ./art/shape { Point, unit }
+import ./art/shape { Point, in_units, unit }
 import ./game
 import ./playback
-import ./rules/grid { Cell }
+import ./rules/grid { Area, Cell }
 import ./rules/placement { Entrant }
 import ./rules/variety { Variety }
 
@@ -28,8 +28,10 @@ pub fn offset_of(variety: Variety) -> Point? {
   if @grip is some(grip) and grip.variety == variety { grip.offset } else { none }
 }
 
-// An invisible button that lies over a potato.
-pub view Handle(entrant: Entrant, name: Str) {
+// An invisible button that lies over a potato, and reaches out to wherever its name tag is.
+pub view Handle(entrant: Entrant, name: Str, tag: Area) {
+  live bed = in_units(entrant.bed)
+
   <button
     class="plain handle"
     aria-label="Move {name}"
@@ -43,7 +45,14 @@ pub view Handle(entrant: Entrant, name: Str) {
     on.pointerup={let_go(event)}
     on.pointercancel={if @grip?.pointer == event.id { @grip = none }}
     on.keydown={press_key(entrant, event)}
-  ></button>
+  >
+    <span
+      style.left="{percent(tag.left - @bed.left, @bed.width())}%"
+      style.top="{percent(tag.top - @bed.top, @bed.height())}%"
+      style.width="{percent(tag.width(), @bed.width())}%"
+      style.height="{percent(tag.height(), @bed.height())}%"
+    ></span>
+  </button>
 }
 
 fn percent(part: Int, whole: Int) -> F64 { F64(part) * 100.0 / F64(whole) }

@@ -4,6 +4,7 @@ import ./art/face
 import ./art/name_tag { NameTag }
 import ./art/shape { Shape, center_of, paint }
 import ./art/stems { Stem, Weight }
+import ./art/tag_layout
 import ./art/tiles { Tile, flight_time }
 import ./art/tints
 import ./rules/placement { Entrant }
@@ -75,20 +76,30 @@ pub view Face(actor: Actor, now: Int) {
   </g>
 }
 
-pub view Tag(entrant: Entrant, name: Str) {
-  live tag = NameTag(entrant, name)
-
+pub view Tag(tag: NameTag, name: Str) {
   <g class="name-tag">
-    <Shapes shapes={[@tag.board()]}/>
+    <Shapes shapes={[tag.board()]}/>
     <text
-      x={@tag.baseline().x}
-      y={@tag.baseline().y}
-      font-size={@tag.font_size}
-      fill="{@tag.tint.color()}"
+      x={tag.baseline().x}
+      y={tag.baseline().y}
+      font-size={tag.font_size}
+      textLength={tag.narrowed_width()}
+      lengthAdjust="spacingAndGlyphs"
+      fill="{tag.tint.color()}"
     >
       {name}
     </text>
   </g>
+}
+
+pub view Tie(entrant: Entrant, tag: NameTag) {
+  if tag_layout.string(entrant, tag.area) is some(it) {
+    <path
+      class="string"
+      d="M{it.to.x} {it.to.y}L{it.from.x} {it.from.y}"
+      stroke="{tag.tint.color()}"
+    />
+  }
 }
 
 // A ring of sparks flies out wherever one sprout has just cut another off.

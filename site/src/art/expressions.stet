@@ -1,6 +1,7 @@
 // When a potato's face changes in the course of a race.
-import ../rules/grid { Cell }
+import ../rules/grid { Area, Cell }
 import ../rules/plant { Plant }
+import ../rules/ration { bud_tiles, climb_length, husk_tiles }
 import ./face { Mood }
 import ./shape { Point, Pose, center_of }
 
@@ -39,6 +40,25 @@ pub fn of(plant: Plant, center: Cell, won_at: Int) -> List<Expression> {
   pose = fitted(center, plant.size - steps.size - plant.leaves)
   found.push(Expression { since: won_at, mood: last_mood, pose })
   found
+}
+
+// The room that a potato of this many tiles needs for its face in any race, in the drawing's units.
+pub fn room(center: Cell, tiles: Int) -> Area {
+  whole = fitted(center, tiles)
+  late = fitted(center, max(tiles - climb_length - bud_tiles, husk_tiles + bud_tiles))
+  Area {
+    left: edge(whole.point.x, whole.scale, -face.reach_aside),
+    top: edge(late.point.y, late.scale, -face.reach_to_crown),
+    right: edge(whole.point.x, whole.scale, face.reach_aside),
+    bottom: max(
+      edge(whole.point.y, whole.scale, face.reach_to_chin),
+      edge(late.point.y, late.scale, face.reach_to_open_mouth),
+    ),
+  }
+}
+
+fn edge(middle: F64, scale: F64, reach: Int) -> Int {
+  (middle + scale * F64(reach)).floor().to_int() else panic("a face is in the cellar")
 }
 
 // The face shrinks with the potato, which bulges a little up and to the left of its middle cell.

@@ -10,6 +10,13 @@ const sweat = Tint(196, 90, 78)
 const tongue = Tint(350, 85, 68)
 const brass = Tint(44, 90, 62)
 
+// How far a face reaches from its middle, with its props. Only a winner's, or one that has nearly
+// run out, reaches as high as the crown or as low as an open mouth.
+pub const reach_aside = 60
+pub const reach_to_chin = 37
+pub const reach_to_open_mouth = 45
+pub const reach_to_crown = 83
+
 // `droop` is how far down the eyelids are, and `wear` is how many lines the race has left.
 pub table Mood | droop: Int | wear: Int {
   fresh        | 0          | 0

@@ -11,21 +11,24 @@ import ./tints
 pub const font = "ui-monospace, Menlo, Consolas, monospace"
 
 // `area` is in the drawing's units. It holds the board, with a border's width to spare all round.
-pub data NameTag { area: Area, font_size: Int, tint: Tint }
+// The name is set at `percent` of its natural width.
+pub data NameTag { area: Area, font_size: Int, percent: Int, tint: Tint }
 
 pub fn NameTag.new(entrant: Entrant, name: Str) -> NameTag {
-  of_size(entrant, name, size_to_fit(name, in_units(entrant.tag_area()).width() - 36, 34))
+  of_size(entrant, name, size_to_fit(name, in_units(entrant.tag_area()).width() - 36, 34), 100)
 }
 
 // A larger tag grows up and outward from the bottom of the bed.
-pub fn of_size(entrant: Entrant, name: Str, font_size: Int) -> NameTag {
+pub fn of_size(entrant: Entrant, name: Str, font_size: Int, percent: Int) -> NameTag {
   room = in_units(entrant.tag_area())
-  width = text_width(name, font_size) + max(32, font_size * 2 / 3) + 2 * border(font_size)
-  height = max(48, font_size * 4 / 3) + 2 * border(font_size)
+  width = text_width(name, font_size) * percent / 100 + margins(font_size)
+  height = max(48, font_size * 5 / 4) + 2 * border(font_size)
   (left, bottom) = (room.left + room.width() / 2 - width / 2, room.bottom - 2)
   area = Area { left, top: bottom + 1 - height, right: left + width - 1, bottom }
-  NameTag { area, font_size, tint: tints.sprout(entrant.variety) }
+  NameTag { area, font_size, percent, tint: tints.sprout(entrant.variety) }
 }
+
+fn margins(font_size: Int) -> Int { max(32, font_size / 2) + 2 * border(font_size) }
 
 fn border(font_size: Int) -> Int { max(2, font_size / 17) }
 
@@ -41,6 +44,11 @@ pub fn NameTag.board(self) -> Shape {
 
 pub fn NameTag.baseline(self) -> Point {
   Point(F64(@area.middle().x), F64(@area.middle().y + @font_size / 3))
+}
+
+// The width that the name has to be drawn at, unless that's its natural one.
+pub fn NameTag.narrowed_width(self) -> Int? {
+  if @percent < 100 { @area.width() - margins(@font_size) } else { none }
 }
 
 pub fn size_to_fit(text: Str, room: Int, largest: Int) -> Int {

@@ -31,6 +31,10 @@ pub fn Area.has(self, cell: Cell) -> Bool {
   @left <= cell.x <= @right and @top <= cell.y <= @bottom
 }
 
+pub fn Area.nearest_to(self, cell: Cell) -> Cell {
+  Cell(cell.x.clamp(@left, @right), cell.y.clamp(@top, @bottom))
+}
+
 pub fn Area.holds(self, other: Area) -> Bool {
   @has(Cell(other.left, other.top)) and @has(Cell(other.right, other.bottom))
 }

@@ -83,7 +83,7 @@ pub view Tag(tag: NameTag, name: Str) {
       x={tag.baseline().x}
       y={tag.baseline().y}
       font-size={tag.font_size}
-      textLength={tag.narrowed_width()}
+      textLength={tag.set_width}
       lengthAdjust="spacingAndGlyphs"
       fill="{tag.tint.color()}"
     >

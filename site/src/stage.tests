@@ -62,3 +62,11 @@ test "so they are around a wider phrase" {
   tab.type("Your phrase", "Congratulations!")
   expect_readable(tab, 3)
 }
+
+// DejaVu draws each of these letters, which count as one column, about two columns wide.
+test "a name whose letters come from a wider font stays inside its tag" {
+  set_time_limit(120s)
+  tab = open_phone()
+  tab.type("Name of potato 1", each("ᙱ", "🥔").repeat(12))
+  expect_readable(tab, 3)
+}

@@ -7,6 +7,7 @@ import ../rules/placement { Entrant }
 import ./expressions
 import ./name_tag { NameTag }
 import ./shape { in_units, unit }
+import ./tints
 
 const readable_pixels = 12.0
 
@@ -27,9 +28,42 @@ pub fn arrange(
   font_size: Int,
 ) -> List<NameTag> {
   require names.size == entrants.size
+  claim result.size == entrants.size
+  claim every i, tag in result {
+    usual = NameTag(entrants[i], names[i])
+    tag.tint == tints.sprout(entrants[i].variety)
+      and (tag == usual or usual.font_size < tag.font_size <= font_size)
+  }
+
+  // A tag that has changed hides nothing, and is plainly its own potato's.
+  claim every i, tag in result {
+    tag == NameTag(entrants[i], names[i]) or is_well_placed(cellar, entrants, i, tag.area)
+  }
+
+  claim every i, tag in result {
+    tag == NameTag(entrants[i], names[i])
+      or every j, other in result { i == j or not other.area.overlaps(tag.area) }
+  }
 
   var tags = List.filled_by(entrants.size, i => NameTag(entrants[i], names[i]))
   for i in 0..entrants.size {
+    invariant tags.size == entrants.size
+    invariant every k in i..tags.size { tags[k] == NameTag(entrants[k], names[k]) }
+    invariant every k, tag in tags {
+      usual = NameTag(entrants[k], names[k])
+      tag.tint == tints.sprout(entrants[k].variety)
+        and (tag == usual or usual.font_size < tag.font_size <= font_size)
+    }
+
+    invariant every k, tag in tags {
+      tag == NameTag(entrants[k], names[k]) or is_well_placed(cellar, entrants, k, tag.area)
+    }
+
+    invariant every k, tag in tags {
+      tag == NameTag(entrants[k], names[k])
+        or every j, other in tags { k == j or not other.area.overlaps(tag.area) }
+    }
+
     room = Room(cellar, entrants, tags, i)
     if room.grow(names[i], tags[i].font_size, font_size) is some(tag) { tags[i] = tag }
   }
@@ -37,10 +71,33 @@ pub fn arrange(
   tags
 }
 
+spec fn is_well_placed(cellar: Cellar, entrants: [Entrant], owner: Int, tag: Area) -> Bool {
+  in_units(cellar.inside()).holds(tag)
+    and not face_room(cellar, entrants[owner]).overlaps(tag)
+    and is_in_the_open(cellar, entrants, owner, tag)
+    and if string(entrants[owner], tag) is some(it) {
+      is_in_the_open(cellar, entrants, owner, it.span())
+    }
+}
+
+spec fn is_in_the_open(cellar: Cellar, entrants: [Entrant], owner: Int, area: Area) -> Bool {
+  not in_units(cellar.panel).overlaps(area)
+    and not in_units(cellar.shaft()).overlaps(area)
+    and every i, rival in entrants { i == owner or not in_units(rival.bed).overlaps(area) }
+}
+
 // Where a potato's tag may go. Its string may pass behind its own face, but nothing that's `taken`.
 data Room { owner: Entrant, inside: Area, face: Area, taken: List<Area> }
 
 fn Room.new(cellar: Cellar, entrants: [Entrant], tags: [NameTag], owner: Int) -> Room {
+  proved require 0 <= owner < entrants.size and tags.size == entrants.size
+  claim result.owner == entrants[owner] and result.inside == in_units(cellar.inside())
+  claim result.face == face_room(cellar, entrants[owner])
+  claim result.taken.has(in_units(cellar.panel)) and result.taken.has(in_units(cellar.shaft()))
+  claim every i, rival in entrants {
+    i == owner or (result.taken.has(in_units(rival.bed)) and result.taken.has(tags[i].area))
+  }
+
   var taken: List<Area> = [in_units(cellar.panel), in_units(cellar.shaft())]
   for i, rival in entrants {
     if i == owner { continue }
@@ -65,6 +122,12 @@ fn Room.is_taken(self, area: Area) -> Bool { @taken.any(it => it.overlaps(area))
 
 // Returns the best tag of the largest size that fits, unless that's no larger than the usual one.
 fn Room.grow(self, name: Str, usual_size: Int, font_size: Int) -> NameTag? {
+  claim if result is some(tag) {
+    @fits(tag.area)
+      and usual_size < tag.font_size <= font_size
+      and tag.tint == tints.sprout(@owner.variety)
+  }
+
   for size in reverse usual_size + 1..=font_size {
     var choices = List<NameTag>()
     for percent in widths {
@@ -80,6 +143,8 @@ fn Room.grow(self, name: Str, usual_size: Int, font_size: Int) -> NameTag? {
 
 // Along each axis, this tries where the tag wishes to be, and up against each edge.
 fn Room.places_for(self, wish: Area) -> List<Area> {
+  claim every area in result { @fits(area) }
+
   var across: List<Int> = [0, @inside.left - wish.left, @inside.right - wish.right]
   var down: List<Int> = [0, @inside.top - wish.top, @inside.bottom - wish.bottom]
   for it in @taken + [@face] {

@@ -24,7 +24,7 @@ Each potato starts with enough tiles for a root, an even share of the phrase and
 ### Name tags
 
 - **A name is drawn at 12 pixels or more,** in a window that's 360 or more wide. Its tag grows to fit, and follows the window at once. One that's already large enough stays as it is, and so do a poster's.
-- **A tag that grows** may lie over the edge of its own potato. It never covers that potato's face, another tag, a rival, the phrase, the shaft of light or the border, and it never moves a potato. Tiles and roots pass behind it.
+- **A tag that grows** may lie over the edge of its own potato. It never covers that potato's face, another tag, a rival, the phrase, the shaft of light or the border, and it never moves a potato. Tiles and roots pass behind it, and so may the tip of a rival's crown.
 - **In a tight spot,** a name's letters are narrowed, to as little as 40% of their width, or its tag moves beside or above its potato. One that has moved is tied on by a dotted string of the same color, which crosses nothing.
 - **If a potato is so hemmed in that none of that fits,** those rules come before the 12 pixels, and its name is as large as there's room for. That takes a potato that's packed against its rivals, the wall or the phrase, or a long name in wide characters. Dragging it clear mends that.
 - A tag keeps still while a race plays, and goes with its potato in a drag. Outside a match, pressing anywhere on it takes hold of its potato.
@@ -60,7 +60,7 @@ Those rules cover matches too, with these added:
 
 ## The rules that it keeps
 
-The proofs cover the four steps in site/src/rules/ that work out a race: `Phrase.new`, `Cellar.new`, `settle` and `run`. They hold for every phrase, placement and seed. They also cover a match's heats and standings, and which races the list keeps. They show that settling and racing always end, but don't rule out a panic, such as an overflow. That's only tested, and so are the page's calls to those steps and all that it draws.
+The proofs cover the four steps in site/src/rules/ that work out a race: `Phrase.new`, `Cellar.new`, `settle` and `run`. They hold for every phrase, placement and seed. They also cover a match's heats and standings, which races the list keeps, and where a name tag may go when it grows. They show that settling and racing always end, but don't rule out a panic, such as an overflow. That's only tested, and so are the page's calls to those steps and all that it draws.
 
 | Rule | Proved | Only tested |
 |-|-|-|
@@ -69,7 +69,8 @@ The proofs cover the four steps in site/src/rules/ that work out a race: `Phrase
 | A word of up to 20 characters is never broken, and a longer one never without a warning. | The phrase's lines break only between words, or once inside a word of over 20 characters. The check behind the warning is true just when there's such a word. | That each line is carved on a row of its own, that the cut is in the middle, and that the page shows the warning. |
 | At least one potato can reach the light. | Exactly one potato lays all 14 tiles of the climb and grows leaves. Each touches the one before, from just above the panel to the keyhole. No rival's climb touches the keyhole, and no two climbs share a cell. | The keyhole is painted where the climb ends. |
 | The race is fair. | Nobody climbs until the last letter is tiled, and then all get the same signal. The winner is the first to arrive of those who can afford the climb, and a dead heat goes to the earlier in the lineup. A loser stops only when it has no tile left to race with, or the race is over. | How fast each variety moves, that a sprout grows only from cells that its own potato has reached, and that each of the opening race's three wins its share. |
-| No potato lies on the phrase, in the light or on a rival. | Every potato gets a place. None of its tiles, and no part of the room for its name tag, is on the border, the panel, the shaft or a rival. The shaft is the rectangle that holds the climbs, and the painted beam's faint edge can spill past it. | A potato that's put in a free place stays there. A dragged one settles where its outline was, and moves no rival. |
+| No potato lies on the phrase, in the light or on a rival. | Every potato gets a place. None of its tiles, and no part of the usual room for its name tag, is on the border, the panel, the shaft or a rival. The shaft is the rectangle that holds the climbs, and the painted beam's faint edge can spill past it. | A potato that's put in a free place stays there. A dragged one settles where its outline was, and moves no rival. |
+| A name is readable, and hides nothing. | A tag has its potato's color, never shrinks, and stays as it is if it's already of the size that's asked for. One that grows is within the border, and clear of the panel, the shaft, its rivals, every other tag and the room that's kept for its own face. If it has a string, that's clear of the panel, the shaft and the rivals too. | That tags do grow to 12 pixels: with generated phrases and twelve-letter names, where the page puts the potatoes, and as measured in Chromium. Measuring the cellar, turning cells into the drawing's units, which tags get a string, and that a string crosses no tag. That a face stays within its room, and a name within its tag. Pressing and dragging a tag. The opening race's tags in a wide window, and its poster, are compared with what they were. |
 | The same placement and seed replay the same race. | There's no claim, but the compiler checks that working out a race uses no clock or outside randomness. | Four saved links, with all five varieties, give their recorded races move for move, and open on the same results and tiles in the page. Sixty more setups give their recorded races too. The line breaks of many phrases and the spelling of all of Unicode are recorded as well, less the exception below. |
 | In a whole match, every friend races every potato equally often. | Each friend's name is on each potato in just one heat, or in two if there are two potatoes. | That the page plays those heats, and which names are refused. |
 | A heat is, move for move, the ordinary race with its placement and seed. | Heat 1 is the race that the match began with. Each later one has the same phrase, varieties and places, the next seed, and every name one potato further down. | That the page draws and scores that very race, and that nothing can be changed during a match. |
@@ -86,8 +87,9 @@ A link has no version, because it keeps its race for good. The one exception is 
 ## The code
 
 - site/src/rules/ has the alphabet, the cellar, the race, the match and the list's rules, with no vars or views.
-- site/src/art/ turns a race into shapes, which the page and the poster share.
+- site/src/art/ turns a race into shapes, which the page and the poster share. Only the page uses tag_layout.stet, which grows the name tags.
 - The rest of site/src/ is the page. Its state is in game.stet and playback.stet, and past.stet keeps the list on the device. A match is held as its first heat, the heat on show and a count, and its standings are worked out from those.
+- The page measures the cellar to size the tags, so every page test runs in Chromium.
 - saved/ records the layout of a stored race. `stet accept` writes it.
 
 The page uses Stet's look, icons, toasts and tooltips. It takes no opt-out from Stet's safety checks, and package.stet forbids them. So it leaves out extra/data_table, which brings one even if its rows are drawn by hand, and the standings are a plain table. It also leaves out the dialog, which would have previewed the poster, since showing an SVG file in a page takes one too. The list uses `storage.watch`, with a key for each race or match. It leaves out `storage.slot`, which can lose one of two tabs' saves and keeps spare copies that would have names in them, and `storage.records`, which saves a moment late, so that a prompt reload would be questioned or lose a race.

@@ -60,25 +60,29 @@ Those rules cover matches too, with these added:
 
 ## The rules that it keeps
 
-The proofs cover the four steps in site/src/rules/ that work out a race: `Phrase.new`, `Cellar.new`, `settle` and `run`. They hold for every phrase, placement and seed. They also cover a match's heats and standings, which races the list keeps, and where a name tag may go when it grows. They show that settling and racing always end, but don't rule out a panic, such as an overflow. That's only tested, and so are the page's calls to those steps and all that it draws.
+The proofs cover how a race is worked out, for every phrase, placement and seed, and show that a race always ends. They also cover a match's heats and standings, how the list makes room, and where a name tag may go when it grows.
+
+Three things are only tested, for every rule below: that the page gives the proved code the right input at the right time, that it draws what comes back, and that the code never stops with an error, such as an overflow. REVIEWS.md has the known bugs.
+
+In the table, the *panel* is the phrase with its margin, and the *shaft* is the rectangle above it that holds the climbs. The painted beam's faint edge can spill past the shaft.
 
 | Rule | Proved | Only tested |
 |-|-|-|
 | The number of tiles never changes, leaves included. | After every move, what's left of a potato plus its root, lettering, climb and leaves is what it started with. Its body has that many tiles. | The page draws each tile once, in every frame. Apart from leaves, no two end up in one cell. |
 | The phrase ends complete and easy to read. | Each character of the tidied text, other than a space, is carved whole and in reading order. No two letters touch, and the panel gives them a margin. At the finish, the roots, lettering and climbs cover just those cells of the panel that are in a letter's strokes. | Tidying what was typed, reading the alphabet's chart, the gaps between words, which spaces become line breaks, and that the leaves stay above the words. Every character in Unicode is tidied and judged, and generated phrases are read back from their finished tiles. The letters' shapes and colors were judged by eye. |
-| A word of up to 20 characters is never broken, and a longer one never without a warning. | The phrase's lines break only between words, or once inside a word of over 20 characters. The check behind the warning is true just when there's such a word. | That each line is carved on a row of its own, that the cut is in the middle, and that the page shows the warning. |
+| A word of up to 20 characters is never broken, and a longer one never without a warning. | The phrase's lines break only between words, or once inside a word of over 20 characters. Such a word is always noticed, and no shorter one is mistaken for it. | That each line is carved on a row of its own, that the cut is in the middle, and that the page shows the warning. |
 | At least one potato can reach the light. | Exactly one potato lays all 14 tiles of the climb and grows leaves. Each touches the one before, from just above the panel to the keyhole. No rival's climb touches the keyhole, and no two climbs share a cell. | The keyhole is painted where the climb ends. |
-| The race is fair. | Nobody climbs until the last letter is tiled, and then all get the same signal. The winner is the first to arrive of those who can afford the climb, and a dead heat goes to the earlier in the lineup. A loser stops only when it has no tile left to race with, or the race is over. | How fast each variety moves, that a sprout grows only from cells that its own potato has reached, and that each of the opening race's three wins its share. |
-| No potato lies on the phrase, in the light or on a rival. | Every potato gets a place. None of its tiles, and no part of the usual room for its name tag, is on the border, the panel, the shaft or a rival. The shaft is the rectangle that holds the climbs, and the painted beam's faint edge can spill past it. | A potato that's put in a free place stays there. A dragged one settles where its outline was, and moves no rival. |
-| A name is readable, and hides nothing. | A tag has its potato's color, never shrinks, and stays as it is if it's already of the size that's asked for. One that grows is within the border, and clear of the panel, the shaft, its rivals, every other tag and the room that's kept for its own face. If it has a string, that's clear of the panel, the shaft and the rivals too. | That tags do grow to 12 pixels: with generated phrases and twelve-letter names, where the page puts the potatoes, and as measured in Chromium. Measuring the cellar, turning cells into the drawing's units, which tags get a string, and that a string crosses no tag. That a face stays within its room, and a name within its tag. Pressing and dragging a tag. The opening race's tags in a wide window, and its poster, are compared with what they were. |
+| The climb is fair, though some potatoes and places win more often. | Nobody climbs until the last letter is tiled, and then all get the same signal. The winner is the first to arrive of those who can afford the climb, and a dead heat goes to the earlier in the lineup. A loser stops only when it has no tile left to race with, or the race is over. | How fast each variety moves, that a sprout grows only from cells that its own potato has reached, and that each of the opening race's three wins its share. |
+| No potato lies on the phrase, in the light or on a rival. | Every potato gets a place. At the start, neither its tiles nor the usual room for its name tag is on the border, the panel, the shaft or a rival. | A potato that's put in a free place stays there. A dragged one settles where its outline was, and moves no rival. |
+| A name is readable, and hides nothing. | A tag has its potato's color, and stays as it is if it's already large enough. One that grows is within the border, and clear of the panel, the shaft, its rivals' starting places, every other tag and the room that's kept for its own face. Its string, if it has one, is clear of the panel, the shaft and the rivals too. | That a tag grows at all, and that its name can be read. Twelve-letter names reach 12 pixels where the page puts the potatoes, but in a crowd a name can fall short, even when there's room for it. That a tag is by its own potato or tied to it, and that a string crosses no tag. That a face stays within its room, and a name within its tag. Pressing and dragging a tag. The opening race's tags in a wide window, and its poster, are compared with what they were. |
 | The same placement and seed replay the same race. | There's no claim, but the compiler checks that working out a race uses no clock or outside randomness. | Four saved links, with all five varieties, give their recorded races move for move, and open on the same results and tiles in the page. Sixty more setups give their recorded races too. The line breaks of many phrases and the spelling of all of Unicode are recorded as well, less the exception below. |
 | In a whole match, every friend races every potato equally often. | Each friend's name is on each potato in just one heat, or in two if there are two potatoes. | That the page plays those heats, and which names are refused. |
 | A heat is, move for move, the ordinary race with its placement and seed. | Heat 1 is the race that the match began with. Each later one has the same phrase, varieties and places, the next seed, and every name one potato further down. | That the page draws and scores that very race, and that nothing can be changed during a match. |
-| The standings are just those of the heats counted, each once. | Given some heats, every friend has one line, with the points, wins and tiles of the potato that had their name in each. Places and their order follow the scoring, nobody is first with fewer points than a rival, and a heat's winner takes more from it than any rival. Counting a heat adds that heat alone, and showing another changes no count. | That the page counts a heat as the keyhole is touched, and passes just the counted heats to the standings. Two tabs are compared with a model, through replays, scrubbing, reloads and the list. The champions' announcement, and a poster's standings. |
-| The list keeps the races that were seen last. | A match counts as one race here. The list has at most eight winners and eight unfinished races, and none twice. A race is left off only for eight of its own kind that were seen no earlier. The race that was just seen is listed with its setup and any winners, and an unfinished match with its heat and count, unless a stored count has reached its limit of about four billion. No other entry is altered. | Storing, reading back and forgetting, the buttons' order, what counts as the same race, and that an entry brings back its race. Two tabs are compared with a model, through reloads and links. |
+| The standings are just those of the heats counted, each once. | Given some heats, every friend has one line, with the points, wins and tiles of the potato that had their name in each. Places and their order follow the scoring, nobody is first with fewer points than a rival, and a heat's winner takes more from it than any rival. Counting a heat adds that heat alone, and showing another changes no count. | That the page counts a heat as the keyhole is touched, and passes just the counted heats to the standings. Two tabs are compared with a model, through replays, scrubbing, reloads and the list. Who is announced as champion, and a poster's standings. |
+| The list keeps the races that were seen last. A match counts as one race. | The list has at most eight winners and eight unfinished races, and none twice. A race is left off only for eight of its own kind that are marked as seen no earlier. Adding a race lists it with its setup and any winners, for the first four billion additions, and alters no other entry. An unfinished match is listed with its heat and count, unless it's listed as finished. | Which races are marked as seen last. Pressing a "Not finished" entry doesn't mark it, so it can still be the next to go. That an entry is finished just when its race has been. Storing, reading back and forgetting, the buttons' order, what counts as the same race, and that an entry brings back its race. Two tabs are compared with a model, through reloads and links. |
 | The poster shows the page's race. | Nothing. | At six moments of a race, a downloaded poster has the page's tiles, stems and faces, and other posters are compared with their races at many more. It gives the page's result as the winner touches the keyhole, loops with no jump, and shows the finish if it can't be animated. The tests play the file by SVG's rules, and not in a browser. The poster leaves out the page's sparks and glowing tips. |
 
-Three things are checked as the code runs. The build checks that each glyph stays in its box. Each way of wrapping a phrase is checked against its text, and is passed over if it doesn't read the same. A link or a stored race is refused if it repeats a variety, or if its phrase, names, seed, places or number of potatoes are outside the controls' limits. A match is also refused if it couldn't have been started, or if its heat or count couldn't have been reached.
+Some rules are checked as the code runs. The build checks that each glyph stays in its box. Each way of wrapping a phrase is checked against its text, and is passed over if it doesn't read the same. A link or a stored race is refused if it repeats a variety, or if its phrase, names, seed, places or number of potatoes are outside the controls' limits. A match is also refused if it couldn't have been started, or if its heat or count couldn't have been reached.
 
 The commentary, the scores and the controls are tested, and not proved. The address follows each change at once, but can trail a long burst of them by a moment.
 
@@ -86,7 +90,7 @@ A link has no version, because it keeps its race for good. The one exception is 
 
 ## The code
 
-- site/src/rules/ has the alphabet, the cellar, the race, the match and the list's rules, with no vars or views.
+- site/src/rules/ has the alphabet, the cellar, the race, the match and the list's rules, with no vars or views. A race is worked out in four proved steps: `Phrase.new`, `Cellar.new`, `settle` and `run`.
 - site/src/art/ turns a race into shapes, which the page and the poster share. Only the page uses tag_layout.stet, which grows the name tags.
 - The rest of site/src/ is the page. Its state is in game.stet and playback.stet, and past.stet keeps the list on the device. A match is held as its first heat, the heat on show and a count, and its standings are worked out from those.
 - The page measures the cellar to size the tags, so every page test runs in Chromium.

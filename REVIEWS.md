@@ -50,3 +50,48 @@ These are gaps that README.md or a claim allows, and that could still hurt someo
 4. **Should a name be able to overrun a tag that hasn't grown?** At 1360 wide, "ᙱᙱᙱᙱᙱᙱ" is 171 pixels wide on a tag of 80. It takes letters from a wide fallback font. This machine has no fonts for Indian scripts, so try those on a real device.
 
 The other gaps that I tried seem harmless. A tag covered at most about 3 pixels of a rival's crown. The address trailed a burst of 100 or more changes by up to about half a second, and a reload within that time lost the last change.
+
+## 2027-01-08, at 3db1801
+
+This review looked where the one above didn't. The code is the same, so that one's bugs and questions stand. I drove the built page in headless Chromium, and tried no other browser or real phone. These held:
+
+- 150 whole matches at 360 pixels wide, with random phrases, seeds and varieties, and long names in the usual places. The standings agreed with those worked out from the drawn tiles. Every heat kept its tile count, had all its letter tiles and one winner, and drew each name at 12 pixels or more.
+- Three posters played by the browser itself, over three loops. Their tiles matched the page's at all 71 moments. Posters with control characters or U+FFFF in their words were well formed.
+- About 4,600 random presses, drags, edits and reloads in two tabs, with no error. No drag moved a rival.
+- A name composed with an input method, coming Back to the page after another tab had forgotten the list, double clicks on entries, and a crowd's tags in very narrow windows.
+
+### Bugs, worst first
+
+Each starts from the opening race, with nothing stored.
+
+**1. Names that were just typed are lost when an entry is pressed, if the race is already listed under other names.**
+
+- Input: rename Priya "Ada", and finish the race. Open the page afresh, with no link. Rename the three potatoes Xia, Yan and Zed, and press Ada's entry.
+- Right answer: the entry has Xia, Yan and Zed. README.md says that it "follows a change that's made at its finish or before an entry is pressed". Only names that came with the address are excepted, and these were typed. Without the fresh visit, the entry does follow a new name.
+- What it did: the potatoes went back to Otis, Mabel and Ada, with no warning. The typed names weren't stored anywhere.
+- A reload is enough. Finish the race, press *Replay*, rename Otis "Ann", reload, rename Priya "Zed", and press the entry. Both new names are lost.
+- It happens to a "Not finished" race too, and to a match. Rename Otis "Ann", play a match and leave it. On a fresh visit, do the same with "Xia". The entry brings back Ann's match, though README.md says that it "gives way to the match that was left last".
+
+**2. The same race is listed twice, and the copy pushes out another winner.**
+
+- Input: finish seeds 1 to 8. With the arrow keys, move Otis left and then right, so that he's back where he was. Finish the race again.
+- Right answer: the same eight entries. The phrase, the places and the seed are the same, and README.md says that "a race is listed once".
+- What it did: "Priya #8" was listed twice, and seed 1's winner was dropped.
+- The opening race is also listed twice after a press on Otis that slips 5 pixels and leaves him in his place, or after a space is added to the end of the phrase.
+
+**3. On a phone that's turned sideways, the race plays with the keyhole off the screen.**
+
+- Input: in a window 844 wide and 390 high, scroll down to *Start the race* and press it. Or press *Play a match*.
+- Right answer: the cellar is in view, as it is on an upright phone. The match's ticket (464af09) asks for the heat's number and the champion to be "in view with the cellar" on a phone, and the present one expects phones to be turned.
+- What it did: the cellar was 615 pixels high, so no scrolling shows all of it. With the button in view, its top 317 pixels were off the screen, with the keyhole, the climb, Otis and Priya. *Play a match* left the top 355 off the screen, and so they were when the champion was announced. Windows of 667 by 375 and 800 by 360 also hide the keyhole.
+
+**4. A phrase of 32 characters loses its end if it has the emoji heart, or accents that are typed separately.**
+
+- Input: enter "Happy anniversary Mum and Dad ❤️❤️". It has 32 characters, with each heart as an emoji keyboard gives it (U+2764 U+FE0F).
+- Right answer: both hearts, and no warning. README.md allows 32 characters, and says that accents and invisible characters are dropped. With "♥♥" the page writes both, in 438 letter tiles.
+- What it did: it wrote one heart, in 422 tiles, and said "Only the first 32 characters fit." "Feliz cumpleaños, querido José!!" loses its "!!" in the same way if its accents are combining marks, and is whole if they aren't.
+
+### For the owner to decide
+
+1. **Should *Forget these races* ask first, or have an undo?** One press erases every favorite, and the button can move under the pointer. Finish seeds 1 to 4, press *Add a potato* twice, and press seed 3's entry, at 1920 by 1000 or 390 by 800. The lineup gets shorter, and the button is now where the entry was. A double click is ignored, but a second press there 0.6 seconds later emptied the list for good.
+2. **Should a decided match that came with the address be listed when it's left?** Finish a match, and open its address on another device. The page announces the champion, but after *Leave the match* the list is empty, and the standings can't be brought back from it. An unfinished match is listed when it's left.

@@ -1,6 +1,11 @@
 // What style.css has to keep in view, whatever the window's shape.
+import random
 import test_tabs { BrowserTab, css, open_tab }
+import ./choosing { finish_heats, link_to }
 import ./reading { celebration, heat, skip_to_end }
+import ./rules/link
+import ./rules/samples { heap }
+import ./rules/setup { Spot }
 
 with test_tabs
 
@@ -37,4 +42,65 @@ test "on a turned phone, a whole match is in view with no more scrolling" {
   }
 
   expect celebration(tab) == "Priya wins the match!" and cellar.width >= upright
+}
+
+// These are the extremes, windows on either side of a change of layout, and some drawn at random.
+fn windows() -> List<(Int, Int)> {
+  var sizes: List<(Int, Int)> = [
+    (360, 320), (360, 381), (360, 383), (449, 448), (480, 320), (559, 320), (560, 320), (785, 449),
+    (785, 450), (864, 700), (865, 495), (895, 512), (896, 512), (1200, 513), (2400, 320),
+  ]
+  var rng = random.new(1)
+  for _ in 0..15 { sizes.push((rng.between(360, 1100), rng.between(320, 700))) }
+  sizes
+}
+
+fn play_again_in(tab: BrowserTab, width: Int, height: Int) {
+  if heat(tab) != "" { tab.click("Leave the match") }
+  tab.resize(width, height)
+  tab.click("Play a match")
+  expect_in_view(tab, width, height)
+  finish_heats(tab, 3)
+  expect_in_view(tab, width, height)
+}
+
+test "in any window a match is in view, and turning a phone doesn't shrink the cellar" {
+  set_time_limit(480s)
+  tab = open_tab(link_to(1))
+  tab.set_reduced_motion(true)
+  for (width, height) in windows() {
+    play_again_in(tab, width, height)
+    expect celebration(tab).ends_with(" wins the match!")
+
+    // Upright, the cellar has the phone's whole width but for its margins.
+    if height < width and height <= 480 { expect cellar_width(tab) >= F64(height - 24) }
+  }
+}
+
+test "so is one that three long names share" {
+  set_time_limit(480s)
+  var setup = heap(".", 3, Spot { x: 500, y: 999 })
+  setup.seed = 16
+  for i, letter in ["W", "M", "山"] { setup.potatoes[i].name = letter.repeat(12) }
+  tab = open_tab("/?race={link.encode(setup)}")
+  tab.set_reduced_motion(true)
+  for (width, height) in windows() {
+    play_again_in(tab, width, height)
+    expect celebration(tab).ends_with(" share the match!") and celebration(tab).contains(", ")
+  }
+}
+
+test "a window with room for it all has a cellar as wide as its column" {
+  set_time_limit(120s)
+  tab = open_tab("/")
+  tab.resize(1360, 850)
+  expect cellar_width(tab) == 960.0
+  tab.click("Play a match")
+  for (width, height, cellar) in [
+    (390, 800, 366.0), (360, 383, 336.0), (600, 563, 576.0), (864, 761, 840.0), (865, 496, 465.0),
+    (1360, 531, 512.0), (1024, 768, 624.0),
+  ] {
+    tab.resize(width, height)
+    expect cellar_width(tab) == cellar and tab.bounding_box(css(".commentary")).width == cellar
+  }
 }

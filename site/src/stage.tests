@@ -62,6 +62,16 @@ test "on a phone, the names are readable, keep still and leave the faces whole" 
   }
 }
 
+test "so they are on a turned phone, and in the smallest window" {
+  set_time_limit(120s)
+  tab = open_phone()
+  tab.click("Play a match")
+  for (width, height) in [(844, 390), (667, 375), (800, 360), (932, 430), (568, 320), (360, 320)] {
+    tab.resize(width, height)
+    expect_readable(tab, 3)
+  }
+}
+
 test "so they are around a wider phrase" {
   set_time_limit(120s)
   tab = open_phone(width: each(360, 390))

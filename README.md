@@ -21,6 +21,11 @@ It's a web page of HTML and SVG, written in Stet. Stet's pages are experimental,
 
 Each potato starts with enough tiles for a root, an even share of the phrase and the 14-tile climb. Writing more makes it lighter, so it climbs faster, but a hog has spent its climb on letters and stalls. It also has 60 tiles that it can't race with: a husk for its face, and a bud that opens only in the light. Between letters a sprout slips along the grout as a thin thread, which costs time but no tiles. A potato may win without writing, if the phrase is full before it gets there.
 
+### The window
+
+- **In any window at least 360 wide and 320 high,** the whole cellar, the heat's number, the champion and the button that starts and pauses fit in view together. *Play a match* brings them into view, and so does going to another heat. The cellar shrinks only if they wouldn't fit otherwise, and the other buttons may then need a little scrolling.
+- **On a turned phone,** the captions and buttons go beside the cellar, which is no smaller than it is upright. That's any window up to 512 high that's at least 7/4 as wide. In a short window that's squarer, they stay below it in smaller type, and champions who need a second line take its room from the cellar.
+
 ### Name tags
 
 - **A name is drawn at 12 pixels or more,** in a window that's 360 or more wide. Its tag grows to fit, and follows the window at once. One that's already large enough stays as it is, and so do a poster's.
@@ -84,7 +89,7 @@ In the table, the *panel* is the phrase with its margin, and the *shaft* is the 
 
 Some rules are checked as the code runs. The build checks that each glyph stays in its box. Each way of wrapping a phrase is checked against its text, and is passed over if it doesn't read the same. A link or a stored race is refused if it repeats a variety, or if its phrase, names, seed, places or number of potatoes are outside the controls' limits. A match is also refused if it couldn't have been started, or if its heat or count couldn't have been reached.
 
-The commentary, the scores and the controls are tested, and not proved. The address follows each change at once, but can trail a long burst of them by a moment.
+The commentary, the scores and the controls are tested, and not proved. So is what's in view, by playing matches in over 30 windows. The address follows each change at once, but can trail a long burst of them by a moment.
 
 A link has no version, because it keeps its race for good. The one exception is a link whose words were written wrongly, as those with a word of 17 to 20 characters or a letter such as Ø once were. Retuning the race, the alphabet or the layout would change what links replay. site/src/rules/replay.tests has the recorded races, and is there to fail if that happens.
 

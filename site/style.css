@@ -32,9 +32,32 @@ main:has(.heat) { --below-cellar: 10.4rem }
 .masthead h1 { margin: 0; color: var(--gold); font-size: 2rem; line-height: 1.1 }
 .masthead p { margin: 0.3rem 0 0; color: var(--faint) }
 
-.arena { grid-area: arena; align-self: start; position: sticky; top: 1rem }
+.arena {
+  --above-cellar: 1rem;
+  grid-area: arena;
+  align-self: start;
+  position: sticky;
+  top: var(--above-cellar);
+  container-type: inline-size;
+}
 
-.stage { position: relative; user-select: none; -webkit-user-select: none }
+/* The cellar shrinks if it must, to leave room for its captions and the first row of buttons. */
+.scene {
+  display: flex;
+  flex-direction: column;
+  max-height: calc(100dvh - var(--above-cellar) - 3.08rem);
+}
+.scene > p { flex: none }
+
+.stage {
+  position: relative;
+  flex: 0 1 75cqw;
+  align-self: center;
+  min-height: 6rem;
+  aspect-ratio: 4 / 3;
+  user-select: none;
+  -webkit-user-select: none;
+}
 .stage svg { display: block; width: 100%; height: auto }
 svg { stroke-linecap: round; stroke-linejoin: round }
 #cellar { position: absolute; inset: 0; will-change: transform }
@@ -258,11 +281,43 @@ svg { stroke-linecap: round; stroke-linejoin: round }
 .history b { color: var(--gold) }
 .history small { color: var(--faint) }
 
-@media (max-width: 54rem) {
+/* A narrow window, or a phone on its side, has one column. */
+@media (max-width: 54rem), (min-aspect-ratio: 7 / 4) and (max-height: 32rem) {
   main { grid-template: "masthead" "arena" "controls" / minmax(0, 1fr); padding: 0.75rem }
   .masthead h1 { font-size: 1.7rem }
-  .arena { position: static }
+  .arena { --above-cellar: 0rem; position: static }
   .transport button:not(.icon, .primary) { flex: 1 0 auto }
   .commentary.racing { font-size: 1rem }
   .heat { font-size: 1.15rem }
+}
+
+/* On its side, the cellar has the window's height, and its captions and buttons go beside it. */
+@media (min-aspect-ratio: 7 / 4) and (max-height: 32rem) {
+  .arena {
+    --beside-cellar: clamp(12rem, 34vw, 21.5rem);
+    display: grid;
+    grid-template:
+      "stage heat" auto
+      "stage commentary" 1fr
+      "stage transport" auto / minmax(0, calc((100svh - 1rem) * 4 / 3)) var(--beside-cellar);
+    justify-content: center;
+    column-gap: 0.75rem;
+    scroll-margin-block: 0.5rem;
+  }
+  .scene { display: contents }
+  .stage { grid-area: stage; align-self: start }
+  .heat { grid-area: heat; flex-direction: column }
+  .commentary { grid-area: commentary }
+  .transport { grid-area: transport }
+  .transport .primary { flex: 1 1 100% }
+  .transport input { flex-basis: 4rem }
+}
+
+/* In a short window that's too narrow for that, small captions leave more room for the cellar. */
+@media (aspect-ratio < 7 / 4) and (height <= 29rem) and (height < calc(75vw + 7rem)) {
+  .heat { min-height: 0; margin-top: 0.1rem; font-size: 1rem }
+  .commentary, .commentary.racing { min-height: 1.7rem; margin: 0; font-size: 0.75rem }
+  .commentary { line-height: 1.1 }
+  .transport .primary { min-width: 8.5rem }
+  .transport input { flex-basis: 2rem; min-width: 0 }
 }

@@ -18,9 +18,11 @@ view Page() {
       </p>
     </header>
     <section id="arena" class="arena" aria-label="The race">
-      <Stage/>
-      if game.is_match { <HeatBanner/> }
-      <Commentary/>
+      <div class="scene">
+        <Stage/>
+        if game.is_match { <HeatBanner/> }
+        <Commentary/>
+      </div>
       <Transport/>
     </section>
     <Controls/>

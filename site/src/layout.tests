@@ -48,7 +48,8 @@ test "on a turned phone, a whole match is in view with no more scrolling" {
 fn windows() -> List<(Int, Int)> {
   var sizes: List<(Int, Int)> = [
     (360, 320), (360, 381), (360, 383), (449, 448), (480, 320), (559, 320), (560, 320), (785, 449),
-    (785, 450), (864, 700), (865, 495), (895, 512), (896, 512), (1200, 513), (2400, 320),
+    (785, 450), (812, 465), (864, 700), (865, 495), (895, 512), (896, 512), (1200, 513),
+    (2400, 320),
   ]
   var rng = random.new(1)
   for _ in 0..15 { sizes.push((rng.between(360, 1100), rng.between(320, 700))) }

@@ -19,12 +19,18 @@ pub view MatchButton() {
   </div>
 }
 
+// If the window is too short for every row of buttons, it's the last row that stays out of view.
+pub fn bring_into_view() {
+  Window.scroll_into_view("arena")
+  Window.scroll_into_view("cellar")
+}
+
 pub view HeatBanner() {
   // On a phone, the button that led here may be a long way below the cellar.
   task show_cellar {
-    restart on game.contest.setup
+    restart on game.contest.setup, game.contest.heat()
 
-    Window.scroll_into_view("arena")
+    bring_into_view()
   }
 
   <p class="heat" role="status">

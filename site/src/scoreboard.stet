@@ -4,6 +4,7 @@ import ./art/tints
 import ./commentary
 import ./game
 import ./history
+import ./match_controls
 import ./rules/standings { Standing }
 
 pub view Scoreboard() {
@@ -60,7 +61,7 @@ view Line(standing: Standing) {
 view CountedHeats() {
   fn watch(heat: Int) {
     game.play_heat(heat)
-    Window.scroll_into_view("arena")
+    match_controls.bring_into_view()
   }
 
   <div class="counted">

@@ -6,6 +6,9 @@ import ../rules/arranging
 // The cellar's width in a window of 360 pixels.
 const phone = 336.0
 
+// Its width when that window is only 320 high.
+const smallest = 296.0
+
 const odd_names: List<Text> = ["I", "Mabel", "Zoë & co", "Maximilianus", "山".repeat(12)]
 
 data Laid { cellar: Cellar, entrants: List<Entrant>, tags: List<NameTag>, font_size: Int }
@@ -62,7 +65,7 @@ test "nor does one in a heap of long names" {
 test "where the page puts potatoes, twelve letters are readable with any phrase" (seed: u32) {
   var setup = Setup { ..Setup.opening(), phrase: samples.any_phrase(seed) }
   for _ in 0..seed % 3 { arranging.add(edit setup, arranging.roomiest_spot(setup)) }
-  laid = lay_out(setup, List.filled(5, "Maximilianus"), phone)
+  laid = lay_out(setup, List.filled(5, "Maximilianus"), each(phone, smallest))
   expect laid.tags.all(it => it.font_size == laid.font_size)
 }
 

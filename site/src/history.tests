@@ -248,6 +248,38 @@ test "a race that was brought back can still be renamed during its replay" {
   }
 }
 
+fn tagged(tab: BrowserTab) -> Text { tab.texts(css(".name-tag")).join(" ") }
+
+test "on a later visit, an entry keeps its names until others are typed" {
+  set_time_limit(120s)
+  tab = open_tab("/")
+  tab.type("Name of potato 3", "Ada")
+  skip_to_end(tab)
+  tab.visit("/")
+  tab.click(css(".history button"))
+  expect tagged(tab) == "Otis Mabel Ada"
+
+  tab.visit("/")
+  for i, name in ["Xia", "Yan", "Zed"] { tab.type("Name of potato {i + 1}", name) }
+  tab.click(css(".history button"))
+  expect tagged(tab) == "Xia Yan Zed" and tab.is_visible("Zed wins, and bursts into leaf!")
+  expect entries(tab) == ["Zed #311 Best spuds forever"]
+  tab.reload()
+  expect entries(tab) == ["Zed #311 Best spuds forever"]
+}
+
+test "once one name is typed, the entry also takes those that came with the address" {
+  set_time_limit(120s)
+  tab = open_tab("/")
+  skip_to_end(tab)
+  tab.click("Replay")
+  tab.type("Name of potato 1", "Ann")
+  tab.reload()
+  tab.type("Name of potato 3", "Zed")
+  tab.click(css(".history button"))
+  expect tagged(tab) == "Ann Mabel Zed" and entries(tab) == ["Zed #311 Best spuds forever"]
+}
+
 fn press_match(tab: BrowserTab) { tab.click(css(".history button", showing: "Match")) }
 
 test "a finished match is listed apart from its first heat, comes back, and can be forgotten" {
@@ -371,6 +403,20 @@ test "a link's names don't replace an unfinished match's until a heat has counte
     press_match(tab)
     expect tab.value("Name of potato 1") == name
   }
+}
+
+test "on a later visit, an unfinished match gives way to one with a typed name" {
+  set_time_limit(120s)
+  tab = open_tab("/")
+  for name in ["Ann", "Xia"] {
+    tab.visit("/")
+    tab.type("Name of potato 1", name)
+    for button in ["Play a match", "Leave the match"] { tab.click(button) }
+  }
+
+  expect entries(tab) == ["Not finished Match #311 Best spuds forever"]
+  press_match(tab)
+  expect tagged(tab) == "Xia Mabel Priya" and heat(tab) == "Heat 1 of 3"
 }
 
 // A match as README.md describes it.

@@ -419,6 +419,76 @@ test "on a later visit, an unfinished match gives way to one with a typed name" 
   expect tagged(tab) == "Xia Mabel Priya" and heat(tab) == "Heat 1 of 3"
 }
 
+// What an entry is for, and how its race comes to be on show under other names.
+type Kind = winner | unfinished | unfinished_match | finished_match
+type Arrival = link | reload | other_tab | other_entry
+
+// Lists seed 1 with Ada on its first potato, and seed 2 with Otis.
+fn list_as(tab: BrowserTab, kind: Kind) {
+  tab.visit(link_to(2))
+  skip_to_end(tab)
+  use_seed(tab, 1)
+  tab.type("Name of potato 1", "Ada")
+  if kind is :unfinished_match | :finished_match { tab.click("Play a match") }
+  if kind is :winner | :finished_match {
+    finish_heats(tab, if kind == :winner { 1 } else { 3 })
+  }
+
+  tab.click(css(".history button", showing: "#2 I"))
+}
+
+test "however a race came to be on show, its entry takes its names just if one was typed" {
+  set_time_limit(960s)
+  kind = Kind.all[each(0..Kind.all.size)]
+  (tab, other) = (open_tab(link_to(1)), open_tab(link_to(1)))
+  for arrival in Arrival.all {
+    for is_typed in [false, true] {
+      if not entries(tab).is_empty() { tab.click("Forget these races") }
+      if arrival == :other_tab { tab.visit(link_to(1)) }
+      list_as(if arrival == :other_tab { other } else { tab }, kind)
+      match arrival {
+        :link => tab.visit(link_to(1))
+        :reload => {
+          use_seed(tab, 1)
+          tab.type("Name of potato 2", "Bo")
+          tab.reload()
+        }
+        :other_tab => {}
+        :other_entry => use_seed(tab, 1)
+      }
+
+      if is_typed { tab.type("Name of potato 3", "Zed") }
+      takes_them = is_typed and kind != :finished_match
+      expected = if takes_them { tagged(tab) } else { "Ada Mabel Priya" }
+      if kind is :unfinished_match | :finished_match { tab.click("Play a match") }
+
+      // It's left either for its own entry or for another.
+      for seed in if Int(arrival) % 2 == 0 { [1, 1] } else { [2, 1] } {
+        tab.click(css(".history button", showing: "#{seed} I"))
+      }
+
+      if heat(tab) != "" { tab.click("Leave the match") }
+      expect (arrival, is_typed, tagged(tab)) == (arrival, is_typed, expected)
+    }
+  }
+}
+
+test "an entry that's further on than its match takes typed names, and keeps its heats" {
+  set_time_limit(120s)
+  tab = open_tab(link_to(1))
+  tab.click("Play a match")
+  finish_heats(tab, 2)
+  counted = standings(tab)
+  tab.click("Leave the match")
+  tab.type("Name of potato 1", "Xia")
+  tab.click("Play a match")
+  press_match(tab)
+  tab.visit("/")
+  press_match(tab)
+  expect heat(tab) == "Heat 2 of 3"
+    and standings(tab) == counted.map(it => it.replace("Otis", "Xia"))
+}
+
 // A match as README.md describes it.
 data Place { heat: Int = 1, counted: Int = 0 }
 

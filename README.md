@@ -49,7 +49,8 @@ One race isn't fair, so a match gives every friend a turn on every potato.
 ### The list of races
 
 - It's kept on the device, and the page says so. After a reload or on a later visit it has the same entries in the same order, and the same one is next to be dropped. A listed winner brings back the very race that it won.
-- A race is listed once, whatever its potatoes are called. Its entry takes the names on show when it's finished again, and follows a change that's made at its finish or before an entry is pressed. Otherwise, names that came with the address don't replace the entry's.
+- A race is listed once, whatever its potatoes are called. Its entry takes the names on show when it's finished again, and follows a change that's made at its finish.
+- Once you've typed a name, pressing an entry gives all the names on show to their own race's entry, on any visit. That lasts until a reload, or until an entry brings back other names. With nothing typed, the entry keeps its own.
 - The address decides which race is on show. Opening the page or a link adds nothing to the list and drops nothing. No link or poster carries the list.
 - Tabs share one list, and a race finished in one doesn't erase a race finished in another.
 - *Forget these races* empties it in every tab, and leaves no name or phrase in what the page has stored. The race on show stays as it is, and isn't listed again just for standing at its finish, even with a new name. Racing it to the finish again lists it.
@@ -60,8 +61,8 @@ Those rules cover matches too, with these added:
 - Heats aren't listed. A match is marked "Match", has its first seed, and is separate from its heat 1 as an ordinary race.
 - A match's finish is that of its last heat. It's then one of the eight winners, under its champions' names, and brings back that finish and the final standings.
 - An unfinished match that's left, by the button or by pressing an entry, is listed as "Not finished", and comes back as after a reload.
-- A match is listed once, even if it's started again. A finished entry keeps its finish and its names until the match is finished again. An unfinished entry gives way to the match that was left last, though names that came with the address replace its own only if a heat has counted.
-- Pressing the entry of the match on show takes no counted heat away from that entry.
+- A match is listed once, even if it's started again. A finished entry keeps its finish and its names until the match is finished again. An unfinished entry gives way to the match that was left last, though it takes other names only if one was typed or a heat has counted.
+- Pressing the entry of the match on show takes no counted heat away from that entry. If it's unfinished, it still takes names that were typed.
 
 ## The rules that it keeps
 

@@ -16,6 +16,9 @@ import ./rules/variety { Variety }
 
 pub var contest = contest_in_address() else Contest { setup: Setup.opening() }
 
+// This is false while the names are just those that came with the address, or with an entry.
+pub var has_typed_name = false
+
 pub live is_match = @contest.is_match()
 pub live setup = @contest.on_show()
 
@@ -86,6 +89,11 @@ pub fn restore(other: Contest) {
   @contest = other
 }
 
+pub fn bring_back(listed: Contest) {
+  if listed.setup.names() != @contest.setup.names() { @has_typed_name = false }
+  restore(listed)
+}
+
 // Picks any seed but the present one.
 pub fn reseed() {
   set_seed((@seed + Random.below(max_seed - 1)) % max_seed + 1)
@@ -95,6 +103,7 @@ pub fn reseed() {
 pub fn rename(position: Int, name: Str) {
   if @is_match { return }
   @contest.setup.potatoes[position].name = first_characters(name, max_name_length)
+  @has_typed_name = true
 }
 
 // A link with a longer phrase would be refused.

@@ -7,11 +7,6 @@ import ./playback
 import ./rules/contest { Contest }
 import ./rules/recent { PastRace }
 
-live names = game.contest.setup.names()
-
-// The names that this tab opened with, or that it last gave to the list or took from it.
-var known_names = @names
-
 // A match's finish is that of its last heat.
 live shows_finish = game.is_won
   and (not game.is_match or (game.contest.is_decided() and game.contest.is_at_last_heat()))
@@ -31,10 +26,7 @@ task update_entry {
 }
 
 // Lists the race or match that's on show, or brings its entry up to date.
-fn remember() {
-  past.see(game.contest, winners())
-  @known_names = @names
-}
+fn remember() { past.see(game.contest, winners()) }
 
 fn winners() -> List<Int> {
   if game.is_match { return game.champions }
@@ -49,8 +41,11 @@ pub fn leave_match() {
 fn go_back_to(chosen: PastRace) {
   is_on_show = chosen.is_entry_for(game.contest)
   is_further_on = is_on_show and chosen.contest().counted() > game.contest.counted()
-  is_set_aside = may_set_aside() and not is_further_on
-  if is_set_aside { remember() }
+  is_set_aside = may_set_aside() and (game.has_typed_name or not is_further_on)
+  if is_set_aside {
+    progress = if is_further_on { chosen.progress } else { game.contest.progress }
+    past.see(Contest { ..game.contest, progress }, winners())
+  }
 
   // If it's the one that was just set aside, its entry now has newer names, or more heats.
   entry = if is_set_aside and is_on_show {
@@ -59,21 +54,21 @@ fn go_back_to(chosen: PastRace) {
     chosen
   }
 
-  game.restore(entry.contest())
-  @known_names = @names
+  game.bring_back(entry.contest())
   if entry.is_finished() { playback.pause_at(game.running_time) }
 }
 
 fn may_set_aside() -> Bool {
   // A finish was listed when it was reached, so if it has left the list, it stays off.
   listed = past.entry_for(game.contest) else return winners().is_empty()
+  if listed.setup.names() == game.contest.setup.names() { return true }
 
   // New names on a finished match would crown someone who hasn't won it yet.
-  if game.is_match and listed.is_finished() { return listed.setup.names() == @names }
+  if game.is_match and listed.is_finished() { return false }
 
   // Names that another visit or tab gave the race mustn't be lost to those that are on show here,
-  // unless these have a heat to lose.
-  [@known_names, @names].has(listed.setup.names()) or game.contest.counted() > 0
+  // unless one of these was typed, or they have a heat to lose.
+  game.has_typed_name or game.contest.counted() > 0
 }
 
 pub view History() {

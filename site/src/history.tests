@@ -140,6 +140,30 @@ test "after a reload the list is in the same order, and the same race is next to
     == [9, 8, 7, 6, 5, 4, 3, 1].map(it => "#{it} Best spuds forever")
 }
 
+fn nudge_otis(tab: BrowserTab, keys: [Str]) {
+  for key in keys { tab.press_in("Move Otis", key) }
+}
+
+test "a potato that's moved and put back, or a space after the phrase, makes no new race" {
+  set_time_limit(240s)
+  tab = open_tab("/")
+  for seed in 1..=8 { finish(tab, seed) }
+  listed = entries(tab)
+  nudge_otis(tab, ["left", "right"])
+  skip_to_end(tab)
+  expect entries(tab) == listed and listed[7] == "Mabel #1 Best spuds forever"
+
+  tab.type("Your phrase", "best spuds forever ")
+  skip_to_end(tab)
+  expect entries(tab) == ["Priya #8 best spuds forever"] + listed[1..]
+  expect tab.stored_keys(:local).size == 8
+
+  nudge_otis(tab, ["left"])
+  skip_to_end(tab)
+  expect entries(tab)[0].ends_with(" #8 best spuds forever")
+  expect entries(tab)[1..] == ["Priya #8 best spuds forever"] + listed[1..7]
+}
+
 test "after a reload a winner comes back at its finish, and an unfinished race at its start" {
   set_time_limit(120s)
   tab = open_tab("/")
@@ -352,6 +376,19 @@ test "a shared match is listed under all its champions" {
   finish_heats(tab, 4)
   tab.reload()
   expect entries(tab) == ["Otis and Mabel Match #135 Best spuds forever"]
+}
+
+test "a match is listed once, though a potato was moved and put back" {
+  set_time_limit(240s)
+  tab = open_tab("/")
+  for _ in 0..2 {
+    tab.click("Play a match")
+    finish_heats(tab, 3)
+    tab.click("Leave the match")
+    nudge_otis(tab, ["left", "right"])
+  }
+
+  expect entries(tab) == ["Priya Match #311 Best spuds forever"]
 }
 
 test "a finished match is one of the eight winners" {

@@ -1,7 +1,9 @@
 import codec
+import random
 import test_tabs { BrowserTab, TabStorageArea, becomes_true, css, open_tab, wait }
-import ./choosing { finish, finish_heats, link_to }
-import ./reading { celebration, entries, running_time, scrub_to, skip_to_end }
+import ./choosing { choices, finish, finish_heats, link_to }
+import ./reading { attribute, celebration, entries, running_time, scrub_to, skip_to_end }
+import ./rules/setup { Setup, Spot }
 
 with test_tabs
 
@@ -288,6 +290,61 @@ test "races that were stored before there were matches stay listed, and come bac
   expect old_keys.all(key => on_device(tab).has(key))
   tab.click("Ada #311 Best spuds forever")
   expect tab.is_visible("Ada wins, and bursts into leaf!")
+}
+
+// Changes that only sometimes make another race. A cell is about 20 thousandths wide, and a potato
+// that's dropped in a corner rolls out of it.
+type Variation = spelling | letter | name | slip | corner | order | variety | seed
+
+fn varied(kind: Variation, edit rng: random.Rng) -> Setup {
+  var it = Setup { ..Setup.opening(), phrase: "I" }
+  it.potatoes[0].spot = Spot { x: 0, y: 0 }
+  match kind {
+    :spelling => it.phrase = ["i", " I ", "Í", "I%"][rng.below(4)]
+    :letter => it.phrase = ["L", "I I", "i  i", "II"][rng.below(4)]
+    :name => it.potatoes[1].name = "Ada"
+    :slip => it.potatoes[1].spot.x += rng.below(20)
+    :corner => it.potatoes[0].spot = Spot { x: rng.below(150), y: rng.below(100) }
+    :order => it.potatoes.swap(1, 2)
+    :variety => it.potatoes[2].variety = :frost
+    :seed => it.seed = 1
+  }
+
+  it
+}
+
+// The grooves, the seed, and each potato's variety and place, as the page draws them.
+fn race_on(tab: BrowserTab) -> Text {
+  drawn = choices(tab)[2..].chunks(3).map(it => it[1..].join(" "))
+  "{tab.value("Seed")} {drawn.join(" ")} {attribute(tab, css(".grooves path"), "d")}"
+}
+
+test "of races that are already stored, each that looks different is listed, and just once" {
+  set_time_limit(480s)
+  tab = open_tab("/")
+  var rng = random.new(each(1, 2, 3)), different = Set<Text>()
+  for i, kind in Variation.all[..] + [:spelling, :letter, :slip, :corner] {
+    it = varied(kind, edit rng)
+    tab.visit("/?race={link.encode(it)}")
+    different.add(race_on(tab))
+
+    // Some are finished, so that neither kind has more than eight.
+    winner = if i % 2 == 0 { `"winner":0,` } else { "" }
+    text = `{"setup":` + json.encode(it) + ",{winner}\"first_seen\":{i},\"last_seen\":{i}\}"
+    tab.store(:local, "race/{link.encode(it.without_names())}", text)
+  }
+
+  tab.reload()
+  expect entries(tab).size == different.size and 6 <= different.size <= 10
+  var brought_back = Set<Text>()
+  for number in 1..=different.size {
+    tab.click(css(".history button:nth-child({number})"))
+    brought_back.add(race_on(tab))
+    expect entries(tab).size == different.size
+      and tab.count(css(".history [aria-current=true]")) == 1
+  }
+
+  expect brought_back == different
 }
 
 test "a stored match that the controls couldn't reach isn't listed" {

@@ -16,8 +16,9 @@ import ./rules/variety { Variety }
 
 pub var contest = contest_in_address() else Contest { setup: Setup.opening() }
 
-// This is false while the names are just those that came with the address, or with an entry.
+// Each is false while what's on show is just what came with the address, or with an entry.
 pub var has_typed_name = false
+pub var has_typed_phrase = false
 
 pub live is_match = @contest.is_match()
 pub live setup = @contest.on_show()
@@ -91,6 +92,7 @@ pub fn restore(other: Contest) {
 
 pub fn bring_back(listed: Contest) {
   if listed.setup.names() != @contest.setup.names() { @has_typed_name = false }
+  if listed.setup.phrase != @typed { @has_typed_phrase = false }
   restore(listed)
 }
 
@@ -109,6 +111,7 @@ pub fn rename(position: Int, name: Str) {
 // A link with a longer phrase would be refused.
 pub fn set_phrase(text: Str) {
   change(it => it.phrase = first_characters(text, max_characters))
+  @has_typed_phrase = true
 }
 
 pub fn set_seed(new_seed: Seed) { change(it => it.seed = new_seed) }

@@ -4,8 +4,18 @@ import ./commentary
 import ./game
 import ./past
 import ./playback
-import ./rules/contest { Contest }
-import ./rules/recent { PastRace }
+import ./rules/contest { Contest, Progress }
+import ./rules/identity { Identity }
+import ./rules/phrase
+import ./rules/recent { Listing }
+
+// The page has already settled these potatoes, so that isn't done again.
+live shown = Identity {
+  words: phrase.spell(game.setup.phrase).text,
+  seed: game.contest.setup.seed,
+  entrants: game.entrants,
+  is_match: game.is_match,
+}
 
 // A match's finish is that of its last heat.
 live shows_finish = game.is_won
@@ -22,7 +32,7 @@ task update_entry {
   run while @shows_finish
   restart on game.contest
 
-  if past.entry_for(game.contest) is not none { remember() }
+  if past.entry_for(@shown) is not none { remember() }
 }
 
 // Lists the race or match that's on show, or brings its entry up to date.
@@ -34,33 +44,43 @@ fn winners() -> List<Int> {
 }
 
 pub fn leave_match() {
-  if may_set_aside() { remember() }
+  if may_set_aside() { put_aside(game.contest.progress) }
   game.restore(Contest { setup: game.contest.setup })
 }
 
-fn go_back_to(chosen: PastRace) {
-  is_on_show = chosen.is_entry_for(game.contest)
-  is_further_on = is_on_show and chosen.contest().counted() > game.contest.counted()
+fn go_back_to(chosen: Listing) {
+  is_on_show = chosen.identity == @shown
+  is_further_on = is_on_show and chosen.race.contest().counted() > game.contest.counted()
   is_set_aside = may_set_aside() and (game.has_typed_name or not is_further_on)
   if is_set_aside {
-    progress = if is_further_on { chosen.progress } else { game.contest.progress }
-    past.see(Contest { ..game.contest, progress }, winners())
+    put_aside(if is_further_on { chosen.race.progress } else { game.contest.progress })
   }
 
   // If it's the one that was just set aside, its entry now has newer names, or more heats.
   entry = if is_set_aside and is_on_show {
-    past.entry_for(game.contest) else chosen
+    past.entry_for(@shown) else chosen.race
   } else {
-    chosen
+    chosen.race
   }
 
   game.bring_back(entry.contest())
   if entry.is_finished() { playback.pause_at(game.running_time) }
 }
 
+fn put_aside(progress: Progress?) {
+  var setup = game.contest.setup
+
+  // The address may spell the same words another way.
+  if not game.has_typed_phrase and past.entry_for(@shown) is some(listed) {
+    setup.phrase = listed.setup.phrase
+  }
+
+  past.see(Contest { setup, progress }, winners())
+}
+
 fn may_set_aside() -> Bool {
   // A finish was listed when it was reached, so if it has left the list, it stays off.
-  listed = past.entry_for(game.contest) else return winners().is_empty()
+  listed = past.entry_for(@shown) else return winners().is_empty()
   if listed.setup.names() == game.contest.setup.names() { return true }
 
   // New names on a finished match would crown someone who hasn't won it yet.
@@ -74,15 +94,15 @@ fn may_set_aside() -> Bool {
 pub view History() {
   <section class="recent" tabindex="-1">
     <h2>"Recent winners"</h2>
-    if past.races.is_empty() {
+    if past.listings.is_empty() {
       <p>"Finished races wait here, so you can go back to your favorite."</p>
     }
     <div class="history">
-      for race in past.races key past.key_of(race) { <Entry race={race}/> }
+      for it in past.listings key it.identity { <Entry listing={it}/> }
     </div>
     <footer>
       <small>"This list is kept on this device."</small>
-      if not past.races.is_empty() {
+      if not past.listings.is_empty() {
         <button class="small" on.click={past.forget()}>"Forget these races"</button>
       }
     </footer>
@@ -94,19 +114,20 @@ pub view History() {
   </section>
 }
 
-view Entry(race: PastRace) {
-  live contest = race.contest()
-  live tint = race.winner.map(it => tints.sprout(@contest.potato_of(it).variety)) else tints.faint
+view Entry(listing: Listing) {
+  live race = listing.race
+  live contest = @race.contest()
+  live tint = @race.winner.map(it => tints.sprout(@contest.potato_of(it).variety)) else tints.faint
 
   <button
     class="plain"
-    aria-current={race.is_entry_for(game.contest)}
+    aria-current={listing.identity == @shown}
     style.--sprout="{@tint.color()}"
-    on.click={go_back_to(race)}
+    on.click={go_back_to(listing)}
   >
-    <strong class.shared={not race.tied_with.is_empty()}>
-      if race.is_finished() {
-        {commentary.listed(race.setup, race.winners())}
+    <strong class.shared={not @race.tied_with.is_empty()}>
+      if @race.is_finished() {
+        {commentary.listed(@race.setup, @race.winners())}
       } else {
         "Not finished"
       }
@@ -114,7 +135,7 @@ view Entry(race: PastRace) {
     " "
     <small>
       if @contest.is_match() { <b>"Match"</b>" " }
-      "#{race.setup.seed} {race.setup.phrase}"
+      "#{@race.setup.seed} {@race.setup.phrase}"
     </small>
   </button>
 }

@@ -164,6 +164,23 @@ test "a potato that's moved and put back, or a space after the phrase, makes no 
   expect entries(tab)[1..] == ["Priya #8 best spuds forever"] + listed[1..7]
 }
 
+test "an entry takes another spelling that's typed, but not one that came with the address" {
+  set_time_limit(120s)
+  tab = open_tab(link_to(2))
+  skip_to_end(tab)
+  tab.visit(link_to(1))
+  tab.type("Your phrase", "i")
+  if each(false, true) { skip_to_end(tab) }
+  tab.click(css(".history button", showing: "#2 I"))
+  for spelling in ["i", "Í"] {
+    tab.visit(link_to(1))
+    if spelling != "i" { tab.type("Your phrase", spelling) }
+    tab.click(css(".history button", showing: "#1 "))
+    expect tab.value("Your phrase") == spelling and entries(tab).size == 2
+    expect tab.is_focused(css(".history button", showing: "#1 {spelling}"))
+  }
+}
+
 test "after a reload a winner comes back at its finish, and an unfinished race at its start" {
   set_time_limit(120s)
   tab = open_tab("/")

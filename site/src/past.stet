@@ -6,45 +6,46 @@ import browser
 import json
 import storage
 import ./rules/contest { Contest }
+import ./rules/identity { Identity }
 import ./rules/link
-import ./rules/recent { PastRace }
+import ./rules/recent { Listing, PastRace }
 
 const race_prefix = "race/"
 
 // A tab that's been open since before there were matches would take one for an ordinary race.
 const match_prefix = "match/"
 
-var stored = read(stored_keys())
+var stored = read(stored_keys(), [])
 
 // These are what the device wouldn't take, and last until a reload.
-var unstored: List<PastRace> = []
+var unstored: List<Listing> = []
 
 live others_races = storage.watch(race_prefix, on.outside_change: catch_up())
 live others_matches = storage.watch(match_prefix, on.outside_change: catch_up())
 
 // They keep their order while someone goes from one to another, even two that were listed at once.
-pub live races = recent.latest(@unstored + @stored)
-  .sorted_by(it => (not it.is_finished(), -Int(it.first_seen), key_of(it)))
+pub live listings = recent.latest(@unstored + @stored)
+  .sorted_by(it => (not it.race.is_finished(), -Int(it.race.first_seen), key_of(it.race)))
 
 pub live is_all_stored = @unstored.is_empty()
 
-pub fn entry_for(contest: Contest) -> PastRace? {
+pub fn entry_for(identity: Identity) -> PastRace? {
   catch_up()
-  recent.entry_for(@races, contest)
+  recent.entry_for(@listings, identity)
 }
 
 pub fn see(contest: Contest, winners: [Int]) {
   old_keys = stored_keys()
   catch_up()
-  wanted = recent.after_seeing(@races, contest, winners)
-  @unstored = wanted.filter(it => not store(it))
+  wanted = recent.after_seeing(@listings, contest, winners)
+  @unstored = wanted.filter(it => not store(it.race))
 
   // A dropped race stays on the device until the one that takes its place is there.
   if @is_all_stored {
-    erase(old_keys.filter(key => not wanted.any(it => key_of(it) == key)))
+    erase(old_keys.filter(key => not wanted.any(it => key_of(it.race) == key)))
   }
 
-  catch_up()
+  @stored = read(stored_keys(), wanted)
 }
 
 pub fn forget() {
@@ -72,9 +73,11 @@ fn forgetting_channel() -> BroadcastChannel? {
 }
 
 // This also comes before each change, since a tab that was frozen hasn't heard from the others.
-fn catch_up() { @stored = read(stored_keys()) }
+fn catch_up() { @stored = read(stored_keys(), @stored) }
 
-pub fn key_of(race: PastRace) -> Text {
+// One race can be typed and placed in several ways, each with its own key. The list shows only one
+// of them, and `see` erases the rest.
+fn key_of(race: PastRace) -> Text {
   prefix = if race.progress is none { race_prefix } else { match_prefix }
   prefix + link.encode(race.setup.without_names())
 }
@@ -83,10 +86,11 @@ fn stored_keys() -> List<Text> {
   Storage.keys(:local).filter(key => key.starts_with(race_prefix) or key.starts_with(match_prefix))
 }
 
-fn read(keys: [Text]) -> List<PastRace> {
+fn read(keys: [Text], known: [Listing]) -> List<Listing> {
   keys
     .filter_map(key => json.try_decode<PastRace>(try Storage.get(:local, key)))
     .filter(race => link.can_reach(race.contest()))
+    .map(race => Listing(race, known))
 }
 
 // Returns false if the device wouldn't take it.

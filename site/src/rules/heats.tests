@@ -4,7 +4,7 @@ import ./setup { Spot }
 test "the second heat has the next seed, and every name is one potato further down" {
   second = setup_of(Setup.opening(), 2)
   expect second.seed == 312 and second.names() == ["Priya", "Otis", "Mabel"]
-  expect Setup { ..second, seed: 311 }.is_same_race(Setup.opening())
+  expect Setup { ..second, seed: 311 }.without_names() == Setup.opening().without_names()
 }
 
 test "seed 1 comes after 9999" {

@@ -2,6 +2,7 @@
 import json { Json }
 import ./contest { Contest, Progress }
 import ./heats
+import ./identity { Identity }
 import ./link
 import ./setup { Setup }
 
@@ -47,10 +48,29 @@ pub fn PastRace.winners(self) -> List<Int> {
   if @winner is some(winner) { [winner] + @tied_with } else { [] }
 }
 
-// A match is separate from its first heat as an ordinary race, and is the same however far it got.
-pub fn PastRace.is_entry_for(self, contest: Contest) -> Bool {
-  @setup.is_same_race(contest.setup) and (@progress is not none) == contest.is_match()
+// Settling a race's potatoes is too slow to do for every comparison, so its identity is kept.
+pub type Listing { pub readonly race: PastRace, pub readonly identity: Identity }
+  claim @identity == Identity(@race.setup, @race.progress is not none)
+
+// The identity is taken from one of `known` if it can be.
+pub fn Listing.new(race: PastRace, known: [Listing]) -> Listing {
+  claim result.race == race
+
+  Listing { race, identity: identify(race.contest(), known) }
 }
+
+fn identify(contest: Contest, known: [Listing]) -> Identity {
+  claim result == Identity(contest.setup, contest.is_match())
+
+  for it in known {
+    is_match = it.race.progress is not none
+    if it.race.setup == contest.setup and is_match == contest.is_match() { return it.identity }
+  }
+
+  Identity(contest.setup, contest.is_match())
+}
+
+fn Listing.is_finished(self) -> Bool { @race.is_finished() }
 
 // A match that has been decided comes back at its last heat, whichever was on show.
 fn progress_to_keep(contest: Contest) -> Progress? {
@@ -59,61 +79,61 @@ fn progress_to_keep(contest: Contest) -> Progress? {
 }
 
 // A race is dropped only for eight of its own kind, none of which was seen longer ago.
-spec fn is_kept_or_crowded_out(race: PastRace, kept: [PastRace]) -> Bool {
-  (any it in kept { it.is_entry_for(race.contest()) })
-    or (kept.count(it => it.is_finished() == race.is_finished()) >= 8 and every it in kept {
-      it.is_finished() != race.is_finished() or it.last_seen >= race.last_seen
+spec fn is_kept_or_crowded_out(listing: Listing, kept: [Listing]) -> Bool {
+  (any it in kept { it.identity == listing.identity })
+    or (kept.count(it => it.is_finished() == listing.is_finished()) >= 8 and every it in kept {
+      it.is_finished() != listing.is_finished() or it.race.last_seen >= listing.race.last_seen
     })
 }
 
 // Returns the races of each kind that were seen last. If one is there twice, its finish is kept.
-pub fn latest(races: [PastRace]) -> List<PastRace> {
-  claim every race in result { races.has(race) }
+pub fn latest(listings: [Listing]) -> List<Listing> {
+  claim every it in result { listings.has(it) }
   claim result.count(it => it.is_finished()) <= 8 and result.count(it => not it.is_finished()) <= 8
   claim every later in 0..result.size {
-    every earlier in 0..later { not result[earlier].is_entry_for(result[later].contest()) }
+    every earlier in 0..later { result[earlier].identity != result[later].identity }
   }
 
-  claim every race in races { is_kept_or_crowded_out(race, result) }
+  claim every it in listings { is_kept_or_crowded_out(it, result) }
 
-  in_order = races.sorted_by(it => (not it.is_finished(), -Int(it.last_seen)))
-  var kept = List<PastRace>()
-  for i, race in in_order {
+  in_order = listings.sorted_by(it => (not it.is_finished(), -Int(it.race.last_seen)))
+  var kept = List<Listing>()
+  for i, listing in in_order {
     invariant every it in kept { in_order[..i].has(it) }
     invariant every it in in_order[..i] { is_kept_or_crowded_out(it, kept) }
 
-    has_room = kept.count(it => it.is_finished() == race.is_finished()) < most_kept
-    if has_room and entry_for(kept, race.contest()) is none { kept.push(race) }
+    has_room = kept.count(it => it.is_finished() == listing.is_finished()) < most_kept
+    if has_room and entry_for(kept, listing.identity) is none { kept.push(listing) }
   }
 
   kept
 }
 
-pub fn entry_for(races: [PastRace], contest: Contest) -> PastRace? {
-  races.first_where(it => it.is_entry_for(contest))
+pub fn entry_for(listings: [Listing], identity: Identity) -> PastRace? {
+  listings.first_where(it => it.identity == identity)?.race
 }
 
 // Lists a race, or brings its entry up to date. There are no `winners` until it has been won.
-pub fn after_seeing(races: [PastRace], contest: Contest, winners: [Int]) -> List<PastRace> {
-  claim if every it in races { it.last_seen < u32.max_value() } {
+pub fn after_seeing(listings: [Listing], contest: Contest, winners: [Int]) -> List<Listing> {
+  spec seen = Identity(contest.setup, contest.is_match())
+  claim if every it in listings { it.race.last_seen < u32.max_value() } {
     any it in result {
-      it.setup == contest.setup
-        and it.is_entry_for(contest)
-        and (winners.is_empty() or it.winners() == winners)
-        and (it.is_finished() or it.progress == contest.progress)
+      it.race.setup == contest.setup
+        and it.identity == seen
+        and (winners.is_empty() or it.race.winners() == winners)
+        and (it.is_finished() or it.race.progress == contest.progress)
     }
   }
 
   claim every it in result {
-    (it.setup == contest.setup and it.is_entry_for(contest)) or races.has(it)
+    (it.race.setup == contest.setup and it.identity == seen) or listings.has(it)
   }
 
-  claim every it in races {
-    it.is_entry_for(contest) or is_kept_or_crowded_out(it, result)
-  }
+  claim every it in listings { it.identity == seen or is_kept_or_crowded_out(it, result) }
 
-  earlier = entry_for(races, contest)
-  highest = races.map(it => it.last_seen).max() else 0
+  identity = identify(contest, listings)
+  earlier = entry_for(listings, identity)
+  highest = listings.map(it => it.race.last_seen).max() else 0
 
   // Only a number that was stored by hand has no next, and it mustn't stop races being listed.
   now = highest.checked_add(1) else highest
@@ -130,12 +150,10 @@ pub fn after_seeing(races: [PastRace], contest: Contest, winners: [Int]) -> List
     }
   }
 
-  all = [race] + races.filter(it => not it.is_entry_for(contest))
+  all = [Listing { race, identity }] + listings.filter(it => it.identity != identity)
   kept = latest(all)
   prove is_kept_or_crowded_out(all[0], kept)
-  prove every it in kept {
-    it == all[0] or (races.has(it) and not it.is_entry_for(contest))
-  }
+  prove every it in kept { it == all[0] or (listings.has(it) and it.identity != identity) }
 
   kept
 }

@@ -34,9 +34,6 @@ pub fn Setup.position_of(self, variety: Variety) -> Int? {
   @potatoes.find_where(it => it.variety == variety)
 }
 
-// Names make no difference to a race.
-pub fn Setup.is_same_race(self, other: Setup) -> Bool { @without_names() == other.without_names() }
-
 pub fn Setup.without_names(self) -> Setup {
   Setup { ..self, potatoes: @potatoes.map(it => Potato { ..it, name: "" }) }
 }

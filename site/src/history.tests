@@ -384,6 +384,26 @@ test "so is one that's left at a heat's finish by pressing an entry, until it's 
   expect entries(tab).size == 2 and not tab.is_visible("Not finished")
 }
 
+test "pressing the oldest unfinished entry of a full list keeps it, and its heats" {
+  set_time_limit(240s)
+  tab = open_tab("/")
+  for seed in 1..=8 {
+    use_seed(tab, seed)
+    tab.click("Play a match")
+    if seed == 1 { finish_heats(tab, 2) }
+    tab.click("Leave the match")
+  }
+
+  tab.click(css(".history button", showing: "#1 "))
+  expect tab.texts(css(".history small"))
+    == ["#8 Best spuds forever"] + [8, 7, 6, 5, 4, 3, 1].map(it => "Match #{it} Best spuds forever")
+  tab.visit("/")
+  tab.click(css(".history button", showing: "#1 "))
+  expect heat(tab) == "Heat 2 of 3"
+  expect standings(tab).map(it => it.words().list()[1..3].join(" "))
+    == ["Mabel 3+1", "Otis 0+3", "Priya 1+0"]
+}
+
 test "a shared match is listed under all its champions" {
   set_time_limit(120s)
   tab = open_tab("/")

@@ -204,11 +204,16 @@ fn Model.see(edit self, seed: Int, is_finished: Bool) {
   if not @listed.has(seed) { @listed.insert(0, seed) }
   if is_finished or @finished.has(seed) {
     @unfinished.retain(it => it != seed)
-    see(edit @finished, seed)
+    @finished = [seed] + @finished.filter(it => it != seed)
   } else {
-    see(edit @unfinished, seed)
+    @unfinished = [seed] + @unfinished.filter(it => it != seed)
   }
+}
 
+// Those that were seen longest ago go, once everything in a step has been seen.
+fn Model.make_room(edit self) {
+  @finished.truncate(8)
+  @unfinished.truncate(8)
   @listed = @listed.filter(it => @finished.has(it) or @unfinished.has(it))
 }
 
@@ -243,13 +248,33 @@ test "two tabs show one list, through any order of racing, going back, reloads a
       expect tab.value("Seed") == "{chosen}"
       expect tab.is_visible("Replay") == model.finished.has(chosen)
       if not is_at_finish or model.listed.has(on_show) { model.see(on_show, is_at_finish) }
-      if model.finished.has(chosen) { model.see(chosen, true) }
+      model.see(chosen, false)
     }
 
+    model.make_room()
     for either in tabs { model.expect_shown_in(either) }
   }
 
   expect model.finished.size == 8 and model.unfinished.size == 8
+}
+
+test "whichever entry of a full list is pressed, it keeps its place, and was seen last" {
+  set_time_limit(480s)
+  tab = open_tab(link_to(1))
+  skip_to_end(tab)
+  var rng = random.new(1), model = Model {}
+  model.see(1, true)
+  for fresh in 2..=30 {
+    use_seed(tab, fresh)
+    candidates = model.unfinished[..]
+    chosen = if candidates.size < 8 { 1 } else { candidates[[7, 6, rng.below(8)][fresh % 3]] }
+    tab.click(css(".history button", showing: "#{chosen} I"))
+    for seed in [fresh, chosen] { model.see(seed, false) }
+    model.make_room()
+    model.expect_shown_in(tab)
+    if rng.below(4) == 0 { tab.reload() }
+    expect tab.texts(css(".history [aria-current=true] small")) == ["#{chosen} I"]
+  }
 }
 
 test "on a later visit, the opening race's names don't replace those that it was won with" {

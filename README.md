@@ -52,6 +52,7 @@ One race isn't fair, so a match gives every friend a turn on every potato.
 - A race is listed once. Two are the same when the potatoes write the same words, and have the same seed, the same varieties in the same order, and the same starting places on the wall. Of copies that are already stored, the one seen last is listed, or a finished one if there is one.
 - An entry takes the names and the phrase's spelling on show when its race is finished again, and follows a change of name that's made at its finish. A race that's left also gives its entry a spelling that was typed, but not one that came with the address.
 - Once you've typed a name, pressing an entry gives all the names on show to their own race's entry, on any visit. That lasts until a reload, or until an entry brings back other names. With nothing typed, the entry keeps its own.
+- A pressed entry is the one seen last, whether it's finished or not. It stays, and if room is needed, the one seen longest ago goes.
 - The address decides which race is on show. Opening the page or a link adds nothing to the list and drops nothing. No link or poster carries the list.
 - Tabs share one list, and a race finished in one doesn't erase a race finished in another.
 - *Forget these races* empties it in every tab, and leaves no name or phrase in what the page has stored. The race on show stays as it is, and isn't listed again just for standing at its finish, even with a new name. Racing it to the finish again lists it.
@@ -86,7 +87,7 @@ In the table, the *panel* is the phrase with its margin, and the *shaft* is the 
 | In a whole match, every friend races every potato equally often. | Each friend's name is on each potato in just one heat, or in two if there are two potatoes. | That the page plays those heats, and which names are refused. |
 | A heat is, move for move, the ordinary race with its placement and seed. | Heat 1 is the race that the match began with. Each later one has the same phrase, varieties and places, the next seed, and every name one potato further down. | That the page draws and scores that very race, and that nothing can be changed during a match. |
 | The standings are just those of the heats counted, each once. | Given some heats, every friend has one line, with the points, wins and tiles of the potato that had their name in each. Places and their order follow the scoring, nobody is first with fewer points than a rival, and a heat's winner takes more from it than any rival. Counting a heat adds that heat alone, and showing another changes no count. | That the page counts a heat as the keyhole is touched, and passes just the counted heats to the standings. Two tabs are compared with a model, through replays, scrubbing, reloads and the list. Who is announced as champion, and a poster's standings. |
-| The list keeps the races that were seen last. A match counts as one race. | The list has at most eight winners and eight unfinished races, and none twice. A race is left off only for eight of its own kind that are marked as seen no earlier. Adding a race lists it with its setup and any winners, for the first four billion additions, and alters no other entry. An unfinished match is listed with its heat and count, unless it's listed as finished. | Which races are marked as seen last. Pressing a "Not finished" entry doesn't mark it, so it can still be the next to go. That an entry is finished just when its race has been. Storing, reading back and forgetting, the buttons' order, what counts as the same race, and that an entry brings back its race. Two tabs are compared with a model, through reloads and links. |
+| The list keeps the races that were seen last. A match counts as one race. | The list has at most eight winners and eight unfinished races, and none twice. A race is left off only for eight of its own kind that are marked as seen no earlier. Adding a race lists it with its setup and any winners, for the first four billion additions, and alters no other entry. An unfinished match is listed with its heat and count, unless it's listed as finished. | Which races are marked as seen last. That an entry is finished just when its race has been. Storing, reading back and forgetting, the buttons' order, what counts as the same race, and that an entry brings back its race. Two tabs are compared with a model, through reloads and links. |
 | The poster shows the page's race. | Nothing. | At six moments of a race, a downloaded poster has the page's tiles, stems and faces, and other posters are compared with their races at many more. It gives the page's result as the winner touches the keyhole, loops with no jump, and shows the finish if it can't be animated. The tests play the file by SVG's rules, and not in a browser. The poster leaves out the page's sparks and glowing tips. |
 
 Some rules are checked as the code runs. The build checks that each glyph stays in its box. Each way of wrapping a phrase is checked against its text, and is passed over if it doesn't read the same. A link or a stored race is refused if it repeats a variety, or if its phrase, names, seed, places or number of potatoes are outside the controls' limits. A match is also refused if it couldn't have been started, or if its heat or count couldn't have been reached.

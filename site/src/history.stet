@@ -49,20 +49,15 @@ pub fn leave_match() {
 }
 
 fn go_back_to(chosen: Listing) {
-  is_on_show = chosen.identity == @shown
-  is_further_on = is_on_show and chosen.race.contest().counted() > game.contest.counted()
-  is_set_aside = may_set_aside() and (game.has_typed_name or not is_further_on)
-  if is_set_aside {
-    put_aside(if is_further_on { chosen.race.progress } else { game.contest.progress })
+  // It's marked as seen first too, or making room for the race on show could drop it.
+  listed = past.see_again(chosen.identity) else chosen.race
+  is_further_on = chosen.identity == @shown and listed.contest().counted() > game.contest.counted()
+  if may_set_aside() and (game.has_typed_name or not is_further_on) {
+    put_aside(if is_further_on { listed.progress } else { game.contest.progress })
   }
 
   // If it's the one that was just set aside, its entry now has newer names, or more heats.
-  entry = if is_set_aside and is_on_show {
-    past.entry_for(@shown) else chosen.race
-  } else {
-    chosen.race
-  }
-
+  entry = past.see_again(chosen.identity) else listed
   game.bring_back(entry.contest())
   if entry.is_finished() { playback.pause_at(game.running_time) }
 }

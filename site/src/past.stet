@@ -48,6 +48,13 @@ pub fn see(contest: Contest, winners: [Int]) {
   @stored = read(stored_keys(), wanted)
 }
 
+// Marks a race as the one seen last and returns its entry, unless it's no longer listed.
+pub fn see_again(identity: Identity) -> PastRace? {
+  race = try entry_for(identity)
+  see(race.contest(), race.winners())
+  race
+}
+
 pub fn forget() {
   erase(stored_keys())
   @unstored = []

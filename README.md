@@ -16,6 +16,7 @@ It's a web page of HTML and SVG, written in Stet. Stet's pages are experimental,
   - A word of up to 20 characters stays whole on one line. They're counted as the potatoes write them, marks included. A longer word is cut in half with no hyphen, and the page says so.
   - A `"` looks like two `'`s.
 - **Place two to five potatoes.** Tap the wall to drop one in, and move one by dragging or with the arrow keys. It rolls clear of the phrase, the light and its rivals. Name them, in up to 12 characters, and pick from five varieties, each with its own color, face and knack.
+  - On the page and on posters, a name reads in its own direction, and never moves or reverses anything outside itself.
 - **Start the race.** You can pause it and scrub through it. Any change but a name rewinds it. *Replay* shows the same race, and *Race again* picks a new seed.
 - **Keep a favorite.** *Save a poster* downloads one SVG file that loops in a browser. The page's address holds the race, so a link replays it. The eight finishes that you saw last are listed. If you go back to one from an unfinished race, that's listed too, and up to eight of those are kept.
 

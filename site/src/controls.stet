@@ -92,6 +92,7 @@ view PotatoRow(position: Int, potato: Potato) {
     <input
       aria-label="Name of potato {position + 1}"
       placeholder="Name a friend"
+      dir="auto"
       autocomplete="off"
       maxlength={max_name_length}
       disabled={game.is_match}

@@ -1,6 +1,6 @@
 // A name that reads from right to left mustn't move the words around it.
 import random
-import test_tabs { BrowserTab, open_tab }
+import test_tabs { BrowserTab, css, open_tab }
 import unicode
 import ./art/projector { Film }
 import ./choosing { finish_heats }
@@ -38,6 +38,7 @@ test "a Hebrew name comes between its place and its points in a poster's standin
   set_time_limit(120s)
   tab = open_tab("/")
   tab.type("Name of potato 1", "שרה")
+  expect tab.attribute("Name of potato 1", "dir") == "auto"
   tab.click("Play a match")
   last = poster_words(tab).first_where(it => it.starts_with("3. ")) else ""
   expect starred(last) == "3. * · 0 points · wrote 96 tiles" and last.contains("שרה")
@@ -85,13 +86,13 @@ fn all_that_is_said(names: [Text], browser: Str) -> List<Text> {
   var said = poster_words(tab)
   for time in 0..=running_time(tab) by 1000 {
     scrub_to(tab, time)
-    said.push(tab.screen())
+    said += tab.texts(css("main"))
   }
 
   tab.click("Play a match")
   finish_heats(tab, 3)
   expect celebration(tab).ends_with(" share the match!")
-  said + [tab.screen()] + poster_words(tab)
+  said + tab.texts(css("main")) + poster_words(tab)
 }
 
 test "whatever the names, all else on the page and its posters is as it is with plain ones" {

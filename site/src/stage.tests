@@ -83,7 +83,7 @@ test "so they are around a wider phrase" {
 test "a name whose letters come from a wider font stays inside its tag" {
   set_time_limit(120s)
   tab = open_phone()
-  tab.type("Name of potato 1", each("ᙱ", "🥔").repeat(12))
+  tab.type("Name of potato 1", each("ᙱ", "🥔", "ش").repeat(12))
   expect_readable(tab, 3)
 }
 

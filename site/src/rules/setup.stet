@@ -1,5 +1,6 @@
 // Everything that someone chooses before a race.
 import json { Json }
+import ./direction
 import ./variety { Variety }
 
 pub const max_name_length = 12
@@ -18,9 +19,9 @@ pub type Thousandths = Int where 0 <= it <= 999
 
 pub data Potato { name: Text, variety: Variety, spot: Spot }
 
-// A potato that hasn't been named goes by its variety.
+// The name as it's shown, which is safe in any sentence. A potato with none goes by its variety.
 pub fn Potato.label(self) -> Text {
-  if @name.is_blank() { @variety.title } else { @name.trim() }
+  if @name.is_blank() { @variety.title } else { direction.isolated(@name.trim()) }
 }
 
 pub type Lineup = List<Potato> where fewest_potatoes <= it.size <= most_potatoes

@@ -1,6 +1,6 @@
 // What makes one race or match different from another.
 import ./cellar { Cellar }
-import ./phrase { Phrase }
+import ./phrase { Phrase, spell }
 import ./placement { Entrant }
 import ./setup { Seed, Setup }
 
@@ -9,7 +9,18 @@ import ./setup { Seed, Setup }
 pub data Identity { words: Text, seed: Seed, entrants: List<Entrant>, is_match: Bool }
 
 pub fn Identity.new(setup: Setup, is_match: Bool) -> Identity {
+  claim result.words == spell(setup.phrase).text and result.seed == setup.seed
+  claim result.entrants.map(it => it.variety) == setup.potatoes.map(it => it.variety)
+  claim result.is_match == is_match
+
   phrase = Phrase(setup.phrase)
   entrants = placement.settle(Cellar(phrase, setup.potatoes.size), setup.potatoes)
   Identity { words: phrase.text, seed: setup.seed, entrants, is_match }
+}
+
+// Listing two setups as one loses no race, since the same words make the same cellar.
+pub proof fn words_decide_the_phrase(first: Str, second: Str) {
+  claim if Phrase(first) returns one {
+    if Phrase(second) returns other { one.text != other.text or one == other }
+  }
 }

@@ -51,6 +51,7 @@ pub fn PastRace.winners(self) -> List<Int> {
 // Settling a race's potatoes is too slow to do for every comparison, so its identity is kept.
 pub type Listing { pub readonly race: PastRace, pub readonly identity: Identity }
   claim @identity == Identity(@race.setup, @race.progress is not none)
+  claim @identity.is_match == (@race.progress is not none)
 
 // The identity is taken from one of `known` if it can be.
 pub fn Listing.new(race: PastRace, known: [Listing]) -> Listing {
@@ -61,10 +62,12 @@ pub fn Listing.new(race: PastRace, known: [Listing]) -> Listing {
 
 fn identify(contest: Contest, known: [Listing]) -> Identity {
   claim result == Identity(contest.setup, contest.is_match())
+  claim result.is_match == contest.is_match()
 
   for it in known {
-    is_match = it.race.progress is not none
-    if it.race.setup == contest.setup and is_match == contest.is_match() { return it.identity }
+    if it.race.setup == contest.setup and it.identity.is_match == contest.is_match() {
+      return it.identity
+    }
   }
 
   Identity(contest.setup, contest.is_match())
@@ -113,6 +116,10 @@ pub fn entry_for(listings: [Listing], identity: Identity) -> PastRace? {
   listings.first_where(it => it.identity == identity)?.race
 }
 
+spec fn is_last_seen(last: Listing, listings: [Listing]) -> Bool {
+  every it in listings { it == last or it.race.last_seen < last.race.last_seen }
+}
+
 // Lists a race, or brings its entry up to date. There are no `winners` until it has been won.
 pub fn after_seeing(listings: [Listing], contest: Contest, winners: [Int]) -> List<Listing> {
   spec seen = Identity(contest.setup, contest.is_match())
@@ -120,6 +127,7 @@ pub fn after_seeing(listings: [Listing], contest: Contest, winners: [Int]) -> Li
     any it in result {
       it.race.setup == contest.setup
         and it.identity == seen
+        and (every other in listings { other.race.last_seen < it.race.last_seen })
         and (winners.is_empty() or it.race.winners() == winners)
         and (it.is_finished() or it.race.progress == contest.progress)
     }
@@ -130,6 +138,13 @@ pub fn after_seeing(listings: [Listing], contest: Contest, winners: [Int]) -> Li
   }
 
   claim every it in listings { it.identity == seen or is_kept_or_crowded_out(it, result) }
+
+  // The race that was seen last, such as an entry that has just been pressed, is never pushed out.
+  claim every last in listings {
+    if is_last_seen(last, listings) and last.identity != seen {
+      any it in result { it.identity == last.identity }
+    }
+  }
 
   identity = identify(contest, listings)
   earlier = entry_for(listings, identity)
@@ -153,7 +168,27 @@ pub fn after_seeing(listings: [Listing], contest: Contest, winners: [Int]) -> Li
   all = [Listing { race, identity }] + listings.filter(it => it.identity != identity)
   kept = latest(all)
   prove is_kept_or_crowded_out(all[0], kept)
-  prove every it in kept { it == all[0] or (listings.has(it) and it.identity != identity) }
+  prove every it in kept {
+    it == all[0] or (listings.has(it) and it.identity != identity)
+  }
+
+  proof one_race_fills_one_place(kept, identity, true)
+  proof one_race_fills_one_place(kept, identity, false)
+  prove every it in listings { it.identity == identity or is_kept_or_crowded_out(it, kept) }
 
   kept
+}
+
+proof fn one_race_fills_one_place(kept: [Listing], identity: Identity, is_finished: Bool) {
+  require every later in 0..kept.size {
+    every earlier in 0..later { kept[earlier].identity != kept[later].identity }
+  }
+
+  claim if every it in kept { it.is_finished() != is_finished or it.identity == identity } {
+    kept.count(it => it.is_finished() == is_finished) <= 1
+  }
+
+  if kept.size > 0 {
+    one_race_fills_one_place(kept[..kept.size - 1], identity, is_finished)
+  }
 }

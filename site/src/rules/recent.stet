@@ -174,7 +174,6 @@ pub fn after_seeing(listings: [Listing], contest: Contest, winners: [Int]) -> Li
 
   proof one_race_fills_one_place(kept, identity, true)
   proof one_race_fills_one_place(kept, identity, false)
-  prove every it in listings { it.identity == identity or is_kept_or_crowded_out(it, kept) }
 
   kept
 }

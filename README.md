@@ -51,12 +51,13 @@ One race isn't fair, so a match gives every friend a turn on every potato.
 
 - It's kept on the device, and the page says so. After a reload or on a later visit it has the same entries in the same order, and the same one is next to be dropped. A listed winner brings back the very race that it won.
 - A race is listed once. Two are the same when the potatoes write the same words, and have the same seed, the same varieties in the same order, and the same starting places on the wall. Of copies that are already stored, the one seen last is listed, or a finished one if there is one.
-- An entry takes the names and the phrase's spelling on show when its race is finished again, and follows a change of name that's made at its finish. A race that's left also gives its entry a spelling that was typed, but not one that came with the address.
+- An entry takes the names and the phrase's spelling on show when its race is finished again, and follows a change of name that's made at its finish. When a race is left, its entry also takes a spelling that was typed, unless it's keeping other names. It never takes one that just came with the address.
 - Once you've typed a name, pressing an entry gives all the names on show to their own race's entry, on any visit. That lasts until a reload, or until an entry brings back other names. With nothing typed, the entry keeps its own.
 - A pressed entry is the one seen last, whether it's finished or not. It stays, and if room is needed, the one seen longest ago goes.
 - The address decides which race is on show. Opening the page or a link adds nothing to the list and drops nothing. No link or poster carries the list.
 - Tabs share one list, and a race finished in one doesn't erase a race finished in another.
 - *Forget these races* empties it in every tab, and leaves no name or phrase in what the page has stored. The race on show stays as it is, and isn't listed again just for standing at its finish, even with a new name. Racing it to the finish again lists it.
+- There's no question before forgetting, and no undo.
 - If what was stored can't be read, the list starts empty. A stored race that would be refused as a link is never listed or run. If the device won't store anything, races still run, and the list lasts until a reload. The page says so, and other tabs don't see what wasn't stored.
 
 Those rules cover matches too, with these added:
@@ -64,7 +65,8 @@ Those rules cover matches too, with these added:
 - Heats aren't listed. A match is marked "Match", has its first seed, and is separate from its heat 1 as an ordinary race.
 - A match's finish is that of its last heat. It's then one of the eight winners, under its champions' names, and brings back that finish and the final standings.
 - An unfinished match that's left, by the button or by pressing an entry, is listed as "Not finished", and comes back as after a reload.
-- A match is listed once, even if it's started again. A finished entry keeps its finish and its names until the match is finished again. An unfinished entry gives way to the match that was left last, though it takes other names only if one was typed or a heat has counted.
+- A decided match that came with the address isn't listed just for being left.
+- A match is listed once, even if it's started again. A finished entry keeps its finish and its names until the match is finished again. An unfinished entry gives way to the match that was left last, even one with fewer heats, though it takes other names only if one was typed or a heat has counted.
 - Pressing the entry of the match on show takes no counted heat away from that entry. If it's unfinished, it still takes names that were typed.
 
 ## The rules that it keeps
@@ -84,11 +86,12 @@ In the table, the *panel* is the phrase with its margin, and the *shaft* is the 
 | The climb is fair, though some potatoes and places win more often. | Nobody climbs until the last letter is tiled, and then all get the same signal. The winner is the first to arrive of those who can afford the climb, and a dead heat goes to the earlier in the lineup. A loser stops only when it has no tile left to race with, or the race is over. | How fast each variety moves, that a sprout grows only from cells that its own potato has reached, and that each of the opening race's three wins its share. |
 | No potato lies on the phrase, in the light or on a rival. | Every potato gets a place. At the start, neither its tiles nor the usual room for its name tag is on the border, the panel, the shaft or a rival. | A potato that's put in a free place stays there. A dragged one settles where its outline was, and moves no rival. |
 | A name is readable, and hides nothing. | A tag has its potato's color, and stays as it is if it's already large enough. One that grows is within the border, and clear of the panel, the shaft, its rivals' starting places, every other tag and the room that's kept for its own face. Its string, if it has one, is clear of the panel, the shaft and the rivals too. | That a tag grows at all, and that its name can be read. Twelve-letter names reach 12 pixels where the page puts the potatoes, but in a crowd a name can fall short, even when there's room for it. That a tag is by its own potato or tied to it, and that a string crosses no tag. That a face stays within its room, and a name within its tag. Pressing and dragging a tag. The opening race's tags in a wide window, and its poster, are compared with what they were. |
+| A name never moves the words around it. | Nothing. | With generated names from right-to-left scripts and Unicode's direction controls, the page and its posters say just what they do with plain names, and each name is in an isolate of its own. The tests go by Unicode's rules, and the order that Chromium draws was checked by hand. |
 | The same placement and seed replay the same race. | There's no claim, but the compiler checks that working out a race uses no clock or outside randomness. | Four saved links, with all five varieties, give their recorded races move for move, and open on the same results and tiles in the page. Sixty more setups give their recorded races too. The line breaks of many phrases and the spelling of all of Unicode are recorded as well, less the exception below. |
 | In a whole match, every friend races every potato equally often. | Each friend's name is on each potato in just one heat, or in two if there are two potatoes. | That the page plays those heats, and which names are refused. |
 | A heat is, move for move, the ordinary race with its placement and seed. | Heat 1 is the race that the match began with. Each later one has the same phrase, varieties and places, the next seed, and every name one potato further down. | That the page draws and scores that very race, and that nothing can be changed during a match. |
 | The standings are just those of the heats counted, each once. | Given some heats, every friend has one line, with the points, wins and tiles of the potato that had their name in each. Places and their order follow the scoring, nobody is first with fewer points than a rival, and a heat's winner takes more from it than any rival. Counting a heat adds that heat alone, and showing another changes no count. | That the page counts a heat as the keyhole is touched, and passes just the counted heats to the standings. Two tabs are compared with a model, through replays, scrubbing, reloads and the list. Who is announced as champion, and a poster's standings. |
-| The list keeps the races that were seen last. A match counts as one race. | The list has at most eight winners and eight unfinished races, and none twice. A race is left off only for eight of its own kind that are marked as seen no earlier. Adding a race lists it with its setup and any winners, for the first four billion additions, and alters no other entry. An unfinished match is listed with its heat and count, unless it's listed as finished. | Which races are marked as seen last. That an entry is finished just when its race has been. Storing, reading back and forgetting, the buttons' order, what counts as the same race, and that an entry brings back its race. Two tabs are compared with a model, through reloads and links. |
+| The list keeps the races that were seen last. A match counts as one race. | The list has at most eight winners and eight unfinished races, and none twice, going by its words, its seed and where its potatoes settle. A race is left off only for eight of its own kind that are marked as seen no earlier. Adding a race lists it with its setup and any winners, and marks it as seen last, for the first four billion additions. It alters no other entry, and never pushes out the one that was seen just before. An unfinished match is listed with its heat and count, unless it's listed as finished. | That the page marks a race as seen when it's finished, left or pressed. Which names and spelling an entry takes. That an entry is finished just when its race has been. Storing, reading back and forgetting, the buttons' order, that the races which count as the same are just those that are drawn the same, and that an entry brings back its race. Two tabs are compared with a model, through reloads and links. |
 | The poster shows the page's race. | Nothing. | At six moments of a race, a downloaded poster has the page's tiles, stems and faces, and other posters are compared with their races at many more. It gives the page's result as the winner touches the keyhole, loops with no jump, and shows the finish if it can't be animated. The tests play the file by SVG's rules, and not in a browser. The poster leaves out the page's sparks and glowing tips. |
 
 Some rules are checked as the code runs. The build checks that each glyph stays in its box. Each way of wrapping a phrase is checked against its text, and is passed over if it doesn't read the same. A link or a stored race is refused if it repeats a variety, or if its phrase, names, seed, places or number of potatoes are outside the controls' limits. A match is also refused if it couldn't have been started, or if its heat or count couldn't have been reached.
@@ -99,7 +102,7 @@ A link has no version, because it keeps its race for good. The one exception is 
 
 ## The code
 
-- site/src/rules/ has the alphabet, the cellar, the race, the match and the list's rules, with no vars or views. A race is worked out in four proved steps: `Phrase.new`, `Cellar.new`, `settle` and `run`.
+- site/src/rules/ has the alphabet, the cellar, the race, the match and the list's rules, with no vars or views. A race is worked out in four proved steps: `Phrase.new`, `Cellar.new`, `settle` and `run`. identity.stet says when two are the same. A name is always shown through `Potato.label`, which keeps it from turning other text.
 - site/src/art/ turns a race into shapes, which the page and the poster share. Only the page uses tag_layout.stet, which grows the name tags.
 - The rest of site/src/ is the page. Its state is in game.stet and playback.stet, and past.stet keeps the list on the device. A match is held as its first heat, the heat on show and a count, and its standings are worked out from those.
 - The page measures the cellar to size the tags, so every page test runs in Chromium.

@@ -1,5 +1,11 @@
 # Reviews
 
+## Where they stand
+
+- **Mended:** the first review's bugs 1 and 3, and the second's 1, 2 and 3.
+- **Still open:** each review's bug 4, where an emoji or a separate accent counts as two characters.
+- **Settled by the owner:** the name tags' rules in README.md are right, with their exceptions. Those allow a name under 12 pixels only where nothing fits, so the first review's bug 2 is still open too. On each of the six questions, the page stays as it is.
+
 ## 2027-01-08, at 35b5088
 
 I drove the built page in headless Chromium, by mouse, keys and emulated touch, at widths from 360 to 1360. No other browser or real phone was tried. I tried:

@@ -51,7 +51,7 @@ One race isn't fair, so a match gives every friend a turn on every potato.
 
 - It's kept on the device, and the page says so. After a reload or on a later visit it has the same entries in the same order, and the same one is next to be dropped. A listed winner brings back the very race that it won.
 - A race is listed once. Two are the same when the potatoes write the same words, and have the same seed, the same varieties in the same order, and the same starting places on the wall. Of copies that are already stored, the one seen last is listed, or a finished one if there is one.
-- An entry takes the names and the phrase's spelling on show when its race is finished again, and follows a change of name that's made at its finish. When a race is left, its entry also takes a spelling that was typed, unless it's keeping other names. It never takes one that just came with the address.
+- An entry takes the names and the phrase's spelling on show when its race is finished again, and follows a change of name that's made at its finish. When a race is left, its entry takes the spelling only if it was typed, and if the entry isn't keeping other names or more heats.
 - Once you've typed a name, pressing an entry gives all the names on show to their own race's entry, on any visit. That lasts until a reload, or until an entry brings back other names. With nothing typed, the entry keeps its own.
 - A pressed entry is the one seen last, whether it's finished or not. It stays, and if room is needed, the one seen longest ago goes.
 - The address decides which race is on show. Opening the page or a link adds nothing to the list and drops nothing. No link or poster carries the list.

@@ -51,13 +51,12 @@ One race isn't fair, so a match gives every friend a turn on every potato.
 
 - It's kept on the device, and the page says so. After a reload or on a later visit it has the same entries in the same order, and the same one is next to be dropped. A listed winner brings back the very race that it won.
 - A race is listed once. Two are the same when the potatoes write the same words, and have the same seed, the same varieties in the same order, and the same starting places on the wall. Of copies that are already stored, the one seen last is listed, or a finished one if there is one.
-- An entry takes the names and the phrase's spelling on show when its race is finished again, and follows a change of name that's made at its finish. When a race is left, its entry takes the spelling only if it was typed, and if the entry isn't keeping other names or more heats.
+- An entry takes the names and the phrase's spelling on show when its race is finished again, and follows a change of name that's made at its finish. When a race is left, its entry takes the spelling only if it was typed, and not if the entry is keeping other names. A pressed entry with more heats than the match on show takes a typed spelling only if a name was typed too.
 - Once you've typed a name, pressing an entry gives all the names on show to their own race's entry, on any visit. That lasts until a reload, or until an entry brings back other names. With nothing typed, the entry keeps its own.
 - A pressed entry is the one seen last, whether it's finished or not. It stays, and if room is needed, the one seen longest ago goes.
 - The address decides which race is on show. Opening the page or a link adds nothing to the list and drops nothing. No link or poster carries the list.
 - Tabs share one list, and a race finished in one doesn't erase a race finished in another.
 - *Forget these races* empties it in every tab, and leaves no name or phrase in what the page has stored. The race on show stays as it is, and isn't listed again just for standing at its finish, even with a new name. Racing it to the finish again lists it.
-- There's no question before forgetting, and no undo.
 - If what was stored can't be read, the list starts empty. A stored race that would be refused as a link is never listed or run. If the device won't store anything, races still run, and the list lasts until a reload. The page says so, and other tabs don't see what wasn't stored.
 
 Those rules cover matches too, with these added:
@@ -69,11 +68,18 @@ Those rules cover matches too, with these added:
 - A match is listed once, even if it's started again. A finished entry keeps its finish and its names until the match is finished again. An unfinished entry gives way to the match that was left last, even one with fewer heats, though it takes other names only if one was typed or a heat has counted.
 - Pressing the entry of the match on show takes no counted heat away from that entry. If it's unfinished, it still takes names that were typed.
 
+## Known limits
+
+- An emoji can count as two or more of a name's 12 characters. An emoji heart or a separately typed accent counts as two of the phrase's 32.
+- In a crowd, a name can fall under 12 pixels though there's room. Letters from a wide fallback font can overrun a tag that hasn't grown.
+- Starting an unfinished match again and leaving it replaces its counted heats. An unfinished rematch of a finished match isn't listed, and nor is a decided match that came with the address.
+- *Forget these races* doesn't ask first, and has no undo.
+
 ## The rules that it keeps
 
 The proofs cover how a race is worked out, for every phrase, placement and seed, and show that a race always ends. They also cover a match's heats and standings, how the list makes room, and where a name tag may go when it grows.
 
-Three things are only tested, for every rule below: that the page gives the proved code the right input at the right time, that it draws what comes back, and that the code never stops with an error, such as an overflow. REVIEWS.md has the known bugs.
+Three things are only tested, for every rule below: that the page gives the proved code the right input at the right time, that it draws what comes back, and that the code never stops with an error, such as an overflow.
 
 In the table, the *panel* is the phrase with its margin, and the *shaft* is the rectangle above it that holds the climbs. The painted beam's faint edge can spill past the shaft.
 

@@ -164,6 +164,13 @@ test "there are always from two to five potatoes" {
   expect tab.is_disabled("Add a potato")
 }
 
+test "a new potato takes a name that nobody has" {
+  tab = open_tab("/")
+  tab.type("Name of potato 1", "Chip")
+  for _ in 0..2 { tab.click("Add a potato") }
+  expect tab.texts(css(".name-tag")) == ["Chip", "Mabel", "Priya", "Otis", "Wen"]
+}
+
 test "choosing a rival's variety swaps with it" {
   tab = open_tab("/")
   tab.type("Variety of potato 1", "Violet Baron")

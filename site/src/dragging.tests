@@ -1,4 +1,5 @@
 import test_tabs { BrowserTab, css, open_blank_tab, open_tab, wait }
+import ./choosing { choices }
 import ./reading { attribute, cell_of, skip_to_end }
 import ./rules/grid { Cell }
 
@@ -115,4 +116,16 @@ test "a tap on the wall or on a potato doesn't disturb a finished race" {
   }
 
   expect tab.count(css(".potato")) == 3 and tab.is_visible("Replay")
+}
+
+test "a tap on the wall of a full cellar changes neither the lineup nor the address" {
+  set_time_limit(120s)
+  tab = open_tab("/")
+  for _ in 0..2 { tab.click("Add a potato") }
+  before = (choices(tab), tab.address())
+  point_at(tab, 4, 36)
+  expect tab.count(css("#cellar:hover")) == 1
+  tab.pointer_down()
+  tab.pointer_up()
+  expect (choices(tab), tab.address()) == before
 }

@@ -588,6 +588,41 @@ test "an entry that's further on than its match takes typed names, and keeps its
     and standings(tab) == counted.map(it => it.replace("Otis", "Xia"))
 }
 
+test "an entry that keeps its names keeps its spelling, and one that takes names takes both" {
+  set_time_limit(120s)
+  tab = open_tab("/")
+  tab.type("Name of potato 3", "Ada")
+  skip_to_end(tab)
+  tab.visit("/")
+  tab.type("Your phrase", "best spuds forever")
+  tab.click(css(".history button"))
+  expect entries(tab) == ["Ada #311 Best spuds forever"]
+  expect tab.value("Your phrase") == "Best spuds forever"
+
+  tab.visit("/")
+  tab.type("Your phrase", "best spuds forever")
+  tab.type("Name of potato 1", "Xia")
+  tab.click(css(".history button"))
+  expect entries(tab) == ["Priya #311 best spuds forever"] and tagged(tab) == "Xia Mabel Priya"
+}
+
+test "an entry that's further on than its match takes a typed spelling only with a typed name" {
+  set_time_limit(120s)
+  (first_name, spelling) = each(("Otis", "Best spuds forever"), ("Xia", "best spuds forever"))
+  tab = open_tab("/")
+  tab.click("Play a match")
+  finish_heats(tab, 2)
+  tab.click("Leave the match")
+  tab.type("Your phrase", "best spuds forever")
+  if first_name != "Otis" { tab.type("Name of potato 1", first_name) }
+  tab.click("Play a match")
+  press_match(tab)
+  expect heat(tab) == "Heat 2 of 3" and tab.value("Your phrase") == spelling
+  expect tab.texts(css(".standings td:is(:nth-child(2), :nth-child(3))"))
+    == ["Priya", "3+3", "Mabel", "1+1", first_name, "0+0"]
+  expect entries(tab) == ["Not finished Match #311 {spelling}"]
+}
+
 // A match as README.md describes it.
 data Place { heat: Int = 1, counted: Int = 0 }
 

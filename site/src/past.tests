@@ -292,6 +292,32 @@ test "races that were stored before there were matches stay listed, and come bac
   expect tab.is_visible("Ada wins, and bursts into leaf!")
 }
 
+// Stores a race under its own key, as first and last seen at `seen`.
+fn store_race(tab: BrowserTab, setup: Setup, winner: Int?, seen: Int) {
+  won = winner.map(it => "\"winner\":{it},") else ""
+  text = `{"setup":` + json.encode(setup) + ",{won}\"first_seen\":{seen},\"last_seen\":{seen}\}"
+  tab.store(:local, "race/{link.encode(setup.without_names())}", text)
+}
+
+test "of stored copies, a finished one or else the latest is listed, and a press erases the rest" {
+  set_time_limit(120s)
+  tab = open_tab("/")
+  var unfinished = Setup { ..Setup.opening(), phrase: "best spuds forever" }
+  unfinished.potatoes[0].name = "Ann"
+  var later = Setup { ..Setup.opening(), phrase: "BEST spuds forever", seed: 1 }
+  later.potatoes[1].name = "Bo"
+  store_race(tab, Setup.opening(), 2, 1)
+  store_race(tab, unfinished, none, 2)
+  store_race(tab, Setup { ..Setup.opening(), seed: 1 }, 1, 3)
+  store_race(tab, later, 1, 4)
+  tab.reload()
+  listed: List<Text> = ["Bo #1 BEST spuds forever", "Priya #311 Best spuds forever"]
+  expect entries(tab) == listed and on_device(tab).size == 4
+  tab.click(listed[1])
+  expect tab.texts(css(".name-tag")) == ["Otis", "Mabel", "Priya"]
+  expect entries(tab) == listed and on_device(tab).size == 2
+}
+
 // Changes that only sometimes make another race. A cell is about 20 thousandths wide, and a potato
 // that's dropped in a corner rolls out of it.
 type Variation = spelling | letter | name | slip | corner | order | variety | seed
@@ -329,9 +355,7 @@ test "of races that are already stored, each that looks different is listed, and
     different.add(race_on(tab))
 
     // Some are finished, so that neither kind has more than eight.
-    winner = if i % 2 == 0 { `"winner":0,` } else { "" }
-    text = `{"setup":` + json.encode(it) + ",{winner}\"first_seen\":{i},\"last_seen\":{i}\}"
-    tab.store(:local, "race/{link.encode(it.without_names())}", text)
+    store_race(tab, it, if i % 2 == 0 { 0 } else { none }, i)
   }
 
   tab.reload()

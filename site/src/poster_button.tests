@@ -4,7 +4,9 @@ import test_tabs { BrowserTab, css, open_tab }
 import ./art/frames { Frame, difference }
 import ./art/projector { Film }
 import ./choosing { finish_heats, link_to, use_seed }
-import ./reading { attribute, cell_of, cells_of, running_time, scrub_to, skip_to_end, standings }
+import ./reading {
+  attribute, cell_of, cells_of, entries, running_time, scrub_to, skip_to_end, standings,
+}
 
 with test_tabs
 
@@ -32,6 +34,14 @@ test "the poster gives the results, and a name can't break into its markup" {
   expect tab.downloads()[0].name == "potato-race-311.svg"
   expect svg.contains(">&lt;script&gt;&amp; wins!<") and not svg.contains("<script")
   expect svg.contains(">Mabel · wrote 91 tiles · stalled 1 tile short<")
+}
+
+test "a winner with no name goes by its variety, on the list and on the poster" {
+  tab = open_tab("/")
+  tab.type("Name of potato 3", "")
+  skip_to_end(tab)
+  expect entries(tab) == ["Violet Baron #311 Best spuds forever"]
+  expect download(tab).contains(">Violet Baron wins!<")
 }
 
 test "the poster is of the whole race, whenever it's saved" {
@@ -201,4 +211,13 @@ test "saving a heat's poster counts nothing, and it's the same once the heat has
   expect (standings(tab), tab.address()) == before and tab.is_disabled("Next heat")
   skip_to_end(tab)
   expect download(tab) == early and early.contains(" · 3 points · ")
+}
+
+test "a heat's poster is named for that heat's seed" {
+  set_time_limit(120s)
+  tab = open_tab("/")
+  tab.click("Play a match")
+  skip_to_end(tab)
+  for button in ["Next heat", "Save a poster"] { tab.click(button) }
+  expect tab.downloads().map(it => it.name) == ["potato-race-312.svg"]
 }

@@ -50,3 +50,13 @@ test "a potato's bar shows what it has left, and what the climb costs" {
   style = attribute(tab, css(".rose .score i"), "style").replace(" ", "")
   expect style.contains("--left:{left * 100 / 109}%") and style.contains("--notch:12%")
 }
+
+test "before a race, the caption says what can be done with the potatoes" {
+  set_time_limit(120s)
+  tab = open_tab("/")
+  expect tab.is_visible("Drag the potatoes about, or tap the wall to drop in another.")
+  for _ in 0..2 { tab.click("Add a potato") }
+  expect tab.is_visible("The cellar is full. Drag the potatoes where you want them.")
+  tab.click("Play a match")
+  expect tab.is_visible("After each heat, everyone moves on to the next potato.")
+}

@@ -2,10 +2,12 @@ import codec
 import json
 import test_tabs { css, open_tab, wait }
 import ./choosing { Change, change, choices, finish_heats, link_to, use_seed }
-import ./reading { cells_of, celebration, heat, scrub_to, skip_to_end, standings }
+import ./reading { cells_of, celebration, heat, scrub_to, skip_to_end, standings, totals }
+import ./rules/contest { Contest, Progress }
 import ./rules/link
 import ./rules/replay { sent_links }
 import ./rules/samples { stage }
+import ./rules/setup { Setup }
 
 with test_tabs
 
@@ -139,4 +141,28 @@ test "a link to a match with two Otises, or to a heat that's too far on, is refu
   tab.visit("/?match={codec.base64_url(honest.replace(from, to).bytes)}")
   expect tab.is_visible("That link's race couldn't be read, so here's a fresh one.")
   expect heat(tab) == "" and tab.value("Seed") == "311" and tab.is_enabled("Play a match")
+}
+
+test "the page says what a copied link will open" {
+  set_time_limit(120s)
+  tab = open_tab("/")
+  tab.click("Copy a link to this race")
+  expect tab.is_visible("Link copied. It replays this very race.")
+  tab.click("Play a match")
+  skip_to_end(tab)
+  tab.click("Copy a link to this match")
+  expect tab.is_visible("Link copied. It opens this match at heat 1, and spoils nothing.")
+}
+
+test "an address that has both a race and a match opens the match" {
+  set_time_limit(120s)
+  race_code = link.encode(Setup { ..Setup.opening(), seed: 5 })
+  match_code = link.encode_match(Contest {
+    setup: Setup { ..Setup.opening(), seed: 7 },
+    progress: Progress { heat: 2, counted: 1 },
+  })
+
+  tab = open_tab("/?race={race_code}&match={match_code}")
+  expect heat(tab) == "Heat 2 of 3" and tab.value("Seed") == "8"
+  expect totals(tab) == "Mabel 3 Otis 1 Priya 0"
 }

@@ -1,6 +1,6 @@
 import colors
 import test_tabs { BrowserTab, css, open_tab, wait }
-import ./reading { attribute, cells_of, picture, running_time, scrub_to, skip_to_end }
+import ./reading { attribute, cells_of, entries, picture, running_time, scrub_to, skip_to_end }
 
 with test_tabs
 
@@ -52,6 +52,22 @@ test "pausing holds the race still, and carrying on resumes it" {
   tab.click("Carry on")
   wait(1s)
   expect tab.count(css(".letter")) > written
+}
+
+test "a race waits while its tab is hidden" {
+  set_time_limit(120s)
+  tab = open_tab("/")
+  tab.set_frame_rate(4)
+  tab.click("Start the race")
+  wait(2s)
+  hidden_at = tab.value("Time in the race").to_int() else panic("the slider has no time")
+  tab.hide()
+  wait(1m)
+  tab.show()
+  wait(300ms)
+  shown_at = tab.value("Time in the race").to_int() else panic("the slider has no time")
+  expect 0 < hidden_at < shown_at < hidden_at + 1000
+  expect tab.is_visible("Pause") and entries(tab).is_empty()
 }
 
 test "a replay starts from fat potatoes, and passes through the same pictures" {

@@ -1,5 +1,6 @@
 import test_tabs { css, open_tab, role, wait }
-import ./reading { skip_to_end }
+import ./playing { skip_to_end }
+import ./reading { opening_varieties }
 
 with test_tabs
 
@@ -8,9 +9,7 @@ test "the page opens on a phrase and three fat potatoes" {
   tab = open_tab("/")
   grooves = tab.attribute(css(".grooves path"), "d") else ""
   expect grooves.bytes.count(it => it == 'M') == 257
-  for variety in ["russet", "rose", "vitelotte"] {
-    expect tab.count(css(".tiles.{variety} path")) == 169
-  }
+  for variety in opening_varieties { expect tab.count(css(".tiles.{variety} path")) == 169 }
 }
 
 test "the page fits a phone, even with five potatoes and long names" {

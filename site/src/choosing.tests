@@ -1,6 +1,6 @@
-// Helpers that change a setup through the page's controls, and read it back.
+// Helpers that choose a setup, by the page's controls or by its address, and read it back.
 import test_tabs { BrowserTab, css }
-import ./reading { attribute, cell_of, skip_to_end }
+import ./reading { place_of }
 import ./rules/link
 import ./rules/setup { Setup }
 
@@ -25,7 +25,7 @@ pub fn choices(tab: BrowserTab) -> List<Text> {
   var found: List<Text> = [tab.value("Your phrase"), tab.value("Seed")]
   for i, name in tab.texts(css(".name-tag")) {
     variety = tab.value("Variety of potato {i + 1}")
-    place = cell_of(attribute(tab, css(".{variety} .face"), "transform"))
+    place = place_of(tab, variety)
     found += [name, variety, "{place.x} {place.y}"]
   }
 
@@ -37,20 +37,7 @@ pub fn use_seed(tab: BrowserTab, seed: Int) {
   tab.press("enter")
 }
 
-pub fn finish(tab: BrowserTab, seed: Int) {
-  use_seed(tab, seed)
-  skip_to_end(tab)
-}
+pub fn address_of(setup: Setup) -> Text { "/?race={link.encode(setup)}" }
 
 // The address of a race that's quick to draw.
-pub fn link_to(seed: Int) -> Text {
-  "/?race={link.encode(Setup { ..Setup.opening(), phrase: "I", seed })}"
-}
-
-// Finishes the heat on show, and the next ones, until it has finished this many.
-pub fn finish_heats(tab: BrowserTab, count: Int) {
-  for number in 1..=count {
-    if number > 1 { tab.click("Next heat") }
-    skip_to_end(tab)
-  }
-}
+pub fn link_to(seed: Int) -> Text { address_of(Setup { ..Setup.opening(), phrase: "I", seed }) }

@@ -1,6 +1,7 @@
 import random
 import test_tabs { BrowserTab, css, open_tab, wait }
-import ./reading { attribute, cells_of, picture, scrub_to, skip_to_end }
+import ./playing { scrub_to, skip_to_end }
+import ./reading { all_cells_of, attribute, cells_of, picture }
 
 with test_tabs
 
@@ -8,7 +9,7 @@ test "a typed phrase is the one that gets written" {
   tab = open_tab("/")
   tab.type("Your phrase", "hí!")
   skip_to_end(tab)
-  cells = ["russet", "rose", "vitelotte"].flat_map(variety => cells_of(tab, variety, "letter"))
+  cells = all_cells_of(tab, "letter")
   expect picture(cells) == [
     "#   # ###  #",
     "#   #  #   #",
@@ -81,7 +82,7 @@ fn race_phrase(tab: BrowserTab, typed: Str) -> (Int, Int, Int) {
   tab.type("Your phrase", "")
   tab.paste("Your phrase", typed)
   skip_to_end(tab)
-  cells = ["russet", "rose", "vitelotte"].flat_map(variety => cells_of(tab, variety, "letter"))
+  cells = all_cells_of(tab, "letter")
   (picture(cells).size.ceil_div(9), cells.size, tab.count(css(".tiles path")))
 }
 

@@ -3,11 +3,11 @@ import random
 import test_tabs { BrowserTab, css, open_tab }
 import unicode
 import ./art/projector { Film }
-import ./choosing { finish_heats }
-import ./reading { celebration, running_time, scrub_to }
-import ./rules/link
-import ./rules/samples { heap }
-import ./rules/setup { Potato, Setup, Spot }
+import ./choosing { address_of }
+import ./playing { download, finish_heats, scrub_to }
+import ./reading { celebration, running_time }
+import ./rules/samples { three_way_tie }
+import ./rules/setup { Potato, Setup }
 
 with test_tabs
 
@@ -29,10 +29,7 @@ fn starred(line: Str) -> Text {
   outside
 }
 
-fn poster_words(tab: BrowserTab) -> List<Text> {
-  tab.click("Save a poster")
-  Film(tab.downloads().last()?.text() else panic("nothing was downloaded")).words_at(none)
-}
+fn poster_words(tab: BrowserTab) -> List<Text> { Film(download(tab)).words_at(none) }
 
 test "a Hebrew name comes between its place and its points in a poster's standings" {
   set_time_limit(120s)
@@ -80,9 +77,7 @@ test "no name gets out of its isolate, or loses a letter to it" (seed: u32) {
 
 // Plays a match that three friends share, and returns all that the page and its posters say.
 fn all_that_is_said(names: [Text], browser: Str) -> List<Text> {
-  var setup = Setup { ..heap(".", 3, Spot { x: 500, y: 999 }), seed: 16 }
-  for i, name in names { setup.potatoes[i].name = name }
-  tab = open_tab("/?race={link.encode(setup)}", browser: browser)
+  tab = open_tab(address_of(three_way_tie(names)), browser: browser)
   var said = poster_words(tab)
   for time in 0..=running_time(tab) by 1000 {
     scrub_to(tab, time)

@@ -1,24 +1,21 @@
 import test_tabs { BrowserTab, css, open_blank_tab, open_tab, wait }
 import ./choosing { choices }
-import ./reading { attribute, cell_of, skip_to_end }
+import ./playing { skip_to_end }
+import ./reading { place_of }
 import ./rules/grid { Cell }
 
 with test_tabs
 
-fn place_of(tab: BrowserTab, variety: Str) -> Cell {
-  cell_of(attribute(tab, css(".{variety} .face"), "transform"))
-}
-
 // The opening cellar is 88 tiles wide. Otis is at (14, 14) and Mabel at (42, 55).
-fn point_at(tab: BrowserTab, x: Int, y: Int) {
+fn point_at_cell(tab: BrowserTab, x: Int, y: Int) {
   size = tab.bounding_box(css(".stage")).width / 88.0
   tab.point_at(css(".stage"), (F64(x) + 0.5) * size, (F64(y) + 0.5) * size)
 }
 
 fn carry_otis_to(tab: BrowserTab, x: Int, y: Int) {
-  point_at(tab, 14, 14)
+  point_at_cell(tab, 14, 14)
   tab.pointer_down()
-  point_at(tab, x, y)
+  point_at_cell(tab, x, y)
 }
 
 test "a potato is dragged to a new place, and a finished race starts over" {
@@ -47,7 +44,7 @@ test "Escape puts a dragged potato back" {
   tab = open_tab("/")
   carry_otis_to(tab, 70, 56)
   tab.press("escape")
-  point_at(tab, 71, 56)
+  point_at_cell(tab, 71, 56)
   tab.pointer_up()
   expect place_of(tab, "russet") == Cell(14, 14) and tab.count(css(".potato")) == 3
 }
@@ -98,7 +95,7 @@ test "someone who tabs to a potato is told about the arrow keys" {
 
 test "a tap on the wall drops in a potato there" {
   tab = open_tab("/")
-  point_at(tab, 72, 56)
+  point_at_cell(tab, 72, 56)
   tab.pointer_down()
   tab.pointer_up()
   expect tab.texts(css(".name-tag")) == ["Otis", "Mabel", "Priya", "Chip"]
@@ -110,7 +107,7 @@ test "a tap on the wall or on a potato doesn't disturb a finished race" {
   tab = open_tab("/")
   skip_to_end(tab)
   for (x, y) in [(72, 56), (14, 14)] {
-    point_at(tab, x, y)
+    point_at_cell(tab, x, y)
     tab.pointer_down()
     tab.pointer_up()
   }
@@ -123,7 +120,7 @@ test "a tap on the wall of a full cellar changes neither the lineup nor the addr
   tab = open_tab("/")
   for _ in 0..2 { tab.click("Add a potato") }
   before = (choices(tab), tab.address())
-  point_at(tab, 4, 36)
+  point_at_cell(tab, 4, 36)
   expect tab.count(css("#cellar:hover")) == 1
   tab.pointer_down()
   tab.pointer_up()

@@ -1,9 +1,8 @@
 import random
 import test_tabs { BrowserTab, css, open_tab }
-import ./choosing { Change, change, choices, finish, finish_heats, link_to, use_seed }
-import ./reading {
-  celebration, entries, heat, running_time, scrub_to, skip_to_end, standings, totals,
-}
+import ./choosing { Change, change, choices, link_to, use_seed }
+import ./playing { finish, finish_heats, scrub_to, skip_to_end }
+import ./reading { celebration, entries, heat, running_time, standings, totals }
 
 with test_tabs
 

@@ -1,11 +1,10 @@
 // What style.css has to keep in view, whatever the window's shape.
 import random
 import test_tabs { BrowserTab, css, open_tab }
-import ./choosing { finish_heats, link_to }
-import ./reading { celebration, heat, skip_to_end }
-import ./rules/link
-import ./rules/samples { heap }
-import ./rules/setup { Spot }
+import ./choosing { address_of, link_to }
+import ./playing { finish_heats, skip_to_end }
+import ./reading { celebration, heat }
+import ./rules/samples { three_way_tie }
 
 with test_tabs
 
@@ -80,10 +79,7 @@ test "in any window a match is in view, and turning a phone doesn't shrink the c
 
 test "so is one that three long names share" {
   set_time_limit(480s)
-  var setup = heap(".", 3, Spot { x: 500, y: 999 })
-  setup.seed = 16
-  for i, letter in ["W", "M", "山"] { setup.potatoes[i].name = letter.repeat(12) }
-  tab = open_tab("/?race={link.encode(setup)}")
+  tab = open_tab(address_of(three_way_tie(["W", "M", "山"].map(letter => letter.repeat(12)))))
   tab.set_reduced_motion(true)
   for (width, height) in windows() {
     play_again_in(tab, width, height)

@@ -1,6 +1,7 @@
 import test_tabs { BrowserTab, css, open_tab, wait }
-import ./choosing { choices, finish, link_to, use_seed }
-import ./reading { cells_of, entries, heat, running_time, scrub_to, skip_to_end }
+import ./choosing { choices, link_to, use_seed }
+import ./playing { finish, scrub_to, skip_to_end }
+import ./reading { cells_of, entries, heat, opening_varieties, running_time }
 
 with test_tabs
 
@@ -70,7 +71,7 @@ test "a heat that's played counts too, and moving on as its leaves open doesn't 
 }
 
 fn tiles_in(tab: BrowserTab) -> Text {
-  ["russet", "rose", "vitelotte"]
+  opening_varieties
     .flat_map(variety => ["root", "letter", "climb"].flat_map(it => cells_of(tab, variety, it)))
     .map(it => "{it.x},{it.y}")
     .join(" ")

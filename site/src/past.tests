@@ -1,8 +1,10 @@
 import codec
 import random
 import test_tabs { BrowserTab, TabStorageArea, becomes_true, css, open_tab, wait }
-import ./choosing { choices, finish, finish_heats, link_to }
-import ./reading { attribute, celebration, entries, running_time, scrub_to, skip_to_end }
+import ./choosing { address_of, choices, link_to }
+import ./playing { finish, finish_heats, scrub_to, skip_to_end }
+import ./reading { attribute, celebration, entries, running_time }
+import ./rules/samples { renamed }
 import ./rules/setup { Setup, Spot }
 
 with test_tabs
@@ -302,10 +304,9 @@ fn store_race(tab: BrowserTab, setup: Setup, winner: Int?, seen: Int) {
 test "of stored copies, a finished one or else the latest is listed, and a press erases the rest" {
   set_time_limit(120s)
   tab = open_tab("/")
-  var unfinished = Setup { ..Setup.opening(), phrase: "best spuds forever" }
-  unfinished.potatoes[0].name = "Ann"
-  var later = Setup { ..Setup.opening(), phrase: "BEST spuds forever", seed: 1 }
-  later.potatoes[1].name = "Bo"
+  unfinished = renamed(Setup { ..Setup.opening(), phrase: "best spuds forever" }, ["Ann"])
+  later =
+    renamed(Setup { ..Setup.opening(), phrase: "BEST spuds forever", seed: 1 }, ["Otis", "Bo"])
   store_race(tab, Setup.opening(), 2, 1)
   store_race(tab, unfinished, none, 2)
   store_race(tab, Setup { ..Setup.opening(), seed: 1 }, 1, 3)
@@ -351,7 +352,7 @@ test "of races that are already stored, each that looks different is listed, and
   var rng = random.new(each(1, 2, 3)), different = Set<Text>()
   for i, kind in Variation.all[..] + [:spelling, :letter, :slip, :corner] {
     it = varied(kind, edit rng)
-    tab.visit("/?race={link.encode(it)}")
+    tab.visit(address_of(it))
     different.add(race_on(tab))
 
     // Some are finished, so that neither kind has more than eight.

@@ -3,17 +3,13 @@ import sha256
 import test_tabs { BrowserTab, css, open_tab }
 import ./art/frames { Frame, difference }
 import ./art/projector { Film }
-import ./choosing { finish_heats, link_to, use_seed }
+import ./choosing { link_to, use_seed }
+import ./playing { download, finish_heats, scrub_to, skip_to_end }
 import ./reading {
-  attribute, cell_of, cells_of, entries, running_time, scrub_to, skip_to_end, standings,
+  all_cells_of, attribute, cell_of, entries, opening_varieties, running_time, standings,
 }
 
 with test_tabs
-
-fn download(tab: BrowserTab) -> Text {
-  tab.click("Save a poster")
-  tab.downloads().last()?.text() else panic("nothing was downloaded")
-}
 
 test "the poster has the race's tiles, in the places where the page puts them" {
   tab = open_tab("/")
@@ -23,7 +19,7 @@ test "the poster has the race's tiles, in the places where the page puts them" {
   expect tiles.size - 1 == 3 * 93
   for part in ["letter", "leaf"] {
     on_poster = tiles.filter(it => it.contains("class=\"{part}\"")).map(it => cell_of(it))
-    expect on_poster == ["russet", "rose", "vitelotte"].flat_map(it => cells_of(tab, it, part))
+    expect on_poster == all_cells_of(tab, part)
   }
 }
 
@@ -158,7 +154,7 @@ test "everything that names the winner does so from the moment that it touches t
   film = Film(download(tab))
   for now in 0..=running_time(tab) by 200 {
     scrub_to(tab, now)
-    is_won = ["russet", "rose", "vitelotte"].any(it => tab.count(css(".{it} .climb")) == 14)
+    is_won = opening_varieties.any(it => tab.count(css(".{it} .climb")) == 14)
     tellers = [
       ("commentary", tab.has_text(css(".commentary"), "wins")),
       ("score", tab.count(css(".score.winner")) == 1),

@@ -1,12 +1,24 @@
-// Helpers that read the drawing back from the page.
+// Helpers that read the page back, and change nothing on it.
 import test_tabs { BrowserTab, css }
 import ./rules/grid { Cell }
+
+// These are the opening race's, by the names that the page's classes use.
+pub const opening_varieties: List<Text> = ["russet", "rose", "vitelotte"]
 
 // Returns where a potato's tiles of one kind are drawn, such as its "letter" tiles.
 pub fn cells_of(tab: BrowserTab, variety: Str, part: Str) -> List<Cell> {
   List.filled_by(tab.count(css(".tiles.{variety} .{part}")), i => {
     cell_of(attribute(tab, css(".tiles.{variety} > :nth-child({i + 1} of .{part})"), "transform"))
   })
+}
+
+// The same for all of the opening race's potatoes, in the lineup's order.
+pub fn all_cells_of(tab: BrowserTab, part: Str) -> List<Cell> {
+  opening_varieties.flat_map(variety => cells_of(tab, variety, part))
+}
+
+pub fn place_of(tab: BrowserTab, variety: Str) -> Cell {
+  cell_of(attribute(tab, css(".{variety} .face"), "transform"))
 }
 
 pub fn attribute(tab: BrowserTab, target: Str, name: Str) -> Text {
@@ -29,13 +41,9 @@ pub fn picture(cells: [Cell]) -> List<Text> {
   })
 }
 
-pub fn scrub_to(tab: BrowserTab, time: Int) { tab.type("Time in the race", "{time}") }
-
 pub fn running_time(tab: BrowserTab) -> Int {
   attribute(tab, "Time in the race", "max").to_int() else panic("the slider has no end")
 }
-
-pub fn skip_to_end(tab: BrowserTab) { scrub_to(tab, running_time(tab)) }
 
 pub fn entries(tab: BrowserTab) -> List<Text> { tab.texts(css(".history button")) }
 

@@ -1,6 +1,7 @@
 import test_tabs { BrowserTab, css, open_tab, role }
-import ./choosing { finish_heats, link_to, use_seed }
-import ./reading { attribute, celebration, heat, running_time, scrub_to, skip_to_end, standings }
+import ./choosing { link_to, use_seed }
+import ./playing { finish_heats, scrub_to, skip_to_end }
+import ./reading { attribute, celebration, heat, running_time, standings }
 
 with test_tabs
 

@@ -1,5 +1,6 @@
 import test_tabs { becomes_true, css, open_tab }
-import ./reading { attribute, scrub_to, skip_to_end }
+import ./playing { scrub_to, skip_to_end }
+import ./reading { attribute, opening_varieties }
 
 with test_tabs
 
@@ -10,7 +11,7 @@ test "the census and the scores match the drawing all through the race" {
     scrub_to(tab, time)
     drawn = [".tuber", ".letter", ".root, .climb", ".leaf"].map(it => "{tab.count(css(it))}")
     expect tab.texts(css(".census dd")) == drawn + ["507"]
-    for variety in ["russet", "rose", "vitelotte"] {
+    for variety in opening_varieties {
       written = tab.count(css(".{variety} .letter"))
       left = tab.count(css(".{variety} .tuber")) - 60
       expect tab.texts(css(".{variety} .score span")) == ["Wrote {written} tiles", "{left} left"]
@@ -21,7 +22,7 @@ test "the census and the scores match the drawing all through the race" {
 test "the results match how far each stalk has climbed" {
   tab = open_tab("/")
   skip_to_end(tab)
-  expect ["russet", "rose", "vitelotte"].map(it => tab.count(css(".{it} .climb"))) == [7, 13, 14]
+  expect opening_varieties.map(it => tab.count(css(".{it} .climb"))) == [7, 13, 14]
   expect tab.texts(css(".score strong"))
     == ["stalled 7 tiles short", "stalled 1 tile short", "reached the light"]
   expect tab.texts(css(".census dd"))[3] == "{tab.count(css(".vitelotte .leaf"))}"

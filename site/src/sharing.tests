@@ -1,8 +1,9 @@
 import codec
 import json
 import test_tabs { css, open_tab, wait }
-import ./choosing { Change, change, choices, finish_heats, link_to, use_seed }
-import ./reading { cells_of, celebration, heat, scrub_to, skip_to_end, standings, totals }
+import ./choosing { Change, change, choices, link_to, use_seed }
+import ./playing { finish_heats, scrub_to, skip_to_end }
+import ./reading { celebration, cells_of, heat, standings, totals }
 import ./rules/contest { Contest, Progress }
 import ./rules/link
 import ./rules/replay { sent_links }

@@ -1,11 +1,11 @@
 import test_tabs { BoundingBox, BrowserTab, css, open_tab, wait }
 import ./art/expressions
-import ./choosing { use_seed }
-import ./reading { attribute, cell_of, running_time, scrub_to, skip_to_end }
+import ./choosing { address_of, use_seed }
+import ./playing { scrub_to, skip_to_end }
+import ./reading { attribute, opening_varieties, place_of, running_time }
 import ./rules/grid { Cell }
-import ./rules/link
-import ./rules/samples { heap, odd_phrases }
-import ./rules/setup { Potato, Setup, Spot }
+import ./rules/samples { heap, odd_phrases, renamed }
+import ./rules/setup { Spot }
 
 with test_tabs
 
@@ -35,7 +35,7 @@ fn holds(outer: BoundingBox, inner: BoundingBox) -> Bool {
     and inner.y + inner.height <= outer.y + outer.height
 }
 
-const varieties: List<Text> = ["russet", "rose", "vitelotte", "fingerling", "frost"]
+const varieties: List<Text> = opening_varieties + ["fingerling", "frost"]
 
 fn expect_readable(tab: BrowserTab, count: Int) {
   expect tab.count(css(".name-tag")) == count
@@ -87,14 +87,14 @@ test "a name whose letters come from a wider font stays inside its tag" {
   expect_readable(tab, 3)
 }
 
-// Moves the pointer to a point in the window, which may be on anything in the cellar.
-fn point_at(tab: BrowserTab, x: F64, y: F64) {
+// Pixels are counted from the window's corner, as in a bounding box. Anything may be drawn there.
+fn point_at_pixel(tab: BrowserTab, x: F64, y: F64) {
   stage = tab.bounding_box(css(".stage"))
   tab.point_at(css(".stage"), x - stage.x, y - stage.y)
 }
 
-fn press(tab: BrowserTab, x: F64, y: F64) {
-  point_at(tab, x, y)
+fn press_at_pixel(tab: BrowserTab, x: F64, y: F64) {
+  point_at_pixel(tab, x, y)
   tab.pointer_down()
   tab.pointer_up()
 }
@@ -108,15 +108,15 @@ test "the end of a long tag takes hold of its potato, and goes with it" {
   tab.hover("Move Christopher")
   (tag, face) = (board(tab, "russet"), tab.bounding_box(css(".russet .face")))
   expect tag.x + 1.0 < tab.bounding_box("Move Christopher").x
-  press(tab, tag.x + 1.0, tag.y + 8.0)
+  press_at_pixel(tab, tag.x + 1.0, tag.y + 8.0)
   expect tab.count(css(".potato")) == 3
 
   tab.pointer_down()
-  point_at(tab, tag.x + 1.0, tag.y + 8.0 + 170.0)
+  point_at_pixel(tab, tag.x + 1.0, tag.y + 8.0 + 170.0)
   expect (board(tab, "russet").y - tag.y - 170.0).abs() < 1.0
   expect (tab.bounding_box(css(".russet .face")).y - face.y - 170.0).abs() < 1.0
   tab.pointer_up()
-  expect cell_of(attribute(tab, css(".russet .face"), "transform")) == Cell(14, 55)
+  expect place_of(tab, "russet") == Cell(14, 55)
   expect (board(tab, "russet").y - tag.y - 170.0).abs() < 1.0
   expect_readable(tab, 3)
 }
@@ -129,7 +129,7 @@ test "no corner of a tag drops in a potato, on any screen" {
   tab.hover("Move Maximilianus")
   tag = board(tab, "russet")
   for x in [tag.x + 1.0, tag.x + tag.width - 1.0] {
-    for y in [tag.y + 1.0, tag.y + tag.height - 1.0] { press(tab, x, y) }
+    for y in [tag.y + 1.0, tag.y + tag.height - 1.0] { press_at_pixel(tab, x, y) }
   }
 
   expect tab.count(css(".potato")) == 3
@@ -157,7 +157,7 @@ test "in every heat of a match, each name is readable, and in its potato's color
 }
 
 fn drawn_tags(tab: BrowserTab) -> List<Text> {
-  varieties[..3].map(variety => {
+  opening_varieties.map(variety => {
     (path, text) = (css(".{variety} .name-tag path"), css(".{variety} .name-tag text"))
     parts = ["d", "stroke-width"].map(it => attribute(tab, path, it))
       + ["x", "y", "font-size", "textLength"].filter_map(it => tab.attribute(text, it))
@@ -185,15 +185,10 @@ test "a wide window has the tags that it always had, and they follow a resize" {
   expect drawn_tags(tab) == usual
 }
 
-fn link_to_heap(phrase: Str, name: Str, spot: Spot) -> Text {
-  setup = heap(phrase, 5, spot)
-  named = Setup { ..setup, potatoes: setup.potatoes.map(it => Potato { ..it, name }) }
-  "/?race={link.encode(named)}"
-}
-
 test "a tag that has moved is tied to its potato, and still takes hold of it" {
   set_time_limit(240s)
-  tab = open_phone(link_to_heap(odd_phrases[4], "Christopher", Spot { x: 500, y: 999 }), 360)
+  crowd = heap(odd_phrases[4], 5, Spot { x: 500, y: 999 })
+  tab = open_phone(address_of(renamed(crowd, List.filled(5, "Christopher"))), 360)
   expect attribute(tab, css(".rose .string"), "stroke")
     == attribute(tab, css(".rose .name-tag text"), "fill")
   (tag, string) = (board(tab, "rose"), tab.bounding_box(css(".rose .string")))
@@ -205,9 +200,9 @@ test "a tag that has moved is tied to its potato, and still takes hold of it" {
   expect (string.x + string.width - tag.x).abs() < 1.0 and tag.y < string.y < tag.y + tag.height
 
   (x, y) = (tag.x + tag.width / 2.0, tag.y + tag.height / 2.0)
-  point_at(tab, x, y)
+  point_at_pixel(tab, x, y)
   tab.pointer_down()
-  point_at(tab, x, y - 80.0)
+  point_at_pixel(tab, x, y - 80.0)
   for (part, before) in [("name-tag path", tag), ("string", string), ("face", face)] {
     expect (tab.bounding_box(css(".rose .{part}")).y - before.y + 80.0).abs() < 1.0
   }
@@ -218,7 +213,7 @@ test "every face stays within the room that's kept for it" {
   set_time_limit(240s)
   setup = heap(each(".", "Who buys lunch?"), 5, Spot { x: 500, y: 999 })
   staged = samples.stage(setup)
-  tab = open_phone("/?race={link.encode(setup)}", 1360)
+  tab = open_phone(address_of(setup), 1360)
   stage = tab.bounding_box(css("#cellar"))
   scale = stage.width / F64(staged.cellar.width * 20)
   for i, entrant in staged.entrants {

@@ -1,6 +1,9 @@
 import colors
 import test_tabs { BrowserTab, css, open_tab, wait }
-import ./reading { attribute, cells_of, entries, picture, running_time, scrub_to, skip_to_end }
+import ./playing { scrub_to, skip_to_end }
+import ./reading {
+  all_cells_of, attribute, cells_of, entries, opening_varieties, picture, running_time,
+}
 
 with test_tabs
 
@@ -18,7 +21,7 @@ test "the finished lettering spells the phrase" {
   set_time_limit(120s)
   tab = open_tab("/")
   skip_to_end(tab)
-  cells = ["russet", "rose", "vitelotte"].flat_map(variety => cells_of(tab, variety, "letter"))
+  cells = all_cells_of(tab, "letter")
   expect picture(cells) == [
     "####  #####  #### #####      #### ####  #   # ####   ####",
     "#   # #     #       #       #     #   # #   # #   # #    ",
@@ -114,7 +117,7 @@ test "the trails between letters wither once the phrase is full" {
 test "each potato writes in its own color" {
   tab = open_tab("/")
   skip_to_end(tab)
-  [ivory, pink, violet] = ["russet", "rose", "vitelotte"].filter_map(variety => {
+  [ivory, pink, violet] = opening_varieties.filter_map(variety => {
     colors.parse(attribute(tab, css(".tiles.{variety} > :nth-child(1 of .letter)"), "fill"))
   }) else panic("a fill isn't a color")
 

@@ -1,13 +1,9 @@
-import ../rules/phrase { Phrase }
-import ../rules/samples { Sample }
+import ../rules/samples { Sample, Staged, stage }
 import ../rules/setup { Seed, Setup }
 import ./shape { unit }
 
 test "every tile is drawn in a place of its own, and no leaf touches the words" (sample: Sample) {
-  setup = sample.setup()
-  cellar = Cellar(Phrase(setup.phrase), setup.potatoes.size)
-  entrants = placement.settle(cellar, setup.potatoes)
-  run = race.run(cellar, entrants, setup.seed)
+  Staged { cellar, entrants, race: run } = stage(sample.setup())
   var places = List<Text>()
   for i, actor in cast(cellar, entrants, run) {
     plant = run.plants[i]
@@ -34,9 +30,8 @@ test "every tile is drawn in a place of its own, and no leaf touches the words" 
 
 // An X has eight diagonal joints, and no tiles that touch at a corner otherwise.
 test "a stalk bridges every diagonal in a stroke, even where two shoots meet" (seed: Seed) {
-  cellar = Cellar(Phrase("x"), 3)
-  entrants = placement.settle(cellar, Setup.opening().potatoes)
-  drawn = cast(cellar, entrants, race.run(cellar, entrants, seed)).flat_map(actor => actor.stems)
+  Staged { cellar, entrants, race: run } = stage(Setup { ..Setup.opening(), phrase: "x", seed })
+  drawn = cast(cellar, entrants, run).flat_map(actor => actor.stems)
   joints = drawn.filter(it => {
     is_in_letter = cellar.panel.grown(-2).has(it.from.cell()) and cellar.panel.has(it.to.cell())
     it.weight == :stalk and is_in_letter and it.from.x != it.to.x and it.from.y != it.to.y

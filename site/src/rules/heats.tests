@@ -1,4 +1,4 @@
-import ./samples { Sample, heap }
+import ./samples { Sample, heap, renamed }
 import ./setup { Spot }
 
 test "the second heat has the next seed, and every name is one potato further down" {
@@ -23,19 +23,15 @@ test "every name is on every variety once, or twice if there are two" (sample: S
   }
 }
 
-fn named(names: [Str]) -> Setup {
-  var first = Setup.opening()
-  for i, name in names { first.potatoes[i].name = name }
-  first
-}
+fn can_start_with(names: [Text]) -> Bool { can_start(renamed(Setup.opening(), names)) }
 
 test "a match needs names that differ by more than case and outer spaces" {
   for name in ["", "  ", "\u{a0}", "\u{3000}", "Otis", " otis", "PRIYA\u{a0}"] {
-    expect not can_start(named(["Otis", name]))
+    expect not can_start_with(["Otis", name])
   }
 
-  expect not can_start(named(["Zoë", "ZOË"])) and not can_start(named(["Zoë", "Zoe\u{308}"]))
-  for name in ["Otis 2", "O tis", "Ötis", "🥔"] { expect can_start(named(["Otis", name])) }
+  expect not can_start_with(["Zoë", "ZOË"]) and not can_start_with(["Zoë", "Zoe\u{308}"])
+  for name in ["Otis 2", "O tis", "Ötis", "🥔"] { expect can_start_with(["Otis", name]) }
 }
 
 test "it needs something to write, too" {

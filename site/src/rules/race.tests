@@ -1,18 +1,11 @@
 import ./cellar { sill }
 import ./grid { Cell }
-import ./phrase { Phrase }
 import ./ration { Rivals }
-import ./samples { Sample, any_phrase, heap, odd_phrases, stage }
+import ./samples { Sample, Staged, any_phrase, heap, odd_phrases, stage }
 import ./setup { Setup, Spot }
 
-fn race_of(setup: Setup) -> (Cellar, Race) {
-  cellar = Cellar(Phrase(setup.phrase), setup.potatoes.size)
-  race = run(cellar, placement.settle(cellar, setup.potatoes), setup.seed)
-  (cellar, race)
-}
-
 fn expect_fair(setup: Setup) {
-  (cellar, race) = race_of(setup)
+  Staged { cellar, race, .. } = stage(setup)
   var tiled = List<Cell>()
   for plant in race.plants {
     steps = plant.root + plant.lettering + plant.climb
@@ -57,7 +50,7 @@ test "a sprout grows only from a cell that its own potato has reached" (
 }
 
 test "the same placement and seed give the same race" (sample: Sample) {
-  expect race_of(sample.setup()).1 == race_of(sample.setup()).1
+  expect stage(sample.setup()).race == stage(sample.setup()).race
 }
 
 fn three_friends(seed: Seed) -> Race {
@@ -65,7 +58,7 @@ fn three_friends(seed: Seed) -> Race {
   setup.potatoes[1].spot = Spot { x: 480, y: 850 }
   setup.potatoes[2].spot = Spot { x: 840, y: 220 }
   setup.seed = seed
-  race_of(setup).1
+  stage(setup).race
 }
 
 test "over many seeds each potato wins its share, and a hog often stalls" {

@@ -57,6 +57,19 @@ pub fn heap(phrase: Str, rivals: Rivals, spot: Spot) -> Setup {
   Setup { phrase, seed: 1, potatoes }
 }
 
+// Gives these names to the first potatoes of the lineup.
+pub fn renamed(setup: Setup, names: [Text]) -> Setup {
+  var changed = setup
+  for i, name in names { changed.potatoes[i].name = name }
+  changed
+}
+
+// The first heat of a match that three friends share. Its phrase is a single tile, and 16 is the
+// first seed with which each of them writes that once, wins once and ends on 4 points.
+pub fn three_way_tie(names: [Text]) -> Setup {
+  renamed(Setup { ..heap(".", 3, Spot { x: 500, y: 999 }), seed: 16 }, names)
+}
+
 // All that follows from a setup.
 pub data Staged { cellar: Cellar, entrants: List<Entrant>, race: Race }
 

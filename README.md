@@ -110,7 +110,7 @@ A link has no version, because it keeps its race for good. The one exception is 
 
 - site/src/rules/ has the alphabet, the cellar, the race, the match and the list's rules, with no vars or views. A race is worked out in four proved steps: `Phrase.new`, `Cellar.new`, `settle` and `run`. identity.stet says when two are the same. A name is always shown through `Potato.label`, which keeps it from turning other text.
 - site/src/art/ turns a race into shapes, which the page and the poster share. Only the page uses tag_layout.stet, which grows the name tags.
-- The rest of site/src/ is the page. Its state is in game.stet and playback.stet, and past.stet keeps the list on the device. A match is held as its first heat, the heat on show and a count, and its standings are worked out from those.
+- The rest of site/src/ is the page. Its state is in game.stet and playback.stet, and list_storage.stet keeps the list on the device. A match is held as its first heat, the heat on show and a count, and its standings are worked out from those.
 - The page measures the cellar to size the tags, so every page test runs in Chromium.
 - saved/ records the layout of a stored race. `stet accept` writes it.
 

@@ -2,7 +2,7 @@
 import icons { Icon }
 import ./art/tints
 import ./game
-import ./history { History }
+import ./list_panel { ListPanel }
 import ./match_controls { MatchButton }
 import ./rules/arranging
 import ./rules/phrase { first_characters, longest_word, max_characters }
@@ -34,7 +34,7 @@ pub view Controls() {
     </div>
     if not game.is_match { <MatchButton/> }
     <Census/>
-    <History/>
+    <ListPanel/>
   </div>
 }
 

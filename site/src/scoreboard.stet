@@ -3,7 +3,7 @@ import icons { Icon }
 import ./art/tints
 import ./commentary
 import ./game
-import ./history
+import ./list_panel
 import ./match_controls
 import ./rules/standings { Standing }
 
@@ -11,7 +11,7 @@ pub view Scoreboard() {
   <section class="standings">
     <header>
       <h2>"Standings"</h2>
-      <button class="small" on.click={history.leave_match()}>
+      <button class="small" on.click={list_panel.leave_match()}>
         <Icon name={icons.log_out}/>"Leave the match"
       </button>
     </header>

@@ -8,7 +8,7 @@ import storage
 import ./rules/contest { Contest }
 import ./rules/identity { Identity }
 import ./rules/link
-import ./rules/recent { Listing, PastRace }
+import ./rules/race_list { Listing, PastRace }
 
 const race_prefix = "race/"
 
@@ -24,20 +24,20 @@ live others_races = storage.watch(race_prefix, on.outside_change: catch_up())
 live others_matches = storage.watch(match_prefix, on.outside_change: catch_up())
 
 // They keep their order while someone goes from one to another, even two that were listed at once.
-pub live listings = recent.latest(@unstored + @stored)
+pub live listings = race_list.latest(@unstored + @stored)
   .sorted_by(it => (not it.race.is_finished(), -Int(it.race.first_seen), key_of(it.race)))
 
 pub live is_all_stored = @unstored.is_empty()
 
 pub fn entry_for(identity: Identity) -> PastRace? {
   catch_up()
-  recent.entry_for(@listings, identity)
+  race_list.entry_for(@listings, identity)
 }
 
 pub fn see(contest: Contest, winners: [Int]) {
   old_keys = stored_keys()
   catch_up()
-  wanted = recent.after_seeing(@listings, contest, winners)
+  wanted = race_list.after_seeing(@listings, contest, winners)
   @unstored = wanted.filter(it => not store(it.race))
 
   // A dropped race stays on the device until the one that takes its place is there.

@@ -2,12 +2,12 @@
 import ./art/tints
 import ./commentary
 import ./game
-import ./past
+import ./list_storage
 import ./playback
 import ./rules/contest { Contest, Progress }
 import ./rules/identity { Identity }
 import ./rules/phrase
-import ./rules/recent { Listing }
+import ./rules/race_list { Listing }
 
 // The page has already settled these potatoes, so that isn't done again.
 live shown = Identity {
@@ -32,11 +32,11 @@ task update_entry {
   run while @shows_finish
   restart on game.contest
 
-  if past.entry_for(@shown) is not none { remember() }
+  if list_storage.entry_for(@shown) is not none { remember() }
 }
 
 // Lists the race or match that's on show, or brings its entry up to date.
-fn remember() { past.see(game.contest, winners()) }
+fn remember() { list_storage.see(game.contest, winners()) }
 
 fn winners() -> List<Int> {
   if game.is_match { return game.champions }
@@ -50,14 +50,14 @@ pub fn leave_match() {
 
 fn go_back_to(chosen: Listing) {
   // It's marked as seen first too, or making room for the race on show could drop it.
-  listed = past.see_again(chosen.identity) else chosen.race
+  listed = list_storage.see_again(chosen.identity) else chosen.race
   is_further_on = chosen.identity == @shown and listed.contest().counted() > game.contest.counted()
   if may_set_aside() and (game.has_typed_name or not is_further_on) {
     put_aside(if is_further_on { listed.progress } else { game.contest.progress })
   }
 
   // If it's the one that was just set aside, its entry now has newer names, or more heats.
-  entry = past.see_again(chosen.identity) else listed
+  entry = list_storage.see_again(chosen.identity) else listed
   game.bring_back(entry.contest())
   if entry.is_finished() { playback.pause_at(game.running_time) }
 }
@@ -66,16 +66,16 @@ fn put_aside(progress: Progress?) {
   var setup = game.contest.setup
 
   // The address may spell the same words another way.
-  if not game.has_typed_phrase and past.entry_for(@shown) is some(listed) {
+  if not game.has_typed_phrase and list_storage.entry_for(@shown) is some(listed) {
     setup.phrase = listed.setup.phrase
   }
 
-  past.see(Contest { setup, progress }, winners())
+  list_storage.see(Contest { setup, progress }, winners())
 }
 
 fn may_set_aside() -> Bool {
   // A finish was listed when it was reached, so if it has left the list, it stays off.
-  listed = past.entry_for(@shown) else return winners().is_empty()
+  listed = list_storage.entry_for(@shown) else return winners().is_empty()
   if listed.setup.names() == game.contest.setup.names() { return true }
 
   // New names on a finished match would crown someone who hasn't won it yet.
@@ -86,22 +86,22 @@ fn may_set_aside() -> Bool {
   game.has_typed_name or game.contest.counted() > 0
 }
 
-pub view History() {
+pub view ListPanel() {
   <section class="recent" tabindex="-1">
     <h2>"Recent winners"</h2>
-    if past.listings.is_empty() {
+    if list_storage.listings.is_empty() {
       <p>"Finished races wait here, so you can go back to your favorite."</p>
     }
     <div class="history">
-      for it in past.listings key it.identity { <Entry listing={it}/> }
+      for it in list_storage.listings key it.identity { <Entry listing={it}/> }
     </div>
     <footer>
       <small>"This list is kept on this device."</small>
-      if not past.listings.is_empty() {
-        <button class="small" on.click={past.forget()}>"Forget these races"</button>
+      if not list_storage.listings.is_empty() {
+        <button class="small" on.click={list_storage.forget()}>"Forget these races"</button>
       }
     </footer>
-    if not past.is_all_stored {
+    if not list_storage.is_all_stored {
       <small class="problem">
         "Its latest changes couldn't be stored, so a reload will lose them."
       </small>

@@ -7,7 +7,7 @@ import ./playback
 import ./rules/contest { Contest, Progress }
 import ./rules/identity { Identity }
 import ./rules/phrase
-import ./rules/race_list { Listing }
+import ./rules/race_list { Entry }
 
 // The page has already settled these potatoes, so that isn't done again.
 live shown = Identity {
@@ -48,17 +48,17 @@ pub fn leave_match() {
   game.restore(Contest { setup: game.contest.setup })
 }
 
-fn go_back_to(chosen: Listing) {
+fn go_back_to(chosen: Entry) {
   // It's marked as seen first too, or making room for the race on show could drop it.
-  listed = list_storage.see_again(chosen.identity) else chosen.race
-  is_further_on = chosen.identity == @shown and listed.contest().counted() > game.contest.counted()
+  listed = list_storage.see_again(chosen.identity) else chosen
+  is_further_on = chosen.identity == @shown and listed.contest.counted() > game.contest.counted()
   if may_set_aside() and (game.has_typed_name or not is_further_on) {
-    put_aside(if is_further_on { listed.progress } else { game.contest.progress })
+    put_aside(if is_further_on { listed.contest.progress } else { game.contest.progress })
   }
 
   // If it's the one that was just set aside, its entry now has newer names, or more heats.
   entry = list_storage.see_again(chosen.identity) else listed
-  game.bring_back(entry.contest())
+  game.bring_back(entry.contest)
   if entry.is_finished() { playback.pause_at(game.running_time) }
 }
 
@@ -67,7 +67,7 @@ fn put_aside(progress: Progress?) {
 
   // The address may spell the same words another way.
   if not game.has_typed_phrase and list_storage.entry_for(@shown) is some(listed) {
-    setup.phrase = listed.setup.phrase
+    setup.phrase = listed.contest.setup.phrase
   }
 
   list_storage.see(Contest { setup, progress }, winners())
@@ -76,7 +76,7 @@ fn put_aside(progress: Progress?) {
 fn may_set_aside() -> Bool {
   // A finish was listed when it was reached, so if it has left the list, it stays off.
   listed = list_storage.entry_for(@shown) else return winners().is_empty()
-  if listed.setup.names() == game.contest.setup.names() { return true }
+  if listed.contest.setup.names() == game.contest.setup.names() { return true }
 
   // New names on a finished match would crown someone who hasn't won it yet.
   if game.is_match and listed.is_finished() { return false }
@@ -89,15 +89,15 @@ fn may_set_aside() -> Bool {
 pub view ListPanel() {
   <section class="recent" tabindex="-1">
     <h2>"Recent winners"</h2>
-    if list_storage.listings.is_empty() {
+    if list_storage.entries.is_empty() {
       <p>"Finished races wait here, so you can go back to your favorite."</p>
     }
     <div class="history">
-      for it in list_storage.listings key it.identity { <Entry listing={it}/> }
+      for it in list_storage.entries key it.identity { <EntryButton entry={it}/> }
     </div>
     <footer>
       <small>"This list is kept on this device."</small>
-      if not list_storage.listings.is_empty() {
+      if not list_storage.entries.is_empty() {
         <button class="small" on.click={list_storage.forget()}>"Forget these races"</button>
       }
     </footer>
@@ -109,20 +109,19 @@ pub view ListPanel() {
   </section>
 }
 
-view Entry(listing: Listing) {
-  live race = listing.race
-  live contest = @race.contest()
-  live tint = @race.winner.map(it => tints.sprout(@contest.potato_of(it).variety)) else tints.faint
+view EntryButton(entry: Entry) {
+  live contest = entry.contest
+  live tint = entry.winners.first().map(it => tints.sprout(@contest.potato_of(it).variety))
 
   <button
     class="plain"
-    aria-current={listing.identity == @shown}
-    style.--sprout="{@tint.color()}"
-    on.click={go_back_to(listing)}
+    aria-current={entry.identity == @shown}
+    style.--sprout="{(@tint else tints.faint).color()}"
+    on.click={go_back_to(entry)}
   >
-    <strong class.shared={not @race.tied_with.is_empty()}>
-      if @race.is_finished() {
-        {commentary.listed(@race.setup, @race.winners())}
+    <strong class.shared={entry.winners.size > 1}>
+      if entry.is_finished() {
+        {commentary.listed(@contest.setup, entry.winners)}
       } else {
         "Not finished"
       }
@@ -130,7 +129,7 @@ view Entry(listing: Listing) {
     " "
     <small>
       if @contest.is_match() { <b>"Match"</b>" " }
-      "#{@race.setup.seed} {@race.setup.phrase}"
+      "#{@contest.setup.seed} {@contest.setup.phrase}"
     </small>
   </button>
 }

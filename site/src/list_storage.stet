@@ -8,7 +8,8 @@ import storage
 import ./rules/contest { Contest }
 import ./rules/identity { Identity }
 import ./rules/link
-import ./rules/race_list { Listing, PastRace }
+import ./rules/race_list { Entry }
+import ./rules/stored_entry { StoredEntry }
 
 const race_prefix = "race/"
 
@@ -18,41 +19,41 @@ const match_prefix = "match/"
 var stored = read(stored_keys(), [])
 
 // These are what the device wouldn't take, and last until a reload.
-var unstored: List<Listing> = []
+var unstored: List<Entry> = []
 
 live others_races = storage.watch(race_prefix, on.outside_change: catch_up())
 live others_matches = storage.watch(match_prefix, on.outside_change: catch_up())
 
 // They keep their order while someone goes from one to another, even two that were listed at once.
-pub live listings = race_list.latest(@unstored + @stored)
-  .sorted_by(it => (not it.race.is_finished(), -Int(it.race.first_seen), key_of(it.race)))
+pub live entries = race_list.latest(@unstored + @stored)
+  .sorted_by(it => (not it.is_finished(), -Int(it.first_seen), key_of(it)))
 
 pub live is_all_stored = @unstored.is_empty()
 
-pub fn entry_for(identity: Identity) -> PastRace? {
+pub fn entry_for(identity: Identity) -> Entry? {
   catch_up()
-  race_list.entry_for(@listings, identity)
+  race_list.find(@entries, identity)
 }
 
 pub fn see(contest: Contest, winners: [Int]) {
   old_keys = stored_keys()
   catch_up()
-  wanted = race_list.after_seeing(@listings, contest, winners)
-  @unstored = wanted.filter(it => not store(it.race))
+  wanted = race_list.after_seeing(@entries, contest, winners)
+  @unstored = wanted.filter(it => not store(it))
 
   // A dropped race stays on the device until the one that takes its place is there.
   if @is_all_stored {
-    erase(old_keys.filter(key => not wanted.any(it => key_of(it.race) == key)))
+    erase(old_keys.filter(key => not wanted.any(it => key_of(it) == key)))
   }
 
   @stored = read(stored_keys(), wanted)
 }
 
 // Marks a race as the one seen last and returns its entry, unless it's no longer listed.
-pub fn see_again(identity: Identity) -> PastRace? {
-  race = try entry_for(identity)
-  see(race.contest(), race.winners())
-  race
+pub fn see_again(identity: Identity) -> Entry? {
+  entry = try entry_for(identity)
+  see(entry.contest, entry.winners)
+  entry
 }
 
 pub fn forget() {
@@ -84,25 +85,25 @@ fn catch_up() { @stored = read(stored_keys(), @stored) }
 
 // One race can be typed and placed in several ways, each with its own key. The list shows only one
 // of them, and `see` erases the rest.
-fn key_of(race: PastRace) -> Text {
-  prefix = if race.progress is none { race_prefix } else { match_prefix }
-  prefix + link.encode(race.setup.without_names())
+fn key_of(entry: Entry) -> Text {
+  prefix = if entry.contest.is_match() { match_prefix } else { race_prefix }
+  prefix + link.encode(entry.contest.setup.without_names())
 }
 
 fn stored_keys() -> List<Text> {
   Storage.keys(:local).filter(key => key.starts_with(race_prefix) or key.starts_with(match_prefix))
 }
 
-fn read(keys: [Text], known: [Listing]) -> List<Listing> {
+fn read(keys: [Text], known: [Entry]) -> List<Entry> {
   keys
-    .filter_map(key => json.try_decode<PastRace>(try Storage.get(:local, key)))
-    .filter(race => link.can_reach(race.contest()))
-    .map(race => Listing(race, known))
+    .filter_map(key => json.try_decode<StoredEntry>(try Storage.get(:local, key)))
+    .filter(it => link.can_reach(it.contest()))
+    .map(it => Entry.from_stored(it, known))
 }
 
 // Returns false if the device wouldn't take it.
-fn store(race: PastRace) -> Bool {
-  (key, text) = (key_of(race), json.encode(race))
+fn store(entry: Entry) -> Bool {
+  (key, text) = (key_of(entry), json.encode(entry.to_stored()))
   Storage.get(:local, key) == text or Storage.set(:local, key, text)
 }
 

@@ -1,79 +1,67 @@
-// Which races are on the list of recent ones. Here, a whole match counts as one race.
-import json { Json }
+// The list's entries, and which of them it keeps. Here, a whole match counts as one race.
 import ./contest { Contest, Progress }
 import ./heats
 import ./identity { Identity }
-import ./link
-import ./setup { Setup }
+import ./stored_entry { StoredEntry }
 
-// This many finished races are kept, and as many that were set aside before they finished.
+// This many finished races are kept, and as many that were left before they finished.
 const most_kept = 8
 
-// `winner` is a position in the lineup, and is none until the win has been seen. Each time that a
-// race is seen, it gets a higher number than any other has.
-//
-// A match has a `progress`. Its `winner` is its first champion, and `tied_with` has any others.
-pub data PastRace {
-  setup: Setup,
-  winner: Int?,
-  first_seen: u32,
-  last_seen: u32,
-  progress: Progress? = none,
-  tied_with: List<Int> = [],
+// `winners` are positions in the lineup: a race's winner or a match's champions, and none until the
+// finish has been seen. Each time that a race is seen, it gets a higher number than any other has.
+pub type Entry {
+  pub readonly contest: Contest,
+  pub readonly winners: List<Int>,
+  pub readonly first_seen: u32,
+  pub readonly last_seen: u32,
+  // Settling a race's potatoes is too slow to do for every comparison, so its identity is kept.
+  pub readonly identity: Identity,
 }
-  where link.is_allowed(setup)
-    and 0 <= (winner else 0) < setup.potatoes.size
-    and if progress is some(it) {
-      fits_match(setup, it, winner, tied_with)
-    } else {
-      tied_with.is_empty()
-    }
+  claim @identity == Identity(@contest.setup, @contest.is_match())
+  claim @identity.is_match == @contest.is_match()
 
-// A match has champions just when all its heats have counted, and then it's at its last heat.
-fn fits_match(first: Setup, progress: Progress, winner: Int?, tied_with: [Int]) -> Bool {
-  last = heats.count(first)
-  progress.is_within(first) and match winner {
-    none => progress.counted < last and tied_with.is_empty()
-    some(champion) => progress == Progress { heat: last, counted: last }
-      and tied_with.all(it => champion < it < first.potatoes.size)
+pub fn Entry.is_finished(self) -> Bool { not @winners.is_empty() }
+
+// The identity is taken from one of `known` if it can be.
+pub fn Entry.from_stored(stored: StoredEntry, known: [Entry]) -> Entry {
+  claim result.to_stored() == stored
+
+  contest = stored.contest()
+  Entry {
+    identity: identify(contest, known),
+    contest,
+    winners: stored.winners(),
+    first_seen: stored.first_seen,
+    last_seen: stored.last_seen,
   }
 }
 
-PastRace is Json { is_saved = true }
+pub fn Entry.to_stored(self) -> StoredEntry {
+  claim result.contest() == @contest and result.winners() == @winners
+  claim result.first_seen == @first_seen and result.last_seen == @last_seen
 
-pub fn PastRace.is_finished(self) -> Bool { @winner is not none }
-pub fn PastRace.contest(self) -> Contest { Contest { setup: @setup, progress: @progress } }
-
-pub fn PastRace.winners(self) -> List<Int> {
-  if @winner is some(winner) { [winner] + @tied_with } else { [] }
+  StoredEntry {
+    setup: @contest.setup,
+    winner: @winners.first(),
+    first_seen: @first_seen,
+    last_seen: @last_seen,
+    progress: @contest.progress,
+    tied_with: if @is_finished() { @winners[1..] } else { [] },
+  }
 }
 
-// Settling a race's potatoes is too slow to do for every comparison, so its identity is kept.
-pub type Listing { pub readonly race: PastRace, pub readonly identity: Identity }
-  claim @identity == Identity(@race.setup, @race.progress is not none)
-  claim @identity.is_match == (@race.progress is not none)
-
-// The identity is taken from one of `known` if it can be.
-pub fn Listing.new(race: PastRace, known: [Listing]) -> Listing {
-  claim result.race == race
-
-  Listing { race, identity: identify(race.contest(), known) }
-}
-
-fn identify(contest: Contest, known: [Listing]) -> Identity {
+fn identify(contest: Contest, known: [Entry]) -> Identity {
   claim result == Identity(contest.setup, contest.is_match())
   claim result.is_match == contest.is_match()
 
   for it in known {
-    if it.race.setup == contest.setup and it.identity.is_match == contest.is_match() {
+    if it.contest.setup == contest.setup and it.identity.is_match == contest.is_match() {
       return it.identity
     }
   }
 
   Identity(contest.setup, contest.is_match())
 }
-
-fn Listing.is_finished(self) -> Bool { @race.is_finished() }
 
 // A match that has been decided comes back at its last heat, whichever was on show.
 fn progress_to_keep(contest: Contest) -> Progress? {
@@ -82,94 +70,93 @@ fn progress_to_keep(contest: Contest) -> Progress? {
 }
 
 // A race is dropped only for eight of its own kind, none of which was seen longer ago.
-spec fn is_kept_or_crowded_out(listing: Listing, kept: [Listing]) -> Bool {
-  (any it in kept { it.identity == listing.identity })
-    or (kept.count(it => it.is_finished() == listing.is_finished()) >= 8 and every it in kept {
-      it.is_finished() != listing.is_finished() or it.race.last_seen >= listing.race.last_seen
+spec fn is_kept_or_crowded_out(entry: Entry, kept: [Entry]) -> Bool {
+  (any it in kept { it.identity == entry.identity })
+    or (kept.count(it => it.is_finished() == entry.is_finished()) >= 8 and every it in kept {
+      it.is_finished() != entry.is_finished() or it.last_seen >= entry.last_seen
     })
 }
 
 // Returns the races of each kind that were seen last. If one is there twice, its finish is kept.
-pub fn latest(listings: [Listing]) -> List<Listing> {
-  claim every it in result { listings.has(it) }
+pub fn latest(entries: [Entry]) -> List<Entry> {
+  claim every it in result { entries.has(it) }
   claim result.count(it => it.is_finished()) <= 8 and result.count(it => not it.is_finished()) <= 8
   claim every later in 0..result.size {
     every earlier in 0..later { result[earlier].identity != result[later].identity }
   }
 
-  claim every it in listings { is_kept_or_crowded_out(it, result) }
+  claim every it in entries { is_kept_or_crowded_out(it, result) }
 
-  in_order = listings.sorted_by(it => (not it.is_finished(), -Int(it.race.last_seen)))
-  var kept = List<Listing>()
-  for i, listing in in_order {
+  in_order = entries.sorted_by(it => (not it.is_finished(), -Int(it.last_seen)))
+  var kept = List<Entry>()
+  for i, entry in in_order {
     invariant every it in kept { in_order[..i].has(it) }
     invariant every it in in_order[..i] { is_kept_or_crowded_out(it, kept) }
 
-    has_room = kept.count(it => it.is_finished() == listing.is_finished()) < most_kept
-    if has_room and entry_for(kept, listing.identity) is none { kept.push(listing) }
+    has_room = kept.count(it => it.is_finished() == entry.is_finished()) < most_kept
+    if has_room and find(kept, entry.identity) is none { kept.push(entry) }
   }
 
   kept
 }
 
-pub fn entry_for(listings: [Listing], identity: Identity) -> PastRace? {
-  listings.first_where(it => it.identity == identity)?.race
+pub fn find(entries: [Entry], identity: Identity) -> Entry? {
+  entries.first_where(it => it.identity == identity)
 }
 
-spec fn is_last_seen(last: Listing, listings: [Listing]) -> Bool {
-  every it in listings { it == last or it.race.last_seen < last.race.last_seen }
+spec fn is_last_seen(last: Entry, entries: [Entry]) -> Bool {
+  every it in entries { it == last or it.last_seen < last.last_seen }
 }
 
 // Lists a race, or brings its entry up to date. There are no `winners` until it has been won.
-pub fn after_seeing(listings: [Listing], contest: Contest, winners: [Int]) -> List<Listing> {
+pub fn after_seeing(entries: [Entry], contest: Contest, winners: [Int]) -> List<Entry> {
   spec seen = Identity(contest.setup, contest.is_match())
-  claim if every it in listings { it.race.last_seen < u32.max_value() } {
+  claim if every it in entries { it.last_seen < u32.max_value() } {
     any it in result {
-      it.race.setup == contest.setup
+      it.contest.setup == contest.setup
         and it.identity == seen
-        and (every other in listings { other.race.last_seen < it.race.last_seen })
-        and (winners.is_empty() or it.race.winners() == winners)
-        and (it.is_finished() or it.race.progress == contest.progress)
+        and (every other in entries { other.last_seen < it.last_seen })
+        and (winners.is_empty() or it.winners == winners)
+        and (it.is_finished() or it.contest.progress == contest.progress)
     }
   }
 
   claim every it in result {
-    (it.race.setup == contest.setup and it.identity == seen) or listings.has(it)
+    (it.contest.setup == contest.setup and it.identity == seen) or entries.has(it)
   }
 
-  claim every it in listings { it.identity == seen or is_kept_or_crowded_out(it, result) }
+  claim every it in entries { it.identity == seen or is_kept_or_crowded_out(it, result) }
 
   // The race that was seen last, such as an entry that has just been pressed, is never pushed out.
-  claim every last in listings {
-    if is_last_seen(last, listings) and last.identity != seen {
+  claim every last in entries {
+    if is_last_seen(last, entries) and last.identity != seen {
       any it in result { it.identity == last.identity }
     }
   }
 
-  identity = identify(contest, listings)
-  earlier = entry_for(listings, identity)
-  highest = listings.map(it => it.race.last_seen).max() else 0
+  identity = identify(contest, entries)
+  earlier = find(entries, identity)
+  highest = entries.map(it => it.last_seen).max() else 0
 
   // Only a number that was stored by hand has no next, and it mustn't stop races being listed.
   now = highest.checked_add(1) else highest
-  race = if winners.is_empty() and earlier is some(it) and it.is_finished() {
-    PastRace { ..it, setup: contest.setup, last_seen: now }
+  seen_now = if winners.is_empty() and earlier is some(it) and it.is_finished() {
+    Entry { ..it, contest: Contest { ..it.contest, setup: contest.setup }, last_seen: now }
   } else {
-    PastRace {
-      setup: contest.setup,
-      winner: winners.first(),
+    Entry {
+      contest: Contest { ..contest, progress: progress_to_keep(contest) },
+      winners,
       first_seen: earlier?.first_seen else now,
       last_seen: now,
-      progress: progress_to_keep(contest),
-      tied_with: if winners.is_empty() { [] } else { winners[1..] },
+      identity,
     }
   }
 
-  all = [Listing { race, identity }] + listings.filter(it => it.identity != identity)
+  all = [seen_now] + entries.filter(it => it.identity != identity)
   kept = latest(all)
   prove is_kept_or_crowded_out(all[0], kept)
   prove every it in kept {
-    it == all[0] or (listings.has(it) and it.identity != identity)
+    it == all[0] or (entries.has(it) and it.identity != identity)
   }
 
   proof one_race_fills_one_place(kept, identity, true)
@@ -178,7 +165,7 @@ pub fn after_seeing(listings: [Listing], contest: Contest, winners: [Int]) -> Li
   kept
 }
 
-proof fn one_race_fills_one_place(kept: [Listing], identity: Identity, is_finished: Bool) {
+proof fn one_race_fills_one_place(kept: [Entry], identity: Identity, is_finished: Bool) {
   require every later in 0..kept.size {
     every earlier in 0..later { kept[earlier].identity != kept[later].identity }
   }

@@ -6,6 +6,7 @@ import ./rules/race as race_rules
 import ./rules/cellar { Cellar }
 import ./rules/contest as contests { Contest }
 import ./rules/heats
+import ./rules/identity { Identity }
 import ./rules/link
 import ./rules/phrase { Phrase, first_characters, max_characters }
 import ./rules/placement { Entrant }
@@ -23,13 +24,15 @@ pub var has_typed_phrase = false
 pub live is_match = @contest.is_match()
 pub live setup = @contest.on_show()
 
-live typed = @setup.phrase
+live phrase_text = @setup.phrase
+live phrase = Phrase(@phrase_text)
 live seed = @setup.seed
 live rivals = @setup.potatoes.size
 
 pub live names = @setup.names()
-pub live cellar = Cellar(Phrase(@typed), @rivals)
+pub live cellar = Cellar(@phrase, @rivals)
 pub live entrants = placement.settle(@cellar, @setup.potatoes)
+pub live identity = Identity.of_settled(@contest.setup, @is_match, @phrase, @entrants)
 pub live race = race_rules.run(@cellar, @entrants, @seed)
 pub live actors = actor.cast(@cellar, @entrants, @race)
 pub live running_time = actor.running_time(@race)
@@ -92,7 +95,7 @@ pub fn restore(other: Contest) {
 
 pub fn bring_back(listed: Contest) {
   if listed.setup.names() != @contest.setup.names() { @has_typed_name = false }
-  if listed.setup.phrase != @typed { @has_typed_phrase = false }
+  if listed.setup.phrase != @phrase_text { @has_typed_phrase = false }
   restore(listed)
 }
 

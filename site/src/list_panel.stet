@@ -5,17 +5,7 @@ import ./game
 import ./list_storage
 import ./playback
 import ./rules/contest { Contest, Progress }
-import ./rules/identity { Identity }
-import ./rules/phrase
 import ./rules/race_list { Entry }
-
-// The page has already settled these potatoes, so that isn't done again.
-live shown = Identity {
-  words: phrase.spell(game.setup.phrase).text,
-  seed: game.contest.setup.seed,
-  entrants: game.entrants,
-  is_match: game.is_match,
-}
 
 // A match's finish is that of its last heat.
 live shows_finish = game.is_won
@@ -32,7 +22,7 @@ task update_entry {
   run while @shows_finish
   restart on game.contest
 
-  if list_storage.entry_for(@shown) is not none { remember() }
+  if list_storage.entry_for(game.identity) is not none { remember() }
 }
 
 // Lists the race or match that's on show, or brings its entry up to date.
@@ -51,7 +41,8 @@ pub fn leave_match() {
 fn go_back_to(chosen: Entry) {
   // It's marked as seen first too, or making room for the race on show could drop it.
   listed = list_storage.see_again(chosen.identity) else chosen
-  is_further_on = chosen.identity == @shown and listed.contest.counted() > game.contest.counted()
+  is_further_on =
+    chosen.identity == game.identity and listed.contest.counted() > game.contest.counted()
   if may_set_aside() and (game.has_typed_name or not is_further_on) {
     put_aside(if is_further_on { listed.contest.progress } else { game.contest.progress })
   }
@@ -66,7 +57,7 @@ fn put_aside(progress: Progress?) {
   var setup = game.contest.setup
 
   // The address may spell the same words another way.
-  if not game.has_typed_phrase and list_storage.entry_for(@shown) is some(listed) {
+  if not game.has_typed_phrase and list_storage.entry_for(game.identity) is some(listed) {
     setup.phrase = listed.contest.setup.phrase
   }
 
@@ -75,7 +66,7 @@ fn put_aside(progress: Progress?) {
 
 fn may_set_aside() -> Bool {
   // A finish was listed when it was reached, so if it has left the list, it stays off.
-  listed = list_storage.entry_for(@shown) else return winners().is_empty()
+  listed = list_storage.entry_for(game.identity) else return winners().is_empty()
   if listed.contest.setup.names() == game.contest.setup.names() { return true }
 
   // New names on a finished match would crown someone who hasn't won it yet.
@@ -115,7 +106,7 @@ view EntryButton(entry: Entry) {
 
   <button
     class="plain"
-    aria-current={entry.identity == @shown}
+    aria-current={entry.identity == game.identity}
     style.--sprout="{(@tint else tints.faint).color()}"
     on.click={go_back_to(entry)}
   >

@@ -8,6 +8,7 @@ import ./rules/contest as contests { Contest }
 import ./rules/heats
 import ./rules/identity { Identity }
 import ./rules/link
+import ./rules/list_updates { Typed }
 import ./rules/phrase { Phrase, first_characters, max_characters }
 import ./rules/placement { Entrant }
 import ./rules/arranging
@@ -17,9 +18,7 @@ import ./rules/variety { Variety }
 
 pub var contest = contest_in_address() else Contest { setup: Setup.opening() }
 
-// Each is false while what's on show is just what came with the address, or with an entry.
-pub var has_typed_name = false
-pub var has_typed_phrase = false
+pub var typed = Typed {}
 
 pub live is_match = @contest.is_match()
 pub live setup = @contest.on_show()
@@ -88,14 +87,10 @@ pub fn play_heat(heat: Int) {
   play_or_pause()
 }
 
-pub fn restore(other: Contest) {
-  playback.pause_at(0)
-  @contest = other
-}
+pub fn leave_match() { restore(Contest { setup: @contest.setup }) }
 
 pub fn bring_back(listed: Contest) {
-  if listed.setup.names() != @contest.setup.names() { @has_typed_name = false }
-  if listed.setup.phrase != @phrase_text { @has_typed_phrase = false }
+  @typed = @typed.after_bringing_back(@contest.setup, listed.setup)
   restore(listed)
 }
 
@@ -108,13 +103,13 @@ pub fn reseed() {
 pub fn rename(position: Int, name: Str) {
   if @is_match { return }
   @contest.setup.potatoes[position].name = first_characters(name, max_name_length)
-  @has_typed_name = true
+  @typed.name = true
 }
 
 // A link with a longer phrase would be refused.
 pub fn set_phrase(text: Str) {
   change(it => it.phrase = first_characters(text, max_characters))
-  @has_typed_phrase = true
+  @typed.phrase = true
 }
 
 pub fn set_seed(new_seed: Seed) { change(it => it.seed = new_seed) }
@@ -127,6 +122,11 @@ pub fn set_variety(position: Int, variety: Variety) {
 
 pub fn move_potato(moved: Entrant) {
   change(it => arranging.move(edit it, @cellar, @entrants, moved))
+}
+
+fn restore(other: Contest) {
+  playback.pause_at(0)
+  @contest = other
 }
 
 fn change(edit_setup: fn(edit Setup)) {

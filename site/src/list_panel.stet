@@ -1,80 +1,66 @@
-// The list of recent races and matches, from which a favorite can be brought back.
+// Shows the list of races, from which a favorite can be brought back, and tells it what happens on
+// the page. rules/list_updates.stet decides what an entry then takes.
 import ./art/tints
 import ./commentary
 import ./game
 import ./list_storage
 import ./playback
-import ./rules/contest { Contest, Progress }
+import ./rules/list_updates { Occasion, OnShow }
 import ./rules/race_list { Entry }
 
 // A match's finish is that of its last heat.
 live shows_finish = game.is_won
   and (not game.is_match or (game.contest.is_decided() and game.contest.is_at_last_heat()))
 
-task record_race {
+task record_finish {
   run while @shows_finish
 
-  remember()
+  record(:finish)
 }
 
-// This follows a new name, or a move from one finish to another. A forgotten race stays forgotten.
-task update_entry {
+task record_change_at_finish {
   run while @shows_finish
   restart on game.contest
 
-  if list_storage.entry_for(game.identity) is not none { remember() }
+  record(:change_at_finish)
 }
 
-// Lists the race or match that's on show, or brings its entry up to date.
-fn remember() { list_storage.see(game.contest, winners()) }
+pub fn leave_match() {
+  record(:leaving_match)
+  game.leave_match()
+}
+
+fn go_back_to(pressed: Entry) {
+  // It's marked as seen first too, or making room for the race on show could drop it.
+  listed = mark_as_seen(pressed)
+  record(:pressing(listed))
+
+  // If it's the entry of the race on show, it may now have newer names, or more heats.
+  entry = mark_as_seen(listed)
+  game.bring_back(entry.contest)
+  if entry.is_finished() { playback.pause_at(game.running_time) }
+}
+
+fn record(occasion: Occasion) {
+  shown = OnShow {
+    contest: game.contest,
+    identity: game.identity,
+    winners: winners(),
+    typed: game.typed,
+  }
+
+  list_storage.rewrite(entries => list_updates.after(occasion, shown, entries))
+}
 
 fn winners() -> List<Int> {
   if game.is_match { return game.champions }
   if game.is_won { [game.race.winner] } else { [] }
 }
 
-pub fn leave_match() {
-  if may_set_aside() { put_aside(game.contest.progress) }
-  game.restore(Contest { setup: game.contest.setup })
-}
-
-fn go_back_to(chosen: Entry) {
-  // It's marked as seen first too, or making room for the race on show could drop it.
-  listed = list_storage.see_again(chosen.identity) else chosen
-  is_further_on =
-    chosen.identity == game.identity and listed.contest.counted() > game.contest.counted()
-  if may_set_aside() and (game.has_typed_name or not is_further_on) {
-    put_aside(if is_further_on { listed.contest.progress } else { game.contest.progress })
-  }
-
-  // If it's the one that was just set aside, its entry now has newer names, or more heats.
-  entry = list_storage.see_again(chosen.identity) else listed
-  game.bring_back(entry.contest)
-  if entry.is_finished() { playback.pause_at(game.running_time) }
-}
-
-fn put_aside(progress: Progress?) {
-  var setup = game.contest.setup
-
-  // The address may spell the same words another way.
-  if not game.has_typed_phrase and list_storage.entry_for(game.identity) is some(listed) {
-    setup.phrase = listed.contest.setup.phrase
-  }
-
-  list_storage.see(Contest { setup, progress }, winners())
-}
-
-fn may_set_aside() -> Bool {
-  // A finish was listed when it was reached, so if it has left the list, it stays off.
-  listed = list_storage.entry_for(game.identity) else return winners().is_empty()
-  if listed.contest.setup.names() == game.contest.setup.names() { return true }
-
-  // New names on a finished match would crown someone who hasn't won it yet.
-  if game.is_match and listed.is_finished() { return false }
-
-  // Names that another visit or tab gave the race mustn't be lost to those that are on show here,
-  // unless one of these was typed, or they have a heat to lose.
-  game.has_typed_name or game.contest.counted() > 0
+// Returns the entry as it's now listed, or as it was if another tab has dropped it.
+fn mark_as_seen(entry: Entry) -> Entry {
+  list_storage.rewrite(entries => race_list.after_seeing_again(entries, entry.identity))
+  race_list.find(list_storage.entries, entry.identity) else entry
 }
 
 pub view ListPanel() {

@@ -1,12 +1,10 @@
-// Keeps the recent races on the device, where every tab shares them.
+// Keeps the list on the device, where every tab shares them.
 //
 // A browser has no lock on its storage. So each race has a key of its own, and two tabs that save
 // at the same moment don't write over each other's.
 import browser
 import json
 import storage
-import ./rules/contest { Contest }
-import ./rules/identity { Identity }
 import ./rules/link
 import ./rules/race_list { Entry }
 import ./rules/stored_entry { StoredEntry }
@@ -21,8 +19,8 @@ var stored = read(stored_keys(), [])
 // These are what the device wouldn't take, and last until a reload.
 var unstored: List<Entry> = []
 
-live others_races = storage.watch(race_prefix, on.outside_change: catch_up())
-live others_matches = storage.watch(match_prefix, on.outside_change: catch_up())
+live others_races = storage.watch(race_prefix, on.outside_change: reread())
+live others_matches = storage.watch(match_prefix, on.outside_change: reread())
 
 // They keep their order while someone goes from one to another, even two that were listed at once.
 pub live entries = race_list.latest(@unstored + @stored)
@@ -30,15 +28,11 @@ pub live entries = race_list.latest(@unstored + @stored)
 
 pub live is_all_stored = @unstored.is_empty()
 
-pub fn entry_for(identity: Identity) -> Entry? {
-  catch_up()
-  race_list.find(@entries, identity)
-}
-
-pub fn see(contest: Contest, winners: [Int]) {
+// Rereads the device, and then writes what `change` makes of the entries, unless that's none.
+pub fn rewrite(change: fn([Entry]) -> List<Entry>?) {
   old_keys = stored_keys()
-  catch_up()
-  wanted = race_list.after_seeing(@entries, contest, winners)
+  reread()
+  wanted = change(@entries) else return
   @unstored = wanted.filter(it => not store(it))
 
   // A dropped race stays on the device until the one that takes its place is there.
@@ -49,17 +43,10 @@ pub fn see(contest: Contest, winners: [Int]) {
   @stored = read(stored_keys(), wanted)
 }
 
-// Marks a race as the one seen last and returns its entry, unless it's no longer listed.
-pub fn see_again(identity: Identity) -> Entry? {
-  entry = try entry_for(identity)
-  see(entry.contest, entry.winners)
-  entry
-}
-
 pub fn forget() {
   erase(stored_keys())
   @unstored = []
-  catch_up()
+  reread()
 
   // Storage can't tell other tabs to drop races that were never in it.
   channel = forgetting_channel() else return
@@ -81,10 +68,10 @@ fn forgetting_channel() -> BroadcastChannel? {
 }
 
 // This also comes before each change, since a tab that was frozen hasn't heard from the others.
-fn catch_up() { @stored = read(stored_keys(), @stored) }
+fn reread() { @stored = read(stored_keys(), @stored) }
 
 // One race can be typed and placed in several ways, each with its own key. The list shows only one
-// of them, and `see` erases the rest.
+// of them, and `rewrite` erases the rest.
 fn key_of(entry: Entry) -> Text {
   prefix = if entry.contest.is_match() { match_prefix } else { race_prefix }
   prefix + link.encode(entry.contest.setup.without_names())

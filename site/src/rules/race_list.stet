@@ -1,6 +1,5 @@
 // The list's entries, and which of them it keeps. Here, a whole match counts as one race.
-import ./contest { Contest, Progress }
-import ./heats
+import ./contest { Contest }
 import ./identity { Identity }
 import ./stored_entry { StoredEntry }
 
@@ -63,12 +62,6 @@ fn identify(contest: Contest, known: [Entry]) -> Identity {
   Identity(contest.setup, contest.is_match())
 }
 
-// A match that has been decided comes back at its last heat, whichever was on show.
-fn progress_to_keep(contest: Contest) -> Progress? {
-  last = heats.count(contest.setup)
-  if contest.is_decided() { Progress { heat: last, counted: last } } else { contest.progress }
-}
-
 // A race is dropped only for eight of its own kind, none of which was seen longer ago.
 spec fn is_kept_or_crowded_out(entry: Entry, kept: [Entry]) -> Bool {
   (any it in kept { it.identity == entry.identity })
@@ -108,21 +101,20 @@ spec fn is_last_seen(last: Entry, entries: [Entry]) -> Bool {
   every it in entries { it == last or it.last_seen < last.last_seen }
 }
 
-// Lists a race, or brings its entry up to date. There are no `winners` until it has been won.
+// Lists a race as the one seen last, in place of any entry that it had.
 pub fn after_seeing(entries: [Entry], contest: Contest, winners: [Int]) -> List<Entry> {
   spec seen = Identity(contest.setup, contest.is_match())
   claim if every it in entries { it.last_seen < u32.max_value() } {
     any it in result {
-      it.contest.setup == contest.setup
+      it.contest == contest
+        and it.winners == winners
         and it.identity == seen
         and (every other in entries { other.last_seen < it.last_seen })
-        and (winners.is_empty() or it.winners == winners)
-        and (it.is_finished() or it.contest.progress == contest.progress)
     }
   }
 
   claim every it in result {
-    (it.contest.setup == contest.setup and it.identity == seen) or entries.has(it)
+    (it.contest == contest and it.identity == seen) or entries.has(it)
   }
 
   claim every it in entries { it.identity == seen or is_kept_or_crowded_out(it, result) }
@@ -135,23 +127,12 @@ pub fn after_seeing(entries: [Entry], contest: Contest, winners: [Int]) -> List<
   }
 
   identity = identify(contest, entries)
-  earlier = find(entries, identity)
   highest = entries.map(it => it.last_seen).max() else 0
 
   // Only a number that was stored by hand has no next, and it mustn't stop races being listed.
   now = highest.checked_add(1) else highest
-  seen_now = if winners.is_empty() and earlier is some(it) and it.is_finished() {
-    Entry { ..it, contest: Contest { ..it.contest, setup: contest.setup }, last_seen: now }
-  } else {
-    Entry {
-      contest: Contest { ..contest, progress: progress_to_keep(contest) },
-      winners,
-      first_seen: earlier?.first_seen else now,
-      last_seen: now,
-      identity,
-    }
-  }
-
+  first_seen = find(entries, identity)?.first_seen else now
+  seen_now = Entry { contest, winners, first_seen, last_seen: now, identity }
   all = [seen_now] + entries.filter(it => it.identity != identity)
   kept = latest(all)
   prove is_kept_or_crowded_out(all[0], kept)
@@ -163,6 +144,12 @@ pub fn after_seeing(entries: [Entry], contest: Contest, winners: [Int]) -> List<
   proof one_race_fills_one_place(kept, identity, false)
 
   kept
+}
+
+// Marks an entry as the one seen last, and changes nothing else in it. Returns none if it has gone.
+pub fn after_seeing_again(entries: [Entry], identity: Identity) -> List<Entry>? {
+  entry = try find(entries, identity)
+  after_seeing(entries, entry.contest, entry.winners)
 }
 
 proof fn one_race_fills_one_place(kept: [Entry], identity: Identity, is_finished: Bool) {

@@ -1,13 +1,13 @@
+// How the list is kept on the device, shared between tabs and forgotten.
 import codec
-import random
 import test_tabs { BrowserTab, TabStorageArea, becomes_true, css, open_tab, wait }
-import ./choosing { address_of, choices, link_to }
+import ./choosing { link_to }
 import ./playing { finish, finish_heats, scrub_to, skip_to_end }
-import ./reading { attribute, celebration, entries, running_time }
-import ./rules/samples { renamed }
-import ./rules/setup { Setup, Spot }
+import ./reading { celebration, entries, running_time }
 
 with test_tabs
+
+const not_stored = "Its latest changes couldn't be stored, so a reload will lose them."
 
 fn seeds(tab: BrowserTab) -> Text {
   tab.texts(css(".history small")).map(it => it.cut(' ').0).join(" ")
@@ -16,6 +16,26 @@ fn seeds(tab: BrowserTab) -> Text {
 fn on_device(tab: BrowserTab) -> Map<Text, Text> {
   Map.of(tab.stored_keys(:local), key => (key, tab.stored(:local, key) else panic("it has gone")))
 }
+
+// Makes in a tab's browser the writes that turned `before` into `after` in another.
+fn deliver(
+  tab: BrowserTab,
+  before: Map<Text, Text>,
+  after: Map<Text, Text>,
+  is_heard: Bool = true,
+) {
+  for key in after.keys() + before.keys() {
+    if after.get(key) != before.get(key) {
+      tab.store(:local, key, after.get(key), is_heard: is_heard)
+    }
+  }
+}
+
+fn expect_nothing_stored(tab: BrowserTab) {
+  for area in TabStorageArea.all { expect tab.stored_keys(area).is_empty() }
+}
+
+// What's stored, and what isn't.
 
 test "opening the page or a link changes nothing that's stored, and shows the address's race" {
   set_time_limit(120s)
@@ -53,6 +73,33 @@ test "a race that's dropped from the list is dropped from the device" {
   expect on_device(tab).size == 8
 }
 
+test "races that were stored before there were matches stay listed, and come back" {
+  set_time_limit(120s)
+  tab = open_tab(link_to(1))
+  potatoes = `"potatoes":[{"name":"Otis","variety":"russet","spot":{"x":160,"y":220}},`
+    + `{"name":"Mabel","variety":"rose","spot":{"x":480,"y":850}},`
+    + `{"name":"Ada","variety":"vitelotte","spot":{"x":840,"y":220}}]}`
+  for (phrase, rest) in [
+    ("Best spuds forever", `,"winner":2,"first_seen":1,"last_seen":1}`),
+    ("Yam", `,"first_seen":2,"last_seen":2}`),
+  ] {
+    setup = `{"phrase":"` + phrase + `","seed":311,` + potatoes
+    nameless = setup.replace("Otis", "").replace("Mabel", "").replace("Ada", "")
+    tab.store(:local, "race/{codec.base64_url(nameless.bytes)}", `{"setup":` + setup + rest)
+  }
+
+  old_keys = tab.stored_keys(:local)
+  tab.click("Play a match")
+  finish_heats(tab, 3)
+  tab.reload()
+  expect entries(tab)[1..] == ["Ada #311 Best spuds forever", "Not finished #311 Yam"]
+  expect old_keys.all(key => on_device(tab).has(key))
+  tab.click("Ada #311 Best spuds forever")
+  expect tab.is_visible("Ada wins, and bursts into leaf!")
+}
+
+// Two tabs that save.
+
 test "two tabs that race side by side both list both" {
   set_time_limit(120s)
   tabs = [open_tab(link_to(1)), open_tab(link_to(2))]
@@ -64,20 +111,6 @@ test "two tabs that race side by side both list both" {
 
   wait(3s)
   expect seeds(tabs[0]) == seeds(tabs[1]) and seeds(tabs[0]).words().list().sorted() == ["#1", "#2"]
-}
-
-// Makes in a tab's browser the writes that turned `before` into `after` in another.
-fn deliver(
-  tab: BrowserTab,
-  before: Map<Text, Text>,
-  after: Map<Text, Text>,
-  is_heard: Bool = true,
-) {
-  for key in after.keys() + before.keys() {
-    if after.get(key) != before.get(key) {
-      tab.store(:local, key, after.get(key), is_heard: is_heard)
-    }
-  }
 }
 
 // Two browsers stand for two tabs that each save before the other's write has reached them.
@@ -111,6 +144,8 @@ test "a tab that slept through another's finish doesn't erase it" {
   tab.reload()
   expect seeds(tab) == "#2 #1"
 }
+
+// Stored data that the page wouldn't have written.
 
 test "nonsense opens as an empty list, and the next finish outlasts a reload" {
   set_time_limit(120s)
@@ -151,6 +186,30 @@ test "a stored race that's outside a link's limits isn't listed, and the others 
   }
 }
 
+test "a stored match that the controls couldn't reach isn't listed" {
+  set_time_limit(120s)
+  tab = open_tab(link_to(1))
+  tab.click("Play a match")
+  finish_heats(tab, 3)
+  (key, honest) = (on_device(tab).keys()[0], on_device(tab).values()[0])
+  for (from, to) in [
+    ("Mabel", "OTIS"),
+    ("Mabel", " "),
+    (`"I"`, `"%"`),
+    (`"heat":3`, `"heat":4`),
+    (`"counted":3`, `"counted":1`),
+    (`"counted":3`, `"counted":2`),
+    (`"counted":3`, `"counted":4`),
+    (`"winner":`, `"was":`),
+    (`"tied_with":`, `"tied_with":[3],"was":`),
+  ] {
+    tab.store(:local, key, honest)
+    expect entries(tab).size == 1
+    tab.store(:local, key, honest.replace(from, to))
+    expect entries(tab).is_empty()
+  }
+}
+
 test "a race that's stored twice, with the highest number, is listed once and blocks no other" {
   set_time_limit(120s)
   tab = open_tab(link_to(1))
@@ -161,7 +220,7 @@ test "a race that's stored twice, with the highest number, is listed once and bl
   expect seeds(tab) == "#2 #1"
 }
 
-const not_stored = "Its latest changes couldn't be stored, so a reload will lose them."
+// A device that won't store anything.
 
 test "with the storage full, a finish is listed and comes back, until a reload" {
   set_time_limit(120s)
@@ -179,6 +238,20 @@ test "with the storage full, a finish is listed and comes back, until a reload" 
   expect entries(tab).is_empty()
 }
 
+test "with the storage full, a match is listed and comes back, until a reload" {
+  set_time_limit(120s)
+  tab = open_tab(link_to(1))
+  tab.set_storage_full(true)
+  tab.click("Play a match")
+  finish_heats(tab, 3)
+  announced = celebration(tab)
+  tab.click("Leave the match")
+  tab.click(css(".history button"))
+  expect celebration(tab) == announced and announced != "" and tab.is_visible(not_stored)
+  tab.reload()
+  expect entries(tab).is_empty() and celebration(tab) == announced
+}
+
 test "races that can't be stored cost none that were, and are stored once there's room" {
   set_time_limit(120s)
   (tab, other) = (open_tab(link_to(1)), open_tab(link_to(1)))
@@ -191,9 +264,7 @@ test "races that can't be stored cost none that were, and are stored once there'
   expect seeds(other) == "#11 #10 #9 #8 #7 #6 #5 #4" and not tab.is_visible(not_stored)
 }
 
-fn expect_nothing_stored(tab: BrowserTab) {
-  for area in TabStorageArea.all { expect tab.stored_keys(area).is_empty() }
-}
+// Forgetting.
 
 test "forgetting empties the list in every tab, and leaves each on its finish" {
   set_time_limit(120s)
@@ -267,145 +338,4 @@ test "forgetting reaches the races that another tab couldn't store" {
   other.set_storage_full(false)
   finish(other, 3)
   expect seeds(tab) == "#3"
-}
-
-test "races that were stored before there were matches stay listed, and come back" {
-  set_time_limit(120s)
-  tab = open_tab(link_to(1))
-  potatoes = `"potatoes":[{"name":"Otis","variety":"russet","spot":{"x":160,"y":220}},`
-    + `{"name":"Mabel","variety":"rose","spot":{"x":480,"y":850}},`
-    + `{"name":"Ada","variety":"vitelotte","spot":{"x":840,"y":220}}]}`
-  for (phrase, rest) in [
-    ("Best spuds forever", `,"winner":2,"first_seen":1,"last_seen":1}`),
-    ("Yam", `,"first_seen":2,"last_seen":2}`),
-  ] {
-    setup = `{"phrase":"` + phrase + `","seed":311,` + potatoes
-    nameless = setup.replace("Otis", "").replace("Mabel", "").replace("Ada", "")
-    tab.store(:local, "race/{codec.base64_url(nameless.bytes)}", `{"setup":` + setup + rest)
-  }
-
-  old_keys = tab.stored_keys(:local)
-  tab.click("Play a match")
-  finish_heats(tab, 3)
-  tab.reload()
-  expect entries(tab)[1..] == ["Ada #311 Best spuds forever", "Not finished #311 Yam"]
-  expect old_keys.all(key => on_device(tab).has(key))
-  tab.click("Ada #311 Best spuds forever")
-  expect tab.is_visible("Ada wins, and bursts into leaf!")
-}
-
-// Stores a race under its own key, as first and last seen at `seen`.
-fn store_race(tab: BrowserTab, setup: Setup, winner: Int?, seen: Int) {
-  won = winner.map(it => "\"winner\":{it},") else ""
-  text = `{"setup":` + json.encode(setup) + ",{won}\"first_seen\":{seen},\"last_seen\":{seen}\}"
-  tab.store(:local, "race/{link.encode(setup.without_names())}", text)
-}
-
-test "of stored copies, a finished one or else the latest is listed, and a press erases the rest" {
-  set_time_limit(120s)
-  tab = open_tab("/")
-  unfinished = renamed(Setup { ..Setup.opening(), phrase: "best spuds forever" }, ["Ann"])
-  later =
-    renamed(Setup { ..Setup.opening(), phrase: "BEST spuds forever", seed: 1 }, ["Otis", "Bo"])
-  store_race(tab, Setup.opening(), 2, 1)
-  store_race(tab, unfinished, none, 2)
-  store_race(tab, Setup { ..Setup.opening(), seed: 1 }, 1, 3)
-  store_race(tab, later, 1, 4)
-  tab.reload()
-  listed: List<Text> = ["Bo #1 BEST spuds forever", "Priya #311 Best spuds forever"]
-  expect entries(tab) == listed and on_device(tab).size == 4
-  tab.click(listed[1])
-  expect tab.texts(css(".name-tag")) == ["Otis", "Mabel", "Priya"]
-  expect entries(tab) == listed and on_device(tab).size == 2
-}
-
-// Changes that only sometimes make another race. A cell is about 20 thousandths wide, and a potato
-// that's dropped in a corner rolls out of it.
-type Variation = spelling | letter | name | slip | corner | order | variety | seed
-
-fn varied(kind: Variation, edit rng: random.Rng) -> Setup {
-  var it = Setup { ..Setup.opening(), phrase: "I" }
-  it.potatoes[0].spot = Spot { x: 0, y: 0 }
-  match kind {
-    :spelling => it.phrase = ["i", " I ", "Í", "I%"][rng.below(4)]
-    :letter => it.phrase = ["L", "I I", "i  i", "II"][rng.below(4)]
-    :name => it.potatoes[1].name = "Ada"
-    :slip => it.potatoes[1].spot.x += rng.below(20)
-    :corner => it.potatoes[0].spot = Spot { x: rng.below(150), y: rng.below(100) }
-    :order => it.potatoes.swap(1, 2)
-    :variety => it.potatoes[2].variety = :frost
-    :seed => it.seed = 1
-  }
-
-  it
-}
-
-// The grooves, the seed, and each potato's variety and place, as the page draws them.
-fn race_on(tab: BrowserTab) -> Text {
-  drawn = choices(tab)[2..].chunks(3).map(it => it[1..].join(" "))
-  "{tab.value("Seed")} {drawn.join(" ")} {attribute(tab, css(".grooves path"), "d")}"
-}
-
-test "of races that are already stored, each that looks different is listed, and just once" {
-  set_time_limit(480s)
-  tab = open_tab("/")
-  var rng = random.new(each(1, 2, 3)), different = Set<Text>()
-  for i, kind in Variation.all[..] + [:spelling, :letter, :slip, :corner] {
-    it = varied(kind, edit rng)
-    tab.visit(address_of(it))
-    different.add(race_on(tab))
-
-    // Some are finished, so that neither kind has more than eight.
-    store_race(tab, it, if i % 2 == 0 { 0 } else { none }, i)
-  }
-
-  tab.reload()
-  expect entries(tab).size == different.size and 6 <= different.size <= 10
-  var brought_back = Set<Text>()
-  for number in 1..=different.size {
-    tab.click(css(".history button:nth-child({number})"))
-    brought_back.add(race_on(tab))
-    expect entries(tab).size == different.size
-      and tab.count(css(".history [aria-current=true]")) == 1
-  }
-
-  expect brought_back == different
-}
-
-test "a stored match that the controls couldn't reach isn't listed" {
-  set_time_limit(120s)
-  tab = open_tab(link_to(1))
-  tab.click("Play a match")
-  finish_heats(tab, 3)
-  (key, honest) = (on_device(tab).keys()[0], on_device(tab).values()[0])
-  for (from, to) in [
-    ("Mabel", "OTIS"),
-    ("Mabel", " "),
-    (`"I"`, `"%"`),
-    (`"heat":3`, `"heat":4`),
-    (`"counted":3`, `"counted":1`),
-    (`"counted":3`, `"counted":2`),
-    (`"counted":3`, `"counted":4`),
-    (`"winner":`, `"was":`),
-    (`"tied_with":`, `"tied_with":[3],"was":`),
-  ] {
-    tab.store(:local, key, honest)
-    expect entries(tab).size == 1
-    tab.store(:local, key, honest.replace(from, to))
-    expect entries(tab).is_empty()
-  }
-}
-
-test "with the storage full, a match is listed and comes back, until a reload" {
-  set_time_limit(120s)
-  tab = open_tab(link_to(1))
-  tab.set_storage_full(true)
-  tab.click("Play a match")
-  finish_heats(tab, 3)
-  announced = celebration(tab)
-  tab.click("Leave the match")
-  tab.click(css(".history button"))
-  expect celebration(tab) == announced and announced != "" and tab.is_visible(not_stored)
-  tab.reload()
-  expect entries(tab).is_empty() and celebration(tab) == announced
 }

@@ -1,5 +1,5 @@
-// Helpers that play the race on show, and save its poster.
-import test_tabs { BrowserTab }
+// Helpers that play a race, save its poster or go back to it.
+import test_tabs { BrowserTab, css }
 import ./choosing { use_seed }
 import ./reading { running_time }
 
@@ -25,3 +25,6 @@ pub fn download(tab: BrowserTab) -> Text {
   tab.click("Save a poster")
   tab.downloads().last()?.text() else panic("nothing was downloaded")
 }
+
+// Presses the list's one entry for a match.
+pub fn press_match(tab: BrowserTab) { tab.click(css(".history button", showing: "Match")) }

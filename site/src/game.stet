@@ -1,5 +1,5 @@
 // The page's state. Only the contest is stored, and the race on show follows from it.
-import router
+import ./address
 import ./art/actor
 import ./playback
 import ./rules/race as race_rules
@@ -7,7 +7,6 @@ import ./rules/cellar { Cellar }
 import ./rules/contest as contests { Contest }
 import ./rules/heats
 import ./rules/identity { Identity }
-import ./rules/link
 import ./rules/list_updates { Typed }
 import ./rules/phrase { Phrase, first_characters, max_characters }
 import ./rules/placement { Entrant }
@@ -16,7 +15,7 @@ import ./rules/setup { Seed, Setup, Spot, max_name_length, max_seed }
 import ./rules/standings as scoring { Standing }
 import ./rules/variety { Variety }
 
-pub var contest = contest_in_address() else Contest { setup: Setup.opening() }
+pub var contest = address.read() else Contest { setup: Setup.opening() }
 
 pub var typed = Typed {}
 
@@ -52,11 +51,6 @@ task count_heat {
   run while @is_won
 
   @contest.count_heat()
-}
-
-pub fn contest_in_address() -> Contest? {
-  if router.query("match") is some(code) { return link.decode_match(code) }
-  Contest { setup: try link.decode(try router.query("race")) }
 }
 
 pub fn standings_after(heat: Int) -> List<Standing> {

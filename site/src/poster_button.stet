@@ -1,7 +1,8 @@
 // Downloads the race that's on show as a poster.
 import icons { Icon }
 import widgets/toasts
-import ./art/poster { Captions, HeatCaptions }
+import ./art/legend { Captions, HeatCaptions, Row }
+import ./art/poster
 import ./art/tints
 import ./commentary
 import ./game
@@ -23,7 +24,7 @@ fn poster_file() -> File {
     title: game.setup.phrase,
     headline: "{game.names[game.race.winner]} wins!",
     names: game.names,
-    results: List.filled_by(game.names.size, i => result_line(i)),
+    results: List.filled_by(game.names.size, i => result_row(i)),
     footnote: "Potato Letter Race · seed {game.setup.seed}",
     heat: if game.is_match { heat_captions() } else { none },
   }
@@ -51,9 +52,10 @@ fn heat_captions() -> HeatCaptions {
   }
 }
 
-fn result_line(position: Int) -> Text {
+fn result_row(position: Int) -> Row {
   written = commentary.tiles(game.race.plants[position].lettering.size)
   outcome =
     commentary.outcome(game.race, position, game.running_time) else panic("the race is over")
-  "{game.names[position]} · wrote {written} · {outcome}"
+  tint = tints.sprout(game.entrants[position].variety)
+  ("{game.names[position]} · wrote {written} · {outcome}", tint)
 }

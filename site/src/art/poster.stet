@@ -7,32 +7,17 @@ import ../rules/cellar { Cellar }
 import ../rules/race { Race }
 import ./actor { Actor }
 import ./face
+import ./legend { Captions, Legend, Line, strip }
 import ./name_tag { NameTag }
 import ./shape { Point, Pose, Shape, Tint, grout, paint, unit }
 import ./stems { Stem }
 import ./tiles { Look, Tile, flight_time }
-import ./tints
 import ./wall
 
 // These are in milliseconds.
 const hold_time = 3500
 const return_time = 700
 const rest_time = 500
-
-const gold = Tint(44, 90, 64)
-
-// `names` and `results` have an item for each actor.
-pub data Captions {
-  title: Text,
-  headline: Text,
-  names: List<Text>,
-  results: List<Text>,
-  footnote: Text,
-  heat: HeatCaptions? = none,
-}
-
-// Only a match's last heat has a `celebration`.
-pub data HeatCaptions { title: Text, standings: List<(Text, Tint)>, celebration: Text? }
 
 // The times at which the finish stops being shown, the tiles are home, and the loop starts again.
 data Loop { held_until: Int, home_at: Int, length: Int }
@@ -51,10 +36,11 @@ pub fn svg(cellar: Cellar, actors: [Actor], race: Race, captions: Captions) -> T
   }
 
   for i, actor in actors { layers.push(timing.potato(actor, captions.names[i])) }
-  layers.push(timing.legend(cellar, actors, race.won_at, captions))
+  legend = Legend(captions)
+  layers.push(timing.legend(cellar, legend, race.won_at))
 
   side = cellar.width * unit
-  height = if captions.heat is none { side } else { 2 * side - cellar.height * unit }
+  height = cellar.height * unit + in_units(cellar, legend.height)
   title: Html = "<title>{captions.title}</title>"
   """
     <svg xmlns="http://www.w3.org/2000/svg" viewBox="0 0 {side} {height}"
@@ -67,51 +53,25 @@ pub fn svg(cellar: Cellar, actors: [Actor], race: Race, captions: Captions) -> T
     """
 }
 
-// The words fill the strip that makes the 4 by 3 cellar up to a square, and a heat has a second
-// strip for its standings. They keep the result back until the race is won.
-fn Loop.legend(self, cellar: Cellar, actors: [Actor], won_at: Int, captions: Captions) -> Text {
-  (top, middle, bottom) = if captions.heat is none { (0, 52, 94) } else { (14, 102, 194) }
-  title = captions.heat.map(it => legend_line(cellar, it.title, 15, 10, tints.faint)) else ""
-  question = legend_line(cellar, "Who will reach the light?", middle, 14, gold)
-  var answer = legend_line(cellar, captions.headline, top + 38 - 3 * actors.size, 16, gold)
-  for i, actor in actors {
-    depth = top + 66 + (2 * i - actors.size) * 5
-    answer.add(
-      legend_line(cellar, captions.results[i], depth, 8, tints.sprout(actor.entrant.variety))
-    )
-  }
-
-  if captions.heat is some(heat) { answer.add(standings(cellar, heat)) }
-  title
-    + @hidden_between(won_at, @home_at, question)
+// The result is kept back until the race is won.
+fn Loop.legend(self, cellar: Cellar, legend: Legend, won_at: Int) -> Text {
+  answer = legend.answer.map(it => legend_line(cellar, it)).join("")
+  (legend.title.map(it => legend_line(cellar, it)) else "")
+    + @hidden_between(won_at, @home_at, legend_line(cellar, legend.question))
     + @shown_between(won_at, @home_at, answer)
-    + legend_line(cellar, captions.footnote, bottom, 6, tints.faint)
+    + legend_line(cellar, legend.footnote)
 }
 
-fn standings(cellar: Cellar, heat: HeatCaptions) -> Text {
-  top = 138 - 5 * heat.standings.size
-  var lines = legend_line(cellar, "Standings", top, 10, tints.faint)
-  for i, (words, tint) in heat.standings {
-    lines.add(legend_line(cellar, words, top + 11 + 10 * i, 8, tint))
-  }
-
-  if heat.celebration is some(words) {
-    lines.add(legend_line(cellar, words, top + 20 + 10 * heat.standings.size, 14, gold))
-  }
-
-  lines
+fn legend_line(cellar: Cellar, line: Line) -> Text {
+  width = cellar.width * unit
+  baseline = Point(F64(width / 2), F64(cellar.height * unit + in_units(cellar, line.depth)))
+  size = name_tag.size_to_fit(line.words, width * 9 / 10, in_units(cellar, line.size))
+  text(line.words, baseline, size, line.tint)
 }
 
-// `depth` and `size` are percentages of the strip's height.
-fn legend_line(cellar: Cellar, words: Str, depth: Int, size: Int, tint: Tint) -> Text {
-  (width, top) = (cellar.width * unit, cellar.height * unit)
-  baseline = Point(F64(width / 2), F64(top + (width - top) * depth / 100))
-  text(
-    words,
-    baseline,
-    name_tag.size_to_fit(words, width * 9 / 10, (width - top) * size / 100),
-    tint,
-  )
+// Converts one of the legend's measures. A strip is what the cellar lacks of being square.
+fn in_units(cellar: Cellar, measure: Int) -> Int {
+  (cellar.width - cellar.height) * unit * measure / strip
 }
 
 fn Loop.potato(self, actor: Actor, name: Str) -> Text {

@@ -36,7 +36,7 @@ fn Showing.new(setup: Setup) -> Showing {
     title: "title",
     headline: "headline",
     names: actors.map(_ => "name"),
-    results: actors.map(_ => "result"),
+    results: actors.map(_ => ("result", grout)),
     footnote: "footnote",
   }
 

@@ -12,7 +12,9 @@ pub fn query_for(contest: Contest) -> Href {
 }
 
 // This is true even of a code that's refused.
-pub fn has_code() -> Bool { router.query("race") is not none or router.query("match") is not none }
+pub fn has_code() -> Bool {
+  router.query("race") is not none or router.query("match") is not none
+}
 
 // If the address has both, the match is the one that counts.
 pub fn read() -> Contest? {

@@ -22,7 +22,9 @@ pub fn Contest.new_match(first: Setup) -> Contest {
 }
 
 // A match goes back to heat 1 with nothing counted, and an ordinary race is as it was.
-pub fn Contest.restarted(self) -> Contest { if @is_match() { Contest.new_match(@setup) } else { self } }
+pub fn Contest.restarted(self) -> Contest {
+  if @is_match() { Contest.new_match(@setup) } else { self }
+}
 
 pub fn Contest.is_match(self) -> Bool { @progress is not none }
 pub fn Contest.heat(self) -> Heat { @progress?.heat else 1 }

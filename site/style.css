@@ -10,54 +10,21 @@
   --edge: #322b42;
   --gold: #f5c451;
   --faint: #b1a8c0;
+
+  /* What's under the cellar: the heat in a match, the commentary, and a row of buttons. Each has a
+     gap above it. "The window", at the end of this file, keeps room for them by these sizes. */
+  --gap-above: 0.3rem;
+  --heat-height: 2.1rem;
+  --commentary-height: 2.4rem;
+  --transport-height: 2.75rem;
 }
 
 html, body, main.dark { background: var(--night) }
 
-/* The cellar is as large as the window's height allows, with the controls beside it. */
-main {
-  --below-cellar: 8rem;
-  display: grid;
-  grid-template:
-    "arena masthead" auto
-    "arena controls" 1fr / minmax(0, max(32rem, (100dvh - var(--below-cellar)) * 4 / 3)) 21.5rem;
-  justify-content: center;
-  gap: 0.9rem 1.5rem;
-  padding: 1rem;
-}
-
-main:has(.heat) { --below-cellar: 10.4rem }
-
-.masthead { grid-area: masthead }
 .masthead h1 { margin: 0; color: var(--gold); font-size: 2rem; line-height: 1.1 }
 .masthead p { margin: 0.3rem 0 0; color: var(--faint) }
 
-.arena {
-  --above-cellar: 1rem;
-  grid-area: arena;
-  align-self: start;
-  position: sticky;
-  top: var(--above-cellar);
-  container-type: inline-size;
-}
-
-/* The cellar shrinks if it must, to leave room for its captions and the first row of buttons. */
-.scene {
-  display: flex;
-  flex-direction: column;
-  max-height: calc(100dvh - var(--above-cellar) - 3.08rem);
-}
-.scene > p { flex: none }
-
-.stage {
-  position: relative;
-  flex: 0 1 75cqw;
-  align-self: center;
-  min-height: 6rem;
-  aspect-ratio: 4 / 3;
-  user-select: none;
-  -webkit-user-select: none;
-}
+.stage { position: relative; user-select: none; -webkit-user-select: none }
 .stage svg { display: block; width: 100%; height: auto }
 svg { stroke-linecap: round; stroke-linejoin: round }
 #cellar { position: absolute; inset: 0; will-change: transform }
@@ -100,8 +67,8 @@ svg { stroke-linecap: round; stroke-linejoin: round }
   align-items: center;
   justify-content: center;
   gap: 0 0.9rem;
-  min-height: 2.1rem;
-  margin: 0.3rem 0 0;
+  min-height: var(--heat-height);
+  margin: var(--gap-above) 0 0;
   font-family: var(--font-heading);
   font-size: 1.4rem;
   line-height: 1.2;
@@ -119,8 +86,8 @@ svg { stroke-linecap: round; stroke-linejoin: round }
 .commentary {
   display: grid;
   place-items: center;
-  min-height: 2.4rem;
-  margin: 0.3rem 0 0;
+  min-height: var(--commentary-height);
+  margin: var(--gap-above) 0 0;
   color: var(--faint);
   line-height: 1.2;
   text-align: center;
@@ -132,13 +99,19 @@ svg { stroke-linecap: round; stroke-linejoin: round }
   font-style: italic;
 }
 
-.transport { display: flex; flex-wrap: wrap; align-items: center; gap: 0.5rem; margin-top: 0.3rem }
+.transport {
+  display: flex;
+  flex-wrap: wrap;
+  align-items: center;
+  gap: 0.5rem;
+  margin-top: var(--gap-above);
+}
 .transport .primary { min-width: 10rem; font-weight: 650 }
-.transport button { min-height: 2.75rem }
-.transport .icon { width: 2.75rem }
+.transport button { min-height: var(--transport-height) }
+.transport .icon { width: var(--transport-height) }
 .transport input { flex: 1 1 8rem; width: auto; margin-inline: 0.4rem }
 
-.controls { grid-area: controls; display: grid; align-content: start; gap: 0.8rem; min-width: 0 }
+.controls { display: grid; align-content: start; gap: 0.8rem; min-width: 0 }
 .controls:focus { outline: none }
 .phrase input { height: 2.75rem; font-size: 1.15rem; font-weight: 600 }
 .problem { display: block; flex-basis: 100%; color: var(--gold) }
@@ -281,9 +254,75 @@ svg { stroke-linecap: round; stroke-linejoin: round }
 .history b { color: var(--gold) }
 .history small { color: var(--faint) }
 
-/* A narrow window, or a phone on its side, has one column. */
+/* The window
+
+   The cellar, its captions and the first row of buttons have to be in view together, and
+   layout.tests checks that they are. The cellar is always 4 wide by 3 high.
+
+   A large window has two columns, with the controls beside the cellar. Three queries change that:
+
+   1. A narrow window, or a turned phone, has one column, with the controls below.
+   2. A turned phone also has the captions and buttons beside the cellar.
+   3. A short window that's too square for 2 keeps them below it, in smaller type.
+
+   So 2 and 3 each add to 1, and never apply together. A query can't use a variable, so the numbers
+   in 3 have to be worked out again if the sizes at the top of this file change. */
+
+/* Room is kept under the cellar in two ways. The first sets its column's width, so that the cellar
+   is as large as the window's height allows and the buttons line up with its edges. It counts on
+   one line for each caption, and stops at 32rem, so that the buttons keep enough width. */
+main {
+  --page-margin: 1rem;
+  --captions-room: calc(var(--gap-above) + var(--commentary-height));
+  --buttons-room: calc(var(--gap-above) + var(--transport-height));
+  --spare-room: 0.25rem;
+  --around-cellar: calc(
+    2 * var(--page-margin) + var(--captions-room) + var(--buttons-room) + var(--spare-room)
+  );
+  display: grid;
+  grid-template:
+    "arena masthead" auto
+    "arena controls" 1fr / minmax(0, max(32rem, (100dvh - var(--around-cellar)) * 4 / 3)) 21.5rem;
+  justify-content: center;
+  gap: 0.9rem 1.5rem;
+  padding: var(--page-margin);
+}
+
+main:has(.heat) {
+  --captions-room: calc(2 * var(--gap-above) + var(--heat-height) + var(--commentary-height));
+}
+
+.masthead { grid-area: masthead }
+.controls { grid-area: controls }
+
+.arena {
+  --above-cellar: var(--page-margin);
+  grid-area: arena;
+  align-self: start;
+  position: sticky;
+  top: var(--above-cellar);
+  container-type: inline-size;
+}
+
+/* The second shrinks the cellar within its column, when the first isn't enough: there's only one
+   column, it's at its least width, or a caption has wrapped. The scene is the cellar and its
+   captions, which take the room that they really need. So only the buttons' is set aside, with half
+   a pixel more for rounding. */
+.scene {
+  --half-a-pixel: 0.03rem;
+  display: flex;
+  flex-direction: column;
+  max-height: calc(100dvh - var(--above-cellar) - var(--buttons-room) - var(--half-a-pixel));
+}
+.scene > p { flex: none }
+
+/* Until it has to shrink, it's as wide as the column, and so 75% of that high. */
+.stage { flex: 0 1 75cqw; align-self: center; min-height: 6rem; aspect-ratio: 4 / 3 }
+
+/* 1. At 54rem wide, the controls and margins leave the cellar only 29rem. A turned phone is any
+   window that's up to 32rem high and at least 7/4 as wide, which takes in screens of 16:9. */
 @media (max-width: 54rem), (min-aspect-ratio: 7 / 4) and (max-height: 32rem) {
-  main { grid-template: "masthead" "arena" "controls" / minmax(0, 1fr); padding: 0.75rem }
+  main { --page-margin: 0.75rem; grid-template: "masthead" "arena" "controls" / minmax(0, 1fr) }
   .masthead h1 { font-size: 1.7rem }
   .arena { --above-cellar: 0rem; position: static }
   .transport button:not(.icon, .primary) { flex: 1 0 auto }
@@ -291,7 +330,8 @@ svg { stroke-linecap: round; stroke-linejoin: round }
   .heat { font-size: 1.15rem }
 }
 
-/* On its side, the cellar has the window's height, and its captions and buttons go beside it. */
+/* 2. The cellar has the window's height, less 0.5rem above and below. That's measured in `svh`, so
+   that it keeps its size as a phone's toolbar comes and goes. */
 @media (min-aspect-ratio: 7 / 4) and (max-height: 32rem) {
   .arena {
     --beside-cellar: clamp(12rem, 34vw, 21.5rem);
@@ -313,7 +353,13 @@ svg { stroke-linecap: round; stroke-linejoin: round }
   .transport input { flex-basis: 4rem }
 }
 
-/* In a short window that's too narrow for that, small captions leave more room for the cellar. */
+/* 3. Small captions are for windows where full ones would cost the cellar too much. In a match, the
+   full ones and the buttons take 8.2rem, and one column's margins take 1.5rem of the width.
+
+   - The cellar would have to shrink at all if height < (100vw - 1.5rem) * 3 / 4 + 8.2rem, which is
+     about 75vw + 7rem.
+   - It would be smaller than on the same screen held upright if (height - 8.2rem) * 4 / 3 <
+     height - 1.5rem. That's below 28.3rem, which is rounded up to 29rem. */
 @media (aspect-ratio < 7 / 4) and (height <= 29rem) and (height < calc(75vw + 7rem)) {
   .heat { min-height: 0; margin-top: 0.1rem; font-size: 1rem }
   .commentary, .commentary.racing { min-height: 1.7rem; margin: 0; font-size: 0.75rem }

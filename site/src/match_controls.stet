@@ -19,7 +19,10 @@ pub view MatchButton() {
   </div>
 }
 
-// If the window is too short for every row of buttons, it's the last row that stays out of view.
+// Each scroll goes only as far as it must. The first brings in the captions and buttons, which
+// scrolling to the cellar alone could leave below the window. If they don't all fit, it can leave
+// the keyhole above the window. The second then comes back for that, and so it's the last row of
+// buttons that stays out of view.
 pub fn bring_into_view() {
   Window.scroll_into_view("arena")
   Window.scroll_into_view("cellar")

@@ -17,6 +17,7 @@ import ./rules/variety { Variety }
 
 pub var contest = address.read() else Contest { setup: Setup.opening() }
 
+// The list goes by this when it decides whose names and which spelling to keep.
 pub var typed = Typed {}
 
 pub live is_match = @contest.is_match()

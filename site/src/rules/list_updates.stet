@@ -28,6 +28,20 @@ pub fn Typed.after_bringing_back(self, shown: Setup, brought_back: Setup) -> Typ
 
 // Returns the new list, or none if it stays as it is.
 pub fn after(occasion: Occasion, shown: OnShow, entries: [Entry]) -> List<Entry>? {
+  // What's taken is listed as seen last, with any winners, and with its heats if it's unfinished.
+  spec taken = taken_on(occasion, shown, race_list.find(entries, shown.identity))
+  spec has_numbers_left = every it in entries { it.last_seen < u32.max_value() }
+  claim (result is none) == (taken is none)
+  claim if has_numbers_left and taken is some(wanted) and result is some(listed) {
+    any it in listed {
+      it.contest.setup == wanted.setup
+        and it.contest.is_match() == wanted.is_match()
+        and (every other in entries { other.last_seen < it.last_seen })
+        and (shown.winners.is_empty() or it.winners == shown.winners)
+        and (it.is_finished() or it.contest == wanted)
+    }
+  }
+
   entry = race_list.find(entries, shown.identity)
   (contest, winners) = with_finish(try taken_on(occasion, shown, entry), shown.winners, entry)
   race_list.after_seeing(entries, contest, winners)
@@ -97,10 +111,6 @@ fn keeps_other_names(listed: Entry, shown: OnShow) -> Bool {
 
 // Returns the contest and the winners to list. An entry keeps its finish until there's another.
 fn with_finish(taken: Contest, winners: [Int], entry: Entry?) -> (Contest, List<Int>) {
-  claim result.0.setup == taken.setup and result.0.is_match() == taken.is_match()
-  claim winners.is_empty() or result.1 == winners
-  claim not result.1.is_empty() or result.0 == taken
-
   finish = if winners.is_empty() { entry?.winners else [] } else { winners }
   if finish.is_empty() { return (taken, []) }
 

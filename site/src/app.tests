@@ -12,6 +12,21 @@ test "the page opens on a phrase and three fat potatoes" {
   for variety in opening_varieties { expect tab.count(css(".tiles.{variety} path")) == 169 }
 }
 
+test "README.md's example runs as it's shown" {
+  set_time_limit(120s)
+  tab = open_tab("/")
+  tab.set_frame_rate(4)
+  tab.type("Your phrase", "Who buys lunch?")
+  tab.click("Start the race")
+  wait(18s)
+  expect tab.is_visible("Otis wins, and bursts into leaf!") and tab.is_visible("Replay")
+  expect tab.texts(css(".score")) == [
+    "Wrote 66 tiles reached the light",
+    "Wrote 70 tiles stalled 1 tile short",
+    "Wrote 57 tiles beaten by 2 tiles",
+  ]
+}
+
 test "the page fits a phone, even with five potatoes and long names" {
   set_time_limit(120s)
   tab = open_tab("/")
